@@ -1,0 +1,40 @@
+# Notes
+
+## Open questions
+The brief leaves these open. Each says what the app does until the owner decides otherwise.
+
+- **How close is a "matching" clue?** It's the same word, whatever its capitals, accents, hyphens or apostrophes. Plurals, compounds and letters from another alphabet that look alike are different words, so "cats" is allowed beside "cat". Telling "cats" from "news" takes a dictionary for the players' language, so that's left to their honor.
+- **What do the other players see?** Only the clue, until both rankings are locked. That goes for the host too. Anyone who saw a list could pass it on, and a guesser could join a second time to look.
+- **How small may the pool be?** Twenty words. A round needs only ten, but then a host who is guessing would know the other list, as the five words that aren't on theirs.
+- **Who gets the points?** Each of the trio gets the round's score, and it counts once toward the group's total.
+
+## Rules that always hold
+
+### Who sees what
+- Someone who isn't in a game sees nothing of it. With its invitation code they see its name, its host and how many are playing.
+- Only the host sees the pool. The others see how many words it has.
+- The giver sees both lists, and the target in each.
+- A guesser sees only their own list until both rankings are locked, and doesn't see its target.
+- Everyone else sees neither list until both rankings are locked.
+- Until then, nobody sees another's ranking or the giver's explanation.
+- Once both rankings are locked, everyone in the game sees all of the round.
+- A round that's called off shows nothing more than it did before.
+- Nobody sees another's email address.
+
+### Who does what
+- Anyone with an account can host a game, or join one whose code they have.
+- Only the host changes the pool, finishes the game, deletes it or removes a player.
+- Nobody is put in a game by someone else, and the host can't leave their own.
+- Only you can change your name.
+
+### A round
+- It has a giver and two guessers. They're three different players, and none is sitting out when it's dealt.
+- The head list and the belly list each have five words from the pool and one target, and share no word.
+- Its trio, lists and targets never change.
+- Only the giver gives the clue, and only once. It's a single word.
+- A clue that matches any of the ten listed words is refused.
+- A guesser ranks all five of their words, after the clue has come. Only they can lock their ranking, and it never changes after that.
+- The round scores five points minus the worse of the two targets' ranks, so from 0 to 4.
+- Only the host or one of the trio can call a round off. It then scores nothing.
+- A round that's over never changes.
+- A game has one round in play at a time, and a finished game has none.
