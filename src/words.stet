@@ -1,0 +1,43 @@
+// What counts as a word, and when two words are the same one.
+import text_search
+import unicode
+
+pub const max_length = 24
+
+// A word of the pool. It may have hyphens and apostrophes, as "yo-yo" and "o'clock" do.
+pub type Word = Text where is_word(it)
+
+// A clue has no punctuation at all, or "hot-dog" would be a way to say two words.
+pub type SingleWord = Text where is_single_word(it)
+
+fn is_word(text: Str) -> Bool {
+  text.char_count() <= max_length and is_single_word(without_joiners(text))
+}
+
+fn is_single_word(text: Str) -> Bool {
+  text.char_count() <= max_length
+    and text.chars.all(is_word_part)
+    and text.chars.any(c => unicode.is_letter(c) or unicode.is_digit(c))
+}
+
+// A few letters and marks are invisible, and could pass for a space or disguise a listed word.
+fn is_word_part(c: Char) -> Bool {
+  (unicode.is_letter(c) or unicode.is_digit(c) or unicode.mark_category(c) is not none)
+    and not unicode.is_default_ignorable(c)
+}
+
+fn without_joiners(text: Str) -> Text { text.replace("-", "").replace("'", "").replace("’", "") }
+
+// What's left of a word without its capitals, accents, hyphens and apostrophes.
+pub fn key(word: Str) -> Text {
+  text_search.fold(unicode.fold_full(unicode.nfkc(without_joiners(word))))
+}
+
+pub fn are_same(a: Str, b: Str) -> Bool { key(a) == key(b) }
+
+// Splits what someone typed or pasted, at white space, commas and semicolons.
+pub fn split(text: Str) -> List<Text> {
+  var pieces = List<Text>()
+  for piece in unicode.words(text.replace(",", " ").replace(";", " ")) { pieces.push(piece) }
+  pieces
+}
