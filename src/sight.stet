@@ -1,0 +1,122 @@
+// What one person may see of a round. A page is only ever sent a Sight, and never a Round.
+import ./round { Hand, Round, Stage }
+
+pub type Role = giver | head | belly | audience
+
+// Whatever is hidden is none.
+pub data SeenHand {
+  guesser_id: Text,
+  is_locked: Bool,
+  words: List<Text>? = none,
+  target: Text? = none,
+  ranking: List<Text>? = none,
+  rank: Int? = none,
+}
+
+pub data Sight {
+  role: Role,
+  stage: Stage,
+  giver_id: Text,
+  head: SeenHand,
+  belly: SeenHand,
+  clue: Text?,
+  explanation: Text?,
+  points: Int?,
+}
+
+pub fn Sight.new(round: Round, viewer_id: Str) -> Sight {
+  spec is_revealed = round.head.ranking is not none and round.belly.ranking is not none
+  spec sees_all = is_revealed or viewer_id == round.giver_id
+  claim (result.head.words is not none) == (sees_all or viewer_id == round.head.guesser_id)
+  claim (result.belly.words is not none) == (sees_all or viewer_id == round.belly.guesser_id)
+  claim if sees_all {
+    result.head.target == round.head.target and result.belly.target == round.belly.target
+  }
+
+  claim result.points == round.points()
+
+  (role, stage) = (role_in(round, viewer_id), round.stage())
+  may_see_explanation = stage is :scored or role is :giver
+  Sight {
+    role,
+    stage,
+    giver_id: round.giver_id,
+    head: seen_hand(round.head, exposure(stage, role, is_own: role is :head)),
+    belly: seen_hand(round.belly, exposure(stage, role, is_own: role is :belly)),
+    clue: round.clue?.word,
+    explanation: if may_see_explanation { round.clue?.explanation } else { none },
+    points: round.points(),
+  }
+}
+
+fn role_in(round: Round, id: Str) -> Role {
+  if id == round.giver_id { return :giver }
+  if id == round.head.guesser_id { return :head }
+  if id == round.belly.guesser_id { :belly } else { :audience }
+}
+
+type Exposure = hidden | to_rank | with_target | revealed
+
+// The first row that matches wins.
+table exposure(stage: Stage, role: Role, is_own: Bool) -> Exposure {
+  :scored | _      | _     => :revealed
+  _       | :giver | _     => :with_target
+  _       | _      | true  => :to_rank
+  _       | _      | false => :hidden
+}
+
+fn seen_hand(hand: Hand, shown: Exposure) -> SeenHand {
+  closed = SeenHand { guesser_id: hand.guesser_id, is_locked: hand.ranking is not none }
+  words: List<Text> = hand.words.map(word => Text(word))
+  match shown {
+    :hidden => closed
+    :to_rank => SeenHand { ..closed, words, ranking: hand.ranking }
+    :with_target => SeenHand { ..closed, words, target: hand.target }
+    :revealed => SeenHand {
+      ..closed,
+      words,
+      target: hand.target,
+      ranking: hand.ranking,
+      rank: hand.rank(),
+    }
+  }
+}
+
+// ## Secrecy
+// Each of these takes two rounds that differ only in what the viewer mustn't know, and proves that
+// the viewer can't tell them apart.
+
+// The targets, the explanation, and any list or ranking but the viewer's own may all differ.
+pub proof fn only_the_giver_sees_more_than_their_own_list(a: Round, b: Round, viewer_id: Str) {
+  claim if look_alike(a, b)
+      and viewer_id != a.giver_id
+      and (viewer_id != a.head.guesser_id or feel_alike(a.head, b.head))
+      and (viewer_id != a.belly.guesser_id or feel_alike(a.belly, b.belly)) {
+    Sight(a, viewer_id) == Sight(b, viewer_id)
+  }
+}
+
+// Otherwise a giver could call off a round that was going badly.
+pub proof fn the_giver_sees_no_ranking_early(a: Round, b: Round) {
+  claim if look_alike(a, b)
+      and a.clue == b.clue
+      and (a.head.words, a.head.target) == (b.head.words, b.head.target)
+      and (a.belly.words, a.belly.target) == (b.belly.words, b.belly.target) {
+    Sight(a, a.giver_id) == Sight(b, a.giver_id)
+  }
+}
+
+// The rounds agree on what everyone knows, and a ranking is still to be locked.
+spec fn look_alike(a: Round, b: Round) -> Bool {
+  (a.head.ranking is none or a.belly.ranking is none)
+    and a.giver_id == b.giver_id
+    and a.head.guesser_id == b.head.guesser_id
+    and a.belly.guesser_id == b.belly.guesser_id
+    and (a.head.ranking is none) == (b.head.ranking is none)
+    and (a.belly.ranking is none) == (b.belly.ranking is none)
+    and a.clue?.word == b.clue?.word
+    and a.is_called_off == b.is_called_off
+}
+
+// The hands agree on what their guesser knows.
+spec fn feel_alike(a: Hand, b: Hand) -> Bool { a.words == b.words and a.ranking == b.ranking }
