@@ -49,6 +49,10 @@ pub fn Sight.new(round: Round, viewer_id: Str) -> Sight {
   }
 }
 
+pub fn Sight.has_player(self, id: Str) -> Bool {
+  id == @giver_id or id == @head.guesser_id or id == @belly.guesser_id
+}
+
 fn role_in(round: Round, id: Str) -> Role {
   if id == round.giver_id { return :giver }
   if id == round.head.guesser_id { return :head }

@@ -1,0 +1,82 @@
+// Picks each round's trio and its words. It goes only by what everyone has seen of the earlier
+// rounds, so a deal can't give away a list that was never revealed.
+import random { Rng }
+import ../share/limits { min_players, min_pool }
+import ./round { Hand, list_size, Round }
+import ./sight { Sight }
+import ./words { Word }
+
+// `history` has the oldest round first. No player or word may be listed twice.
+pub fn deal(player_ids: [Text], pool: [Word], history: [Sight], edit rng: Rng) -> Round {
+  require player_ids.size >= min_players and pool.size >= min_pool
+  claim player_ids.has(result.giver_id)
+  claim player_ids.has(result.head.guesser_id) and player_ids.has(result.belly.guesser_id)
+  claim every word in result.head.words { pool.has(word) }
+  claim every word in result.belly.words { pool.has(word) }
+  claim result.stage() is :awaiting_clue
+
+  (giver_id, head_id, belly_id) = pick_trio(player_ids, history, edit rng)
+  drawn = rested_words(pool, history, edit rng)
+
+  // allow(slow-guard): it only compares ten words.
+  Round {
+    giver_id,
+    head: deal_hand(head_id, drawn[..list_size], edit rng),
+    belly: deal_hand(belly_id, drawn[list_size..2 * list_size], edit rng),
+  }
+}
+
+// The giver is whoever has waited longest to give. The guessers are whoever has played least, and
+// then has waited longest to play. Chance settles the ties, and who gets which list.
+fn pick_trio(player_ids: [Text], history: [Sight], edit rng: Rng) -> (Text, Text, Text) {
+  require player_ids.size >= min_players
+  claim player_ids.has(result.0) and player_ids.has(result.1) and player_ids.has(result.2)
+
+  var waiting: List<Text> = copy player_ids
+  rng.shuffle(edit waiting)
+  waiting.sort_by(id => history.find_last_where(past => past.giver_id == id) else -1)
+  giver_id = waiting.remove(0)
+
+  rng.shuffle(edit waiting)
+  waiting.sort_by(
+    id => (
+      history.count(past => past.has_player(id)),
+      history.find_last_where(past => past.has_player(id)) else -1,
+    )
+  )
+
+  head = rng.below(2)
+  (giver_id, waiting[head], waiting[1 - head])
+}
+
+// The twenty words that have been out of sight for longest, in a random order. A deal takes half of
+// them, so that nobody can work out a list from the pool.
+fn rested_words(pool: [Word], history: [Sight], edit rng: Rng) -> List<Word> {
+  require pool.size >= min_pool
+  claim result.size == min_pool and every word in result { pool.has(word) }
+
+  last_seen = last_reveals(history)
+  var rested: List<Word> = copy pool
+  rng.shuffle(edit rested)
+  rested.sort_by(word => last_seen.get(word) else -1)
+  rested.truncate(min_pool)
+  rng.shuffle(edit rested)
+  rested
+}
+
+// The position in `history` of the last round that revealed each word.
+fn last_reveals(history: [Sight]) -> Map<Text, Int> {
+  var positions = Map<Text, Int>()
+  for position, past in history {
+    if past.stage is not :scored { continue }
+    for word in (past.head.words else []) + (past.belly.words else []) {
+      positions[word] = position
+    }
+  }
+
+  positions
+}
+
+fn deal_hand(guesser_id: Str, listed: [Word], edit rng: Rng) -> Hand {
+  Hand { guesser_id, words: copy listed, target: listed[rng.below(listed.size)] }
+}
