@@ -11,6 +11,7 @@ test "each route keeps users apart" {
   access_test.run(play, set_up_users, [
     :shared("/_calls/account/join"),
     :shared("/_calls/reset/*"),
+    :shared_input("/_calls/players/invitation /_calls/players/join", "code"),
   ])
 }
 

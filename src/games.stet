@@ -1,12 +1,34 @@
-// Hosting a game.
-import server/backend { Tx }
-import ./state { Game, State }
+// Hosting a game, and the list of someone's games.
+import server/backend { After, Tx, User }
+import ./access
+import ./account
+import ./invite_codes
+import ./state { Game, Seat, State }
 
 pub type GameName = state.GameName
 
-// Returns the new game's id.
-export mutation host(edit db: State, edit tx: Tx, name: GameName) -> Text {
-  id = tx.new_id()
-  db.games.insert(id, Game { name, host_id: tx.user_id })
-  id
+pub data ListedGame { key id: Text, name: Text, player_names: List<Text> }
+
+export query mine(user: User, db: State) -> List<ListedGame> {
+  access.own_games(db, user).map(player => ListedGame {
+    id: player.game_id,
+    name: player.game.name,
+    player_names: access.seats(db, player).map(((id, _)) => account.name_of(db, id)),
+  })
+}
+
+// Returns the new game's id. A transaction can't draw random numbers, so the code is drawn first.
+export mutation host(_user: User, name: GameName) -> After<NewGame, Text> {
+  After(NewGame { name, code: invite_codes.random_code() })
+}
+
+data NewGame { name: GameName, code: Text }
+
+NewGame is backend.Change {
+  fn save(self, _user: User, edit db: State, edit tx: Tx) -> Text {
+    id = tx.new_id()
+    db.games.insert(id, Game { name: @name, host_id: tx.user_id, code: @code })
+    db.seats.insert((id, tx.user_id), Seat { joined: tx.now })
+    id
+  }
 }

@@ -3,6 +3,7 @@
 import server/members
 import server/saved_state
 import server/store
+import ./invite_codes
 
 // A form shows the message that follows each `where`.
 pub type UserName = Text
@@ -11,12 +12,30 @@ pub type UserName = Text
 pub type GameName = Text
   where not it.is_blank() and it.char_count() <= 40, "Name the game, in up to 40 characters."
 
-pub data Game { name: GameName, host_id: Text }
+pub data Game { name: GameName, host_id: Text, code: Text }
+
+pub data GameIndexes { code: store.Index<Text> }
+
+pub GameIndexes is store.Indexes<Text, Game> {
+  fn add_keys(edit self, _id: Text, game: Game) { @code.add_unique(invite_codes.key(game.code)) }
+}
+
+// A player's place in a game.
+pub data Seat { joined: Moment }
+
+pub data SeatIndexes { player: store.Index<Text> }
+
+pub SeatIndexes is store.Indexes<(Text, Text), Seat> {
+  fn add_keys(edit self, key: (Text, Text), _seat: Seat) { @player.add(key.1) }
+}
 
 pub type State {
   // By user id. Show these to others, and not email addresses.
   pub names: store.Table<Text, UserName> = store.Table(),
-  pub games: store.Table<Text, Game> = store.Table(),  // by id
+  // By id.
+  pub games: store.Table<Text, Game, store.InMemory, GameIndexes> = store.Table(),
+  // By game id and user id.
+  pub seats: store.Table<(Text, Text), Seat, store.InMemory, SeatIndexes> = store.Table(),
 }
 
 pub State is store.Tables
@@ -36,7 +55,7 @@ pub State is saved_state.Stored {
   // This runs after every change, and nothing is saved if a rule is broken. Each `proved require`
   // has `stet prove` show that no mutation can break that rule.
   fn rules(before: State, after: State, edit tx: saved_state.Tx) {
-    State { names, games } = after
+    State { names, games, seats } = after
     user_id = copy tx.user_id
 
     only_own_name = names.all_changes(before.names, (id, _, _) => id == user_id)
@@ -47,5 +66,12 @@ pub State is saved_state.Stored {
       and games.all_new_values(before.games, game => game.host_id, id => id == user_id)
     kept_games = tx.keeps_rule("only its host can change a game", only_own_games)
     proved require kept_games
+
+    joins_alone = seats.all_changes(before.seats, (key, old_seat, _) => {
+      old_seat is not none or key.1 == user_id
+    })
+
+    kept_joining = tx.keeps_rule("nobody is put in a game by someone else", joins_alone)
+    proved require kept_joining
   }
 }

@@ -1,14 +1,17 @@
 // These tests break each rule in `State.rules` on purpose. The mutations never do, so nothing else
 // would notice if a rule were weakened or removed.
 
-// Ann hosts the game "g".
+// Ann hosts the game "g", and Bo, Cy and Di have joined it.
 fn sample_state() -> State {
   var sample = State {}
   sample.games.insert("g", game_of("ann"))
+  for id in ["ann", "bo", "cy", "di"] { sample.seats.insert(("g", id), seat) }
   sample
 }
 
-fn game_of(host_id: Str) -> Game { Game { name: "Friday", host_id } }
+const seat = Seat { joined: Moment.epoch() }
+
+fn game_of(host_id: Str) -> Game { Game { name: "Friday", host_id, code: host_id } }
 
 // Returns whether the rules let `user_id` make this edit.
 fn is_allowed(user_id: Str, before: State = sample_state(), make_edit: fn(edit State)) -> Bool {
@@ -25,7 +28,12 @@ test "only you can change your name" {
 
 test "only its host can change a game" {
   expect is_allowed("bo", db => db.games.put("new", game_of("bo")))
-  expect not is_allowed("bo", db => db.games.put("new", game_of("ann")))
+  expect not is_allowed("bo", db => db.games.put("new", game_of("cy")))
   expect not is_allowed("bo", db => db.games.put("g", game_of("bo")))
   expect not is_allowed("bo", db => db.games.remove("g"))
+}
+
+test "nobody is put in a game by someone else" {
+  expect is_allowed("ed", db => db.seats.put(("g", "ed"), seat))
+  expect not is_allowed(each("ann", "bo"), db => db.seats.put(("g", "ed"), seat))
 }

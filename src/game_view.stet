@@ -1,0 +1,38 @@
+// All that one player may see of a game. It's a single query, so that a screen's parts always
+// agree.
+import server/backend { User }
+import ./access
+import ./account
+import ./state { State }
+
+pub data SeatView { key id: Text, name: Text, is_host: Bool, is_you: Bool }
+
+pub data GameView {
+  id: Text,
+  name: Text,
+  code: Text,
+  host_name: Text,
+  is_host: Bool,
+  seats: List<SeatView>,
+}
+
+export query show(user: User, db: State, id: Text) -> GameView {
+  player = access.viewer(db, user, id)
+  GameView {
+    id,
+    name: player.game.name,
+    code: player.game.code,
+    host_name: account.name_of(db, player.game.host_id),
+    is_host: player.is_host(),
+    seats: seat_views(db, player),
+  }
+}
+
+fn seat_views(db: State, player: access.Player) -> List<SeatView> {
+  access.seats(db, player).map(((id, _)) => SeatView {
+    id,
+    name: account.name_of(db, id),
+    is_host: id == player.game.host_id,
+    is_you: id == player.id,
+  })
+}
