@@ -1,11 +1,53 @@
 @import "stet/look";
 
-/* The build works out the page's colors from this one. `stet doc PAGE-PARTS.look` has the other settings, and the classes. */
-@palette { color: #0f766e }
+@palette { color: #6d3bb8; gray: warm }
+
+/* The head list is always orange and the belly list teal. Purple is for what serves them both. */
+:root {
+  --radius: 14px;
+  --font-size: 16px;
+  --spacing: 4.75px;
+  --font-heading: ui-rounded, "SF Pro Rounded", "Nunito", "Arial Rounded MT Bold", var(--font-sans);
+  --head: #ff9257;
+  --head-soft: light-dark(#ffeee2, #38241a);
+  --head-ink: light-dark(#9c3a06, #ffb68d);
+  --belly: #2cc0b3;
+  --belly-soft: light-dark(#dff6f3, #14302e);
+  --belly-ink: light-dark(#06625b, #7fe0d7);
+  --on-side: #241409;
+  --limb: light-dark(#43266f, #b9a0ec);
+  --paper: light-dark(#fffaf2, #171412);
+}
+
+body { background: var(--paper) }
+h1, h2, h3 { font-weight: 800; overflow-wrap: anywhere }
+.card { background: var(--card) }
+.shell > header { background: var(--paper) }
+.shell main.flow:has(> .reading) { max-width: 44rem }
+
+/* A small heading over a larger one. */
+.eyebrow {
+  color: var(--muted-foreground);
+  font-size: 0.8rem;
+  font-weight: 700;
+  letter-spacing: 0.08em;
+  text-transform: uppercase;
+}
+
+/* A card with one thing to say, in its middle. */
+.centered { align-items: center; justify-items: center; padding-block: 2rem; text-align: center }
+.mascot { width: 9rem; height: 9rem }
+
+/* A main column, and a narrower one that goes under it on a phone. */
+.with-aside { display: grid; gap: 1.5rem; grid-template-columns: minmax(0, 1fr); align-items: start }
+
+@media (width >= 60rem) {
+  .with-aside { grid-template-columns: minmax(0, 1fr) 19rem }
+}
 
 .sign-in { width: 100%; max-width: 24rem; margin-inline: auto }
 .signed-out { visibility: hidden }
 .sign-in-again { width: 26rem; border: 0; background: none; box-shadow: none }
 .sign-in-again[open] { display: grid; gap: 1rem }
 .sign-in-again > .row { order: -1 }
-.sign-in-again::backdrop { background: var(--background) }
+.sign-in-again::backdrop { background: var(--paper) }

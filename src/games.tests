@@ -1,4 +1,6 @@
-import server/scenarios { anonymous }
+import test_tabs { css, open_tab }
+import server/scenarios { anonymous, becomes_true }
+import ./account { join_by_form, joined }
 import ./helpers { gather }
 import ./main { play }
 
@@ -12,5 +14,37 @@ test "anyone with an account can host a game, and their newest is listed first" 
     expect listed.map(game => game.name) == ["Saturday", "Friday night"]
     expect listed[0].player_names == ["Bo"] and listed[1].player_names == ["Ann", "Bo"]
     expect anonymous().send(Server.games.host("Friday")) fails e and e.kind is :signed_out
+  })
+}
+
+test "a host starts a game, and a new friend joins by its link" with test_tabs {
+  play(() => {
+    ann = joined("Ann").open_tab("/")
+    ann.type("Name of the game", "Friday night")
+    ann.click("Start hosting")
+    ann.click("Copy the link")
+    (_, code) = (ann.copied() else "").cut_text("/join/")
+    expect code == ann.texts(css(".code"))[0]
+
+    bo = open_tab("/join/{code else ""}", browser: "phone")
+    join_by_form(bo, "Bo")
+    expect bo.is_visible("Ann invites you to") and bo.is_visible("1 player so far")
+    bo.click("Join the game")
+    expect bo.address() == ann.address() and bo.is_visible("Hosted by Ann")
+    expect becomes_true(2s, () => ann.count(css(".roster li")) == 2)
+  })
+}
+
+test "a mistyped code is explained, and the right one leads to the game" with test_tabs {
+  play(() => {
+    (party, tab) = (gather(["Ann"]), joined("Bo").open_tab("/"))
+    tab.type("Invitation code", "AAAA-AAAA")
+    tab.click("Join")
+    expect tab.is_visible("No game has that code. Check it, or ask the host for a new one.")
+    tab.type("Invitation code", party.code)
+    tab.click("Join")
+    expect tab.address() == "/games/{party.id}"
+    tab.click("Pat and Rub")
+    expect tab.texts(css(".games h2")) == ["Friday night"] and tab.is_visible("Ann and Bo")
   })
 }

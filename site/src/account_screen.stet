@@ -1,16 +1,12 @@
 // A user's own account.
 import ../../src/account
-import ./layout { Field, Layout }
+import ./layout { Field, Shell }
 
-view AccountScreen() at "/account" in Layout {
-  live name = await Server.account.my_name()
+view AccountScreen() at "/account" in Shell {
   var is_changed = false
 
   <title>"Your account"</title>
-  <nav class="row">
-    <a href="/">"Back"</a>
-  </nav>
-  <h1>"{@name}'s account"</h1>
+  <h1 class="reading">"Your account"</h1>
   <form
     class="card"
     on.submit={

@@ -2,9 +2,11 @@
 // import that file here.
 import calls { CallError }
 import site
-import ./layout { Layout }
+import ./layout { FormLayout }
 import ./account_screen
 import ./home_screen
+import ./join_screen
+import ./play_screen
 import ./reset_screens
 import ./sign_in { SignInForm }
 
@@ -13,7 +15,7 @@ const config = site.Config {}
 
 // This takes a screen's place if there's no such address, or if a query that the screen awaits is
 // refused.
-view ErrorPage(error: CallError) at else in Layout {
+view ErrorPage(error: CallError) at else in FormLayout {
   // If a session has just ended, the layout is already offering a sign-in.
   if error.kind is :signed_out and not Server.session_ended {
     <SignInForm/>

@@ -1,17 +1,86 @@
-// The first screen, where someone hosts a game.
-import ../../src/account
-import ../../src/games
-import ./layout { Field, Layout }
+// The first screen has someone's games, and the ways into a new one.
+import icons { Icon }
+import locale
+import router
+import ../../src/games { ListedGame }
+import ../../src/players
+import ./layout { Field, Shell }
+import ./mascot { Mascot }
 
-view HomeScreen() at "/" in Layout {
-  live name = await Server.account.my_name()
+view HomeScreen() at "/" in Shell {
+  live my_games = await Server.games.mine()
 
-  <header>
-    <h1>"Hello, {@name}"</h1>
-    <button on.click={Server.sign_out("/")}>"Sign out"</button>
-  </header>
-  <form on.submit={_ = await Server.games.host(form)}>
-    <Field label="Name of the game" name="name" required/>
-    <button class="primary">"Host a game"</button>
+  <title>"Your games · Pat and Rub"</title>
+  <h1>"Your games"</h1>
+  <div class="with-aside">
+    if @my_games.is_empty() {
+      <div class="card stack centered">
+        <Mascot class="mascot" is_moving/>
+        <h2>"One word, two friends, two different answers"</h2>
+        <p class="muted">"Host a game for three or more, or join one with a friend's code."</p>
+      </div>
+    } else {
+      <ul class="games">
+        for game in @my_games { <GameCard game={game}/> }
+      </ul>
+    }
+    <aside class="stack">
+      <HostForm/>
+      <CodeForm/>
+    </aside>
+  </div>
+}
+
+view GameCard(game: ListedGame) {
+  <li>
+    <a class="card" href="/games/{game.id}">
+      <div>
+        <h2>{game.name}</h2>
+        <p class="muted">{locale.list(game.player_names)}</p>
+      </div>
+      <Icon name={icons.chevron_right}/>
+    </a>
+  </li>
+}
+
+view HostForm() {
+  <form
+    class="card"
+    on.submit={
+      id = await Server.games.host(form)
+      router.push("/games/{id}")
+    }
+  >
+    <h2>"Host a game"</h2>
+    <Field
+      label="Name of the game"
+      name="name"
+      placeholder="Friday night"
+      autocomplete="off"
+      required
+    />
+    <button class="primary">"Start hosting"</button>
+  </form>
+}
+
+view CodeForm() {
+  <form
+    class="card"
+    on.submit={
+      id = await Server.players.join(form)
+      router.push("/games/{id}")
+    }
+  >
+    <h2>"Join a game"</h2>
+    <Field
+      label="Invitation code"
+      name="code"
+      placeholder="K7QM-2X9D"
+      autocomplete="off"
+      autocapitalize="characters"
+      spellcheck="false"
+      required
+    />
+    <button>"Join"</button>
   </form>
 }

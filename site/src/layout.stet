@@ -1,4 +1,9 @@
 // What the screens share.
+import avatar { Avatar }
+import widgets/dialog
+import widgets/toasts
+import ../../src/account
+import ./mascot { Mascot }
 import ./sign_in { SignInAgain }
 
 // Goes around every screen.
@@ -6,14 +11,38 @@ pub view Layout(children: view()) {
   <title>"Pat and Rub"</title>
   if Server.session_ended { <SignInAgain/> }
 
-  // Put any header in here too. An invisible screen keeps its typing and its scroll position.
-  <div class.signed-out={Server.session_ended}>
-    <main class="flow narrow">children()</main>
-  </div>
+  // An invisible screen keeps its typing and its scroll position.
+  <div class.signed-out={Server.session_ended}>children()</div>
+  <dialog.ConfirmDialog/>
+  <toasts.ToastList/>
 
   // The last title wins, and the screen's may be private.
   if Server.session_ended { <title>"Sign in again"</title> }
 }
+
+// Goes around the screens that need an account.
+pub view Shell(children: view()) in Layout {
+  live name = await Server.account.my_name()
+
+  task live { await Server.follow_changes() }
+
+  <div class="shell">
+    <header>
+      <a class="brand" href="/"><Mascot width="36" height="36"/>"Pat and Rub"</a>
+      <div class="row end">
+        <a class="button ghost" href="/account" aria-label="Your account">
+          <Avatar name={@name}/>
+          <span class="wide-only">{@name}</span>
+        </a>
+        <button class="ghost" on.click={Server.sign_out("/")}>"Sign out"</button>
+      </div>
+    </header>
+    <main class="flow">children()</main>
+  </div>
+}
+
+// Goes around a short form that needs no account.
+pub view FormLayout(children: view()) in Layout { <main class="flow narrow">children()</main> }
 
 // An input and its label. If what's typed is refused, Stet puts the reason after the label, inside
 // the div.
