@@ -14,6 +14,7 @@ pub data GameView {
   host_name: Text,
   is_host: Bool,
   seats: List<SeatView>,
+  pool_size: Int,
 }
 
 export query show(user: User, db: State, id: Text) -> GameView {
@@ -25,6 +26,7 @@ export query show(user: User, db: State, id: Text) -> GameView {
     host_name: account.name_of(db, player.game.host_id),
     is_host: player.is_host(),
     seats: seat_views(db, player),
+    pool_size: access.pool_size(db, player),
   }
 }
 

@@ -6,6 +6,7 @@ import ./account_mail
 import ./game_view
 import ./games
 import ./players
+import ./pool
 import ./reset
 import ./state { database }
 
@@ -22,6 +23,7 @@ pub fn add(edit router: backend.Router) {
   game_view.add_routes(edit router)
   games.add_routes(edit router)
   players.add_routes(edit router)
+  pool.add_routes(edit router)
   reset.add_routes(edit router)
   backend.add_sign_out(edit router, database)
   router.background(() => account_mail.send_links(database))

@@ -4,6 +4,7 @@ import server/members
 import server/saved_state
 import server/store
 import ./invite_codes
+import ./words { Word }
 
 // A form shows the message that follows each `where`.
 pub type UserName = Text
@@ -29,6 +30,9 @@ pub SeatIndexes is store.Indexes<(Text, Text), Seat> {
   fn add_keys(edit self, key: (Text, Text), _seat: Seat) { @player.add(key.1) }
 }
 
+// The words that a game's lists are drawn from, oldest first.
+pub data Pool { words: List<Word> = [] }
+
 pub type State {
   // By user id. Show these to others, and not email addresses.
   pub names: store.Table<Text, UserName> = store.Table(),
@@ -36,6 +40,8 @@ pub type State {
   pub games: store.Table<Text, Game, store.InMemory, GameIndexes> = store.Table(),
   // By game id and user id.
   pub seats: store.Table<(Text, Text), Seat, store.InMemory, SeatIndexes> = store.Table(),
+  // By game id.
+  pub pools: store.Table<Text, Pool> = store.Table(),
 }
 
 pub State is store.Tables
@@ -55,7 +61,7 @@ pub State is saved_state.Stored {
   // This runs after every change, and nothing is saved if a rule is broken. Each `proved require`
   // has `stet prove` show that no mutation can break that rule.
   fn rules(before: State, after: State, edit tx: saved_state.Tx) {
-    State { names, games, seats } = after
+    State { names, games, seats, pools } = after
     user_id = copy tx.user_id
 
     only_own_name = names.all_changes(before.names, (id, _, _) => id == user_id)
@@ -73,5 +79,16 @@ pub State is saved_state.Stored {
 
     kept_joining = tx.keeps_rule("nobody is put in a game by someone else", joins_alone)
     proved require kept_joining
+
+    only_own_pool = pools.all_changes(before.pools, (game_id, _, _) => {
+      before.is_host(game_id, user_id) or after.is_host(game_id, user_id)
+    })
+
+    kept_pools = tx.keeps_rule("only the host changes the pool", only_own_pool)
+    proved require kept_pools
   }
+}
+
+fn State.is_host(self, game_id: Str, user_id: Str) -> Bool {
+  @games.get(game_id)?.host_id == user_id
 }

@@ -37,3 +37,8 @@ test "nobody is put in a game by someone else" {
   expect is_allowed("ed", db => db.seats.put(("g", "ed"), seat))
   expect not is_allowed(each("ann", "bo"), db => db.seats.put(("g", "ed"), seat))
 }
+
+test "only the host changes the pool" {
+  expect is_allowed("ann", db => db.pools.put("g", Pool { words: ["owl"] }))
+  expect not is_allowed(each("bo", "ed"), db => db.pools.put("g", Pool { words: ["owl"] }))
+}

@@ -9,6 +9,7 @@ import ./join_screen
 import ./play_screen
 import ./reset_screens
 import ./sign_in { SignInForm }
+import ./words_screen
 
 // The page's settings, which an ordinary app leaves as they are.
 const config = site.Config {}

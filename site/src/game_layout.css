@@ -1,0 +1,17 @@
+nav { display: flex; gap: 0.25rem; overflow-x: auto }
+
+nav a {
+  padding: 0.45rem 0.9rem;
+  border-radius: 2rem;
+  color: var(--muted-foreground);
+  font-weight: 600;
+  text-decoration: none;
+}
+
+nav a:hover { color: var(--foreground) }
+nav a[aria-current] { background: var(--selected); color: var(--primary-text) }
+
+@media (width < 30rem) {
+  nav { flex: 1 0 100%; gap: 0; justify-content: space-between }
+  nav a { padding-inline: 0.6rem; font-size: 0.9rem }
+}

@@ -1,0 +1,97 @@
+// Where the host fills the pool.
+import icons { Icon }
+import widgets/toasts
+import ../../share/limits { min_pool }
+import ../../src/pool { Added }
+import ../../src/word_packs { Pack }
+import ./game_layout { GameLayout }
+
+view WordsScreen(id: Text) at "/games/{id}/words" in GameLayout {
+  live listed = await Server.pool.list(id)
+
+  <div class="with-aside">
+    <div class="stack">
+      <AddWordsForm id={id}/>
+      <PoolCard id={id} listed={@listed}/>
+    </div>
+    <aside class="card stack">
+      <h2>"Short of ideas?"</h2>
+      <p class="muted">"Each pack adds 40 words. They mix well with your own."</p>
+      for pack in Pack.all key pack {
+        <button on.click={announce(await Server.pool.add_pack(id, pack))}>
+          <Icon name={icons.plus}/>
+          {pack_title(pack)}
+        </button>
+      }
+    </aside>
+  </div>
+}
+
+table pack_title(pack: Pack) -> Str {
+  :everyday  => "Everyday things"
+  :kitchen   => "In the kitchen"
+  :outdoors  => "The great outdoors"
+  :adventure => "Tall tales"
+}
+
+view AddWordsForm(id: Str) {
+  <form
+    class="card"
+    key={id}
+    on.submit={
+      announce(await Server.pool.add(id, form))
+      form.reset()
+    }
+  >
+    <label>
+      "Words to add"
+      <textarea
+        name="typed"
+        rows="3"
+        placeholder="lighthouse, karaoke, grandma"
+        required
+      ></textarea>
+    </label>
+    <p class="muted">"Put spaces, commas or new lines between them. In-jokes make good rounds."</p>
+    <button class="primary">"Add to the pool"</button>
+  </form>
+}
+
+view PoolCard(id: Str, listed: [Text]) {
+  <section class="card stack">
+    <div class="row">
+      <h2>"{listed.size.with_noun("word", "words")} in the pool"</h2>
+      if listed.size < min_pool {
+        <span class="badge warning end">"Add {min_pool - listed.size} more to play"</span>
+      } else {
+        <a class="end" href="/games/{id}">"Back to the game"</a>
+      }
+    </div>
+    <p class="muted">
+      "Only you can see these. The more there are, the less often they come back."
+    </p>
+    <ul class="pool" tabindex="-1">
+      for word in listed {
+        <li>
+          <span>{word}</span>
+          <button
+            class="ghost icon small"
+            aria-label="Remove {word}"
+            on.click={await Server.pool.remove(id, word)}
+          >
+            <Icon name={icons.x}/>
+          </button>
+        </li>
+      }
+    </ul>
+  </section>
+}
+
+fn announce(added: Added) {
+  var text = "Added {added.new_count.with_noun("word", "words")}."
+  if added.repeat_count > 0 {
+    text.add(" Left out {added.repeat_count.with_noun("repeat", "repeats")}.")
+  }
+
+  toasts.show(text, kind: :success)
+}

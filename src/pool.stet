@@ -1,0 +1,65 @@
+// The host's pool of words. Changing it never touches a round that has been dealt.
+import calls
+import server/backend { Tx, User }
+import ../share/limits { max_pool }
+import ./access { Host }
+import ./state { Pool, State }
+import ./word_packs { Pack }
+import ./words { Word }
+
+// How many words were new, and how many the pool had already.
+pub data Added { new_count: Int, repeat_count: Int }
+
+// The newest words come first.
+export query list(user: User, db: State, id: Text) -> List<Text> {
+  host = access.viewer(db, user, id).as_host()
+  access.pool(db, host).words.reversed().map(word => Text(word))
+}
+
+export mutation add(edit db: State, edit tx: Tx, id: Text, typed: Text) -> Added {
+  host = access.actor(db, tx, id).as_host()
+  add_words(edit db, host, typed)
+}
+
+export mutation add_pack(edit db: State, edit tx: Tx, id: Text, pack: Pack) -> Added {
+  host = access.actor(db, tx, id).as_host()
+  add_words(edit db, host, pack.words())
+}
+
+export mutation remove(edit db: State, edit tx: Tx, id: Text, word: Text) {
+  host = access.actor(db, tx, id).as_host()
+  kept = access.pool(db, host).words.filter(other => other != word)
+  db.pools.put(id, Pool { words: kept })
+}
+
+fn add_words(edit db: State, host: Host, typed: Str) -> Added {
+  (before, offered) = (access.pool(db, host), read_words(typed))
+  after = with_words(before, offered)
+  db.pools.put(host.game_id, after)
+  new_count = after.words.size - before.words.size
+  Added { new_count, repeat_count: offered.size - new_count }
+}
+
+fn read_words(typed: Str) -> List<Word> {
+  pieces = words.split(typed)
+  if pieces.is_empty() { fail calls.invalid("Enter at least one word.") }
+  pieces.map(piece => Word.of(piece) else fail not_a_word(piece))
+}
+
+fn not_a_word(piece: Str) -> calls.CallError {
+  shown = piece.first_bytes(60)
+  calls.invalid("“{shown}” isn't a word of up to {words.max_length} letters, so nothing was added.")
+}
+
+fn with_words(pool: Pool, offered: [Word]) -> Pool {
+  var listed = copy pool.words, keys = Set.of(pool.words.map(word => words.key(word)))
+  for word in offered {
+    if keys.add(words.key(word)) { listed.push(word) }
+  }
+
+  if listed.size > max_pool {
+    fail calls.invalid("That would make {listed.size} words, and a pool holds {max_pool}.")
+  }
+
+  Pool { words: listed }
+}
