@@ -2,8 +2,12 @@
 // test the user themselves.
 import calls
 import server/backend { Tx, User }
+import server/private_rows { Private }
 import ./invite_codes
+import ./round { Clue, Round }
+import ./sight { Sight }
 import ./state { Game, Pool, Seat, State }
+import ./words { Word }
 
 // Someone who has a seat in a game. Only this module can make one, so an export can't skip the
 // test.
@@ -50,10 +54,57 @@ pub fn seats(db: State, player: Player) -> List<(Text, Seat)> {
   rows.map((((_, id), seat)) => (id, seat)).sorted_by(((_, seat)) => seat.joined)
 }
 
+// The players that a round can be dealt to.
+pub fn ready_ids(db: State, player: Player) -> List<Text> {
+  claim every id in result { db.seats.row((player.game_id, id)) is not none }
+
+  ids = seats(db, player).map(((id, _)) => id)
+  ids.filter(id => db.seats.has((player.game_id, id)))
+}
+
 // ## The pool
 
 pub fn pool(db: State, host: Host) -> Pool { db.pools.get(host.game_id) else Pool {} }
 
 pub fn pool_size(db: State, player: Player) -> Int {
   db.pools.get(player.game_id)?.words.size else 0
+}
+
+// Any player may deal, but isn't shown these.
+pub fn words_to_deal(db: State, player: Player) -> List<Word> {
+  db.pools.get(player.game_id)?.words else []
+}
+
+// ## Rounds
+// Only `sight` and `make_move` can look inside a saved round, as main.stet claims.
+
+pub fn round_count(db: State, player: Player) -> Int { db.rounds.count_under(player.game_id) }
+
+// What the player may see of each round, oldest first.
+pub fn sights(db: State, player: Player) -> List<Sight> {
+  List.filled_by(round_count(db, player), index => sight(db, player, index + 1))
+}
+
+pub fn sight(db: State, player: Player, number: Int) -> Sight {
+  Sight(opened(db, player, number), player.id)
+}
+
+pub type Move = give_clue(Clue) | lock(List<Text>) | call_off
+
+pub fn make_move(edit db: State, player: Player, number: Int, move: Move) {
+  current = opened(db, player, number)
+  next = match move {
+    :give_clue(clue) => current.with_clue(player.id, clue)
+    :lock(ranking) => current.with_ranking(player.id, ranking)
+    :call_off if player.is_host() or current.has_player(player.id) => current.called_off()
+    :call_off => fail calls.forbidden("Only the host or one of its trio can call a round off.")
+  }
+
+  db.rounds.put((player.game_id, number), Private(player.game_id, next))
+}
+
+fn opened(db: State, player: Player, number: Int) -> Round {
+  stored = db.rounds.get((player.game_id, number))
+    else fail calls.not_found("That round hasn't been dealt.")
+  stored.read(private_rows.read_as(player.game_id)) else panic("a round's owner is its game")
 }

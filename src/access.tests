@@ -1,7 +1,9 @@
 import server/access_test { Customer }
 import server/scenarios
 import ./account { joined }
+import ./helpers { started }
 import ./main { play }
+import ./rounds
 
 with scenarios
 
@@ -17,7 +19,13 @@ test "each route keeps users apart" {
 
 // This is called for each of two users, on one server.
 fn set_up_users(name: Str) -> Customer {
-  (user, signed_out) = (joined(name), joined("old-{name}"))
+  party = started([name, "second-{name}", "third-{name}"])
+  party.play_out(1, 2, clue: name)
+  party.deal()
+  party.host().send(Server.rounds.call_off(party.id, 2))
+  party.deal()
+
+  signed_out = joined("old-{name}")
   expect signed_out.post("/_calls/sign_out", "").status() == 204
-  Customer { people: [user], refused: [(signed_out, "/_calls/account/my_name")] }
+  Customer { people: party.clients, refused: [(signed_out, "/_calls/account/my_name")] }
 }

@@ -3,6 +3,8 @@
 import server/backend { User }
 import ./access
 import ./account
+import ./rounds
+import ./sight { Sight }
 import ./state { State }
 
 pub data SeatView { key id: Text, name: Text, is_host: Bool, is_you: Bool }
@@ -15,6 +17,8 @@ pub data GameView {
   is_host: Bool,
   seats: List<SeatView>,
   pool_size: Int,
+  rounds: List<Sight>,  // oldest first
+  deal_refusal: Text?,
 }
 
 export query show(user: User, db: State, id: Text) -> GameView {
@@ -27,6 +31,8 @@ export query show(user: User, db: State, id: Text) -> GameView {
     is_host: player.is_host(),
     seats: seat_views(db, player),
     pool_size: access.pool_size(db, player),
+    rounds: access.sights(db, player),
+    deal_refusal: rounds.deal_refusal(db, player),
   }
 }
 

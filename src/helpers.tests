@@ -4,6 +4,9 @@ import ./account { joined }
 import ./game_view { GameView }
 import ./games
 import ./players
+import ./pool
+import ./rounds { Explanation }
+import ./sight { Role, Sight }
 
 // A game, and a client for each of its players. The first is the host.
 pub data Party { id: Text, code: Text, names: List<Text>, clients: List<TestClient> }
@@ -25,4 +28,60 @@ pub fn Party.client(self, name: Str) -> TestClient {
 
 pub fn Party.seen_by(self, client: TestClient) -> GameView {
   client.send(Server.game_view.show(@id))
+}
+
+// The same, with a full pool and the first round dealt.
+pub fn started(names: List<Text> = ["Ann", "Bo", "Cy", "Di"]) -> Party {
+  party = gather(names)
+  _ = party.host().send(Server.pool.add_pack(party.id, :outdoors))
+  party.deal()
+  party
+}
+
+pub fn Party.number(self) -> Int { @seen_by(@host()).rounds.size }
+
+pub fn Party.deal(self) { @host().send(Server.rounds.deal(@id, @number() + 1)) }
+
+// What this player sees of the latest round.
+pub fn Party.sight(self, client: TestClient) -> Sight {
+  @seen_by(client).rounds.last() else panic("no round has been dealt")
+}
+
+// The first player who has this role in the latest round. It asks everyone, since the access test
+// needs the same requests whatever was dealt.
+pub fn Party.name_of(self, role: Role) -> Text {
+  roles = @clients.map(client => @sight(client).role)
+  @names[roles.find(role) else panic("nobody has that role")]
+}
+
+pub fn Party.who_is(self, role: Role) -> TestClient { @client(@name_of(role)) }
+
+// One of the latest round's lists, as its giver sees it.
+pub data Answer { words: List<Text>, target: Text }
+
+pub fn Party.answer(self, side: Role) -> Answer {
+  seen = @sight(@who_is(:giver))
+  hand = if side is :head { seen.head } else { seen.belly }
+  Answer { words: hand.words else [], target: hand.target else "" }
+}
+
+pub fn Answer.with_target_at(self, rank: Int) -> List<Text> {
+  var order = @words.filter(word => word != @target)
+  order.insert(rank - 1, @target)
+  order
+}
+
+pub fn Party.give_clue(self, word: Str = "hint", explanation: Explanation = "") {
+  @who_is(:giver).send(Server.rounds.give_clue(@id, @number(), word, explanation))
+}
+
+pub fn Party.lock(self, side: Role, rank: Int) {
+  @who_is(side).send(Server.rounds.lock(@id, @number(), @answer(side).with_target_at(rank)))
+}
+
+// Plays the latest round to its end, with the targets at these ranks.
+pub fn Party.play_out(self, head_rank: Int, belly_rank: Int, clue: Str = "hint") {
+  @give_clue(clue)
+  @lock(:head, head_rank)
+  @lock(:belly, belly_rank)
 }

@@ -1,9 +1,13 @@
 // What the server saves. Rows are held in memory, and each change is synced to a log on disk before
-// the reply is sent.
+// the reply is sent. rules.stet has the rules that each change has to follow.
+part rules
+
 import server/members
+import server/private_rows { Private }
 import server/saved_state
 import server/store
 import ./invite_codes
+import ./round { Hand, Round }
 import ./words { Word }
 
 // A form shows the message that follows each `where`.
@@ -42,6 +46,8 @@ pub type State {
   pub seats: store.Table<(Text, Text), Seat, store.InMemory, SeatIndexes> = store.Table(),
   // By game id.
   pub pools: store.Table<Text, Pool> = store.Table(),
+  // By game id and number, counting from 1. Each row's owner is its game.
+  pub rounds: store.Table<(Text, Int), Private<Round>> = store.Table(),
 }
 
 pub State is store.Tables
@@ -52,43 +58,4 @@ pub const database = saved_state.Database<State>.new()
 // confirmed, since nothing here goes by it but the link for a forgotten password.
 pub const store_options: saved_state.Options = saved_state.Options {
   members: members.Options { token_transport: :cookie, names: :emails },
-}
-
-pub State is saved_state.Stored {
-  keeps_members = true
-  keeps_jobs = true
-
-  // This runs after every change, and nothing is saved if a rule is broken. Each `proved require`
-  // has `stet prove` show that no mutation can break that rule.
-  fn rules(before: State, after: State, edit tx: saved_state.Tx) {
-    State { names, games, seats, pools } = after
-    user_id = copy tx.user_id
-
-    only_own_name = names.all_changes(before.names, (id, _, _) => id == user_id)
-    kept_names = tx.keeps_rule("only you can change your name", only_own_name)
-    proved require kept_names
-
-    only_own_games = games.all_old_rows(before.games, game => game.host_id == user_id)
-      and games.all_new_values(before.games, game => game.host_id, id => id == user_id)
-    kept_games = tx.keeps_rule("only its host can change a game", only_own_games)
-    proved require kept_games
-
-    joins_alone = seats.all_changes(before.seats, (key, old_seat, _) => {
-      old_seat is not none or key.1 == user_id
-    })
-
-    kept_joining = tx.keeps_rule("nobody is put in a game by someone else", joins_alone)
-    proved require kept_joining
-
-    only_own_pool = pools.all_changes(before.pools, (game_id, _, _) => {
-      before.is_host(game_id, user_id) or after.is_host(game_id, user_id)
-    })
-
-    kept_pools = tx.keeps_rule("only the host changes the pool", only_own_pool)
-    proved require kept_pools
-  }
-}
-
-fn State.is_host(self, game_id: Str, user_id: Str) -> Bool {
-  @games.get(game_id)?.host_id == user_id
 }

@@ -1,11 +1,13 @@
 // These tests break each rule in `State.rules` on purpose. The mutations never do, so nothing else
 // would notice if a rule were weakened or removed.
+import ./round { Clue, clued, dealt, half_locked, scored }
 
 // Ann hosts the game "g", and Bo, Cy and Di have joined it.
 fn sample_state() -> State {
   var sample = State {}
   sample.games.insert("g", game_of("ann"))
   for id in ["ann", "bo", "cy", "di"] { sample.seats.insert(("g", id), seat) }
+  sample.pools.insert("g", Pool { words: dealt().head.words + dealt().belly.words })
   sample
 }
 
@@ -41,4 +43,78 @@ test "nobody is put in a game by someone else" {
 test "only the host changes the pool" {
   expect is_allowed("ann", db => db.pools.put("g", Pool { words: ["owl"] }))
   expect not is_allowed(each("bo", "ed"), db => db.pools.put("g", Pool { words: ["owl"] }))
+}
+
+// ## Rounds
+// In each of these Ann gives the clue, Bo has the head list, and Cy has the belly list.
+
+fn with_round(first: Round) -> State {
+  var sample = sample_state()
+  sample.rounds.insert(("g", 1), Private("g", first))
+  sample
+}
+
+fn may_deal(before: State, number: Int, next: Round) -> Bool {
+  is_allowed("ann", before, db => db.rounds.insert(("g", number), Private("g", next)))
+}
+
+fn may_change(user_id: Str, was: Round, now: Round) -> Bool {
+  is_allowed(user_id, with_round(was), db => db.rounds.put(("g", 1), Private("g", now)))
+}
+
+test "a round is only removed with its game" {
+  expect not is_allowed("ann", with_round(scored(5, 5)), db => db.rounds.remove(("g", 1)))
+}
+
+test "a round is dealt to the game's players, from its pool" {
+  expect may_deal(sample_state(), 1, dealt())
+  expect not may_deal(sample_state(), 1, each(clued(), Round { ..dealt(), giver_id: "ed" }))
+
+  var short = sample_state()
+  gone = each("kite", "piano")
+  _ = short.pools.update("g", pool => pool.words.retain(word => word != gone))
+  expect not may_deal(short, 1, dealt())
+}
+
+test "a round is only dealt once the one before it is over" {
+  expect may_deal(with_round(each(scored(1, 1), dealt().called_off())), 2, dealt())
+  expect not may_deal(with_round(half_locked(1)), 2, dealt())
+  expect not may_deal(with_round(scored(1, 1)), 3, dealt())
+}
+
+test "a round's trio, lists and targets never change" {
+  changed = each(
+    Round { ..dealt(), giver_id: "di" },
+    Round { ..dealt(), head: Hand { ..dealt().head, target: "owl" } },
+    Round { ..dealt(), belly: Hand { ..dealt().belly, guesser_id: "di" } },
+    Round { ..dealt(), belly: Hand { ..dealt().belly, words: dealt().belly.words.reversed() } },
+  )
+  expect not may_change("ann", dealt(), changed)
+}
+
+test "only the giver gives the clue, and only once" {
+  expect may_change("ann", dealt(), clued())
+  expect not may_change("bo", dealt(), clued())
+  expect not may_change("ann", clued(), Round { ..dealt(), clue: Clue { word: "holes" } })
+}
+
+test "a clue matches no listed word" {
+  word: words.SingleWord = each("MOON", "cafe")
+  expect not may_change("ann", dealt(), Round { ..dealt(), clue: Clue { word } })
+}
+
+test "only its guesser locks a ranking, and only once" {
+  expect may_change("bo", clued(), half_locked(5))
+  expect not may_change(each("ann", "cy"), clued(), half_locked(5))
+  expect not may_change("bo", half_locked(5), each(half_locked(1), clued(), scored(5, 1)))
+}
+
+test "only the host or its trio calls a round off" {
+  without_host = Round { ..dealt(), giver_id: "di" }
+  expect may_change(each("ann", "bo", "di"), without_host, without_host.called_off())
+  expect not may_change("di", dealt(), dealt().called_off())
+}
+
+test "a round that's over never changes" {
+  expect not may_change("ann", dealt().called_off(), each(dealt(), clued().called_off()))
 }

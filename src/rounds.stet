@@ -1,0 +1,85 @@
+// Dealing a round, and the moves in it. Each call names its round by number, so one from a screen
+// that's behind can't land in a later round.
+import calls
+import random
+import unicode
+import server/backend { After, Tx, User }
+import server/private_rows { Private }
+import ../share/limits { max_rounds, min_players, min_pool }
+import ./access { Player }
+import ./dealer
+import ./round { Clue }
+import ./state { State }
+import ./words { SingleWord }
+
+pub type Explanation = round.Explanation
+
+// Each deal has a seed of its own, which isn't saved, so one round says nothing about the next.
+export mutation deal(_user: User, id: Text, number: Int) -> After<Deal, ()> {
+  After(Deal { game_id: id, number, seed: Random.bytes(8).load_le64(0) })
+}
+
+data Deal { game_id: Text, number: Int, seed: u64 }
+
+Deal is backend.Change {
+  fn save(self, _user: User, edit db: State, edit tx: Tx) {
+    player = access.actor(db, tx, @game_id)
+    count = access.round_count(db, player)
+
+    // If two people press at once, they both get the round that they asked for.
+    if 1 <= @number <= count { return }
+    if @number != count + 1 { fail calls.invalid("That isn't the next round.") }
+    if deal_refusal(db, player) is some(reason) { fail calls.invalid(reason) }
+
+    var rng = random.new(@seed)
+    (ready, pool) = (access.ready_ids(db, player), access.words_to_deal(db, player))
+    dealt = dealer.deal(ready, pool, access.sights(db, player), edit rng)
+    db.rounds.insert((player.game_id, @number), Private(player.game_id, dealt))
+  }
+}
+
+// Returns why this player can't deal the next round, or none if they can. The page shows this too.
+pub fn deal_refusal(db: State, player: Player) -> Text? {
+  count = access.round_count(db, player)
+  if count > 0 and access.sight(db, player, count).stage is :awaiting_clue | :ranking {
+    return "Round {count} is still being played."
+  }
+
+  if count >= max_rounds { return "A game has at most {max_rounds} rounds." }
+  if access.ready_ids(db, player).size < min_players {
+    return "A round needs {min_players} players who are ready."
+  }
+
+  if access.pool_size(db, player) < min_pool { return "The pool needs at least {min_pool} words." }
+  if count == 0 and not player.is_host() { return "The host deals the first round." }
+  none
+}
+
+export mutation give_clue(
+  edit db: State,
+  edit tx: Tx,
+  id: Text,
+  number: Int,
+  word: Text,
+  explanation: Explanation = "",
+) {
+  player = access.actor(db, tx, id)
+  single = SingleWord.of(unicode.trim(word)) else fail calls.invalid(
+    "A clue is one word of up to {words.max_length} letters, with no spaces or punctuation.",
+    field: "word",
+  )
+
+  access.make_move(edit db, player, number, :give_clue(Clue { word: single, explanation }))
+}
+
+// `ranking` has the guesser's five words, with their best guess first.
+export mutation lock(edit db: State, edit tx: Tx, id: Text, number: Int, ranking: List<Text>) {
+  player = access.actor(db, tx, id)
+  access.make_move(edit db, player, number, :lock(ranking))
+}
+
+// For when one of the trio has gone quiet.
+export mutation call_off(edit db: State, edit tx: Tx, id: Text, number: Int) {
+  player = access.actor(db, tx, id)
+  access.make_move(edit db, player, number, :call_off)
+}

@@ -1,0 +1,157 @@
+// The rules that every change to the saved data has to follow. They're worded apart from the code
+// that makes the changes, so that one slip can't be in both.
+part of state
+
+pub State is saved_state.Stored {
+  keeps_members = true
+  keeps_jobs = true
+
+  // This runs after every change, and nothing is saved if a rule is broken. Each `proved require`
+  // has `stet prove` show that no mutation can break that rule.
+  fn rules(before: State, after: State, edit tx: saved_state.Tx) {
+    State { names, games, seats, pools, rounds } = after
+    user_id = copy tx.user_id
+
+    // ## Games
+
+    only_own_name = names.all_changes(before.names, (id, _, _) => id == user_id)
+    kept_names = tx.keeps_rule("only you can change your name", only_own_name)
+    proved require kept_names
+
+    only_own_games = games.all_old_rows(before.games, game => game.host_id == user_id)
+      and games.all_new_values(before.games, game => game.host_id, id => id == user_id)
+    kept_games = tx.keeps_rule("only its host can change a game", only_own_games)
+    proved require kept_games
+
+    joins_alone = seats.all_changes(before.seats, (key, old_seat, _) => {
+      old_seat is not none or key.1 == user_id
+    })
+
+    kept_joining = tx.keeps_rule("nobody is put in a game by someone else", joins_alone)
+    proved require kept_joining
+
+    only_own_pool = pools.all_changes(before.pools, (game_id, _, _) => {
+      before.is_host(game_id, user_id) or after.is_host(game_id, user_id)
+    })
+
+    kept_pools = tx.keeps_rule("only the host changes the pool", only_own_pool)
+    proved require kept_pools
+
+    // ## Rounds
+
+    rounds_stay = rounds.all_changes(before.rounds, (key, _, stored) => {
+      stored is not none or not games.has(key.0)
+    })
+
+    kept_rounds = tx.keeps_rule("a round is only removed with its game", rounds_stay)
+    proved require kept_rounds
+
+    fair_deals = all_deals(before, after, (game_id, _, dealt) => before.could_deal(game_id, dealt))
+    kept_deals = tx.keeps_rule("a round is dealt to the game's players, from its pool", fair_deals)
+    proved require kept_deals
+
+    in_turn = all_deals(before, after, (game_id, number, _) => {
+      number == 1 or opened(before.rounds.get((game_id, number - 1)))?.is_over() == true
+    })
+
+    kept_turns = tx.keeps_rule("a round is only dealt once the one before it is over", in_turn)
+    proved require kept_turns
+
+    fixed_deals = all_moves(before, after, (_, was, now) => {
+      was.giver_id == now.giver_id
+        and same_deal(was.head, now.head)
+        and same_deal(was.belly, now.belly)
+    })
+
+    kept_fixed = tx.keeps_rule("a round's trio, lists and targets never change", fixed_deals)
+    proved require kept_fixed
+
+    one_clue = all_moves(before, after, (_, was, now) => {
+      now.clue == was.clue or (was.clue is none and user_id == was.giver_id)
+    })
+
+    kept_giver = tx.keeps_rule("only the giver gives the clue, and only once", one_clue)
+    proved require kept_giver
+
+    unlisted = all_moves(before, after, (_, was, now) => now.clue == was.clue or is_unlisted(now))
+    kept_unlisted = tx.keeps_rule("a clue matches no listed word", unlisted)
+    proved require kept_unlisted
+
+    own_locks = all_moves(before, after, (_, was, now) => {
+      may_rank(user_id, was.head, now.head) and may_rank(user_id, was.belly, now.belly)
+    })
+
+    kept_locks = tx.keeps_rule("only its guesser locks a ranking, and only once", own_locks)
+    proved require kept_locks
+
+    fair_stops = all_moves(before, after, (game_id, was, now) => {
+      now.is_called_off == was.is_called_off
+        or was.has_player(user_id)
+        or before.is_host(game_id, user_id)
+    })
+
+    kept_stops = tx.keeps_rule("only the host or its trio calls a round off", fair_stops)
+    proved require kept_stops
+
+    stays_over = all_moves(before, after, (_, was, now) => not was.is_over() or now == was)
+    kept_over = tx.keeps_rule("a round that's over never changes", stays_over)
+    proved require kept_over
+  }
+}
+
+// Tests each round that the change has added, with its game's id and its number.
+fn all_deals(before: State, after: State, holds: fn(Str, Int, Round) -> Bool) -> Bool {
+  after.rounds.all_changes(before.rounds, (key, old_row, new_row) => {
+    if old_row is none and opened(new_row) is some(dealt) {
+      holds(key.0, key.1, dealt)
+    } else {
+      true
+    }
+  })
+}
+
+// Tests each round that the change has edited, with its game's id, as it was and as it is now.
+fn all_moves(before: State, after: State, holds: fn(Str, Round, Round) -> Bool) -> Bool {
+  after.rounds.all_changes(before.rounds, (key, old_row, new_row) => {
+    if opened(old_row) is some(was) and opened(new_row) is some(now) {
+      holds(key.0, was, now)
+    } else {
+      true
+    }
+  })
+}
+
+fn opened(row: Private<Round>?) -> Round? {
+  stored = try row
+  stored.read(private_rows.read_as(stored.owner))
+}
+
+fn State.is_host(self, game_id: Str, user_id: Str) -> Bool {
+  @games.get(game_id)?.host_id == user_id
+}
+
+fn State.could_deal(self, game_id: Str, dealt: Round) -> Bool {
+  pool = @pools.get(game_id) else return false
+  dealt.clue is none
+    and @can_play(game_id, dealt.giver_id)
+    and @can_play(game_id, dealt.head.guesser_id)
+    and @can_play(game_id, dealt.belly.guesser_id)
+    and dealt.head.words.all(word => pool.words.has(word))
+    and dealt.belly.words.all(word => pool.words.has(word))
+}
+
+fn State.can_play(self, game_id: Str, user_id: Str) -> Bool { @seats.has((game_id, user_id)) }
+
+fn same_deal(was: Hand, now: Hand) -> Bool {
+  was.guesser_id == now.guesser_id and was.words == now.words and was.target == now.target
+}
+
+fn is_unlisted(now: Round) -> Bool {
+  clue = now.clue else return true
+  not now.head.words.any(word => words.are_same(word, clue.word))
+    and not now.belly.words.any(word => words.are_same(word, clue.word))
+}
+
+fn may_rank(user_id: Str, was: Hand, now: Hand) -> Bool {
+  now.ranking == was.ranking or (was.ranking is none and user_id == was.guesser_id)
+}
