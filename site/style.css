@@ -38,6 +38,12 @@ h1, h2, h3 { font-weight: 800; overflow-wrap: anywhere }
 .centered { align-items: center; justify-items: center; padding-block: 2rem; text-align: center }
 .mascot { width: 9rem; height: 9rem }
 
+/* The button that moves the game on. */
+.big { min-height: 3rem; padding-inline: 1.5rem; font-size: 1.1rem; font-weight: 700 }
+
+/* A round's two lists, side by side. */
+.hands { display: grid; gap: clamp(0.5rem, 2vw, 1rem); grid-template-columns: 1fr 1fr }
+
 /* A main column, and a narrower one that goes under it on a phone. */
 .with-aside { display: grid; gap: 1.5rem; grid-template-columns: minmax(0, 1fr); align-items: start }
 

@@ -19,10 +19,12 @@ pub data GameView {
   pool_size: Int,
   rounds: List<Sight>,  // oldest first
   deal_refusal: Text?,
+  names: Map<Text, Text>,  // by user id, for everyone in `rounds`
 }
 
 export query show(user: User, db: State, id: Text) -> GameView {
   player = access.viewer(db, user, id)
+  sights = access.sights(db, player)
   GameView {
     id,
     name: player.game.name,
@@ -31,8 +33,9 @@ export query show(user: User, db: State, id: Text) -> GameView {
     is_host: player.is_host(),
     seats: seat_views(db, player),
     pool_size: access.pool_size(db, player),
-    rounds: access.sights(db, player),
+    rounds: sights,
     deal_refusal: rounds.deal_refusal(db, player),
+    names: names_in(db, sights),
   }
 }
 
@@ -43,4 +46,9 @@ fn seat_views(db: State, player: access.Player) -> List<SeatView> {
     is_host: id == player.game.host_id,
     is_you: id == player.id,
   })
+}
+
+fn names_in(db: State, sights: [Sight]) -> Map<Text, Text> {
+  ids = sights.flat_map(seen => [seen.giver_id, seen.head.guesser_id, seen.belly.guesser_id])
+  Map.of(ids, id => (id, account.name_of(db, id)))
 }

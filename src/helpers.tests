@@ -1,4 +1,5 @@
 // What the scenes share.
+import test_tabs { BrowserTab }
 import server/scenarios { TestClient }
 import ./account { joined }
 import ./game_view { GameView }
@@ -85,3 +86,5 @@ pub fn Party.play_out(self, head_rank: Int, belly_rank: Int, clue: Str = "hint")
   @lock(:head, head_rank)
   @lock(:belly, belly_rank)
 }
+
+pub fn Party.tab_of(self, role: Role) -> BrowserTab { @who_is(role).open_tab("/games/{@id}") }

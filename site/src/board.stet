@@ -1,0 +1,115 @@
+// The round that's being played, as its giver, a guesser or the audience sees it.
+import widgets/dialog
+import ../../src/game_view { GameView }
+import ../../src/rounds
+import ../../src/sight { SeenHand, Sight }
+import ./hand_panel { Panel, Side, WordList }
+import ./layout { Field }
+import ./names { name_in }
+
+pub view Board(game: GameView, number: Int, round: Sight) {
+  live giver = name_in(game, round.giver_id)
+
+  <section class="stack" aria-label="Round {number}">
+    <hgroup aria-live="polite">
+      <p class="eyebrow">"Round {number}"</p>
+      <h2 class="instruction">{instruction(round, @giver)}</h2>
+    </hgroup>
+    if round.clue is some(clue) {
+      <ClueBanner giver={@giver} clue={clue} explanation={round.explanation}/>
+    }
+    <div class="hands">
+      <Half game={game} round={round} side={:head} hand={round.head}/>
+      <Half game={game} round={round} side={:belly} hand={round.belly}/>
+    </div>
+    if round.role is :giver and round.clue is none {
+      <ClueForm game={game} number={number} round={round}/>
+    }
+    if game.is_host or round.role is not :audience {
+      <CallOffButton id={game.id} number={number}/>
+    }
+  </section>
+}
+
+fn instruction(round: Sight, giver: Str) -> Text {
+  match (round.role, round.clue is not none) {
+    (:giver, false) => "You're the giver. Find one word for both targets."
+    (:giver, true) => "Your clue is out. Keep a straight face."
+    (:audience, false) => "You're watching. {giver} is thinking of a clue."
+    (:audience, true) => "You're watching. The lists turn over once both are locked."
+    (_, false) => "You're guessing. Read your list while {giver} thinks."
+    (:head, true) if not round.head.is_locked => "Rank your words, best match first."
+    (:belly, true) if not round.belly.is_locked => "Rank your words, best match first."
+    else => "You're locked in. Now for the other half."
+  }
+}
+
+pub view ClueBanner(giver: Str, clue: Str, explanation: Text?) {
+  <div class="clue">
+    <p>"{giver}'s clue"</p>
+    <strong>{clue}</strong>
+    if explanation is some(text) and not text.is_blank() {
+      <q>{text}</q>
+    }
+  </div>
+}
+
+view Half(game: GameView, round: Sight, side: Side, hand: SeenHand) {
+  live is_mine = (round.role, side) is (:head, :head) | (:belly, :belly)
+  live guesser = if @is_mine { "You" } else { name_in(game, hand.guesser_id) }
+  live status = if hand.is_locked {
+    "Locked in"
+  } else if round.clue is none {
+    ""
+  } else {
+    "Ranking…"
+  }
+
+  <Panel side={side} guesser={@guesser} status={@status}><WordList hand={hand}/></Panel>
+}
+
+view ClueForm(game: GameView, number: Int, round: Sight) {
+  live (head, belly) = (name_in(game, round.head.guesser_id), name_in(game, round.belly.guesser_id))
+
+  <form class="card" key={number} on.submit={await Server.rounds.give_clue(game.id, number, form)}>
+    <p class="brief">
+      "Steer {@head} to "
+      <b class="to-head">{round.head.target else ""}</b>
+      " and {@belly} to "
+      <b class="to-belly">{round.belly.target else ""}</b>
+      ", with a word that's on neither list."
+    </p>
+    <Field
+      label="Your clue"
+      name="word"
+      class="clue-field"
+      autocomplete="off"
+      autocapitalize="none"
+      required
+    />
+    <Field label="Your thinking, for the reveal (optional)" name="explanation" autocomplete="off"/>
+    <button class="primary big">"Give the clue"</button>
+  </form>
+}
+
+view CallOffButton(id: Str, number: Int) {
+  <p class="muted call-off">
+    "Has someone wandered off? "
+    <button
+      class="link"
+      on.click={
+        detail = "It scores nothing, and its lists stay hidden."
+        if await dialog.confirm(
+          "Call off round {number}?",
+          detail,
+          accept: "Call it off",
+          decline: "Play on",
+        ) {
+          await Server.rounds.call_off(id, number)
+        }
+      }
+    >
+      "Call off this round"
+    </button>
+  </p>
+}

@@ -1,0 +1,4 @@
+import ../../src/game_view { GameView }
+
+// This also knows the people who have played a round and then left.
+pub fn name_in(game: GameView, user_id: Str) -> Text { game.names.get(user_id) else "Someone" }
