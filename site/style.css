@@ -21,7 +21,11 @@
 
 body { background: var(--paper) }
 h1, h2, h3 { font-weight: 800; overflow-wrap: anywhere }
+
+/* Nearly everything here is spaced by its container's gap. */
+.card p, .stack p, .stack h3 { max-width: none; margin-block: 0 }
 .card { background: var(--card) }
+.list > li { align-items: center }
 .shell > header { background: var(--paper) }
 .shell main.flow:has(> .reading) { max-width: 44rem }
 

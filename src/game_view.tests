@@ -79,3 +79,76 @@ test "a guesser calls a round off after being asked, and can deal the next" {
     expect tab.is_visible("Round 2")
   })
 }
+
+// Presses the arrows until the tab's list is in this order.
+fn arrange(tab: BrowserTab, order: [Text]) {
+  for place, word in order {
+    for _ in place..(tab.texts(css(".mine .word")).find(word) else 0) {
+      tab.click("Move {word} up")
+    }
+  }
+}
+
+test "both guessers rank and lock, and then everyone sees both lists and the score" {
+  play(() => {
+    party = started()
+    (head, belly) = (party.answer(:head).with_target_at(2), party.answer(:belly).with_target_at(4))
+    (pat, rub, watcher) = (party.tab_of(:head), party.tab_of(:belly), party.tab_of(:audience))
+    expect not pat.is_visible("Lock my ranking")
+    party.give_clue("crater", "Both have holes.")
+    wait(2s)
+
+    // Pat's lock arrives while Rub is still arranging, and mustn't undo their work.
+    arrange(rub, belly)
+    arrange(pat, head)
+    pat.click("Lock my ranking")
+    wait(2s)
+    expect words_on(pat, "head") == head and words_on(pat, "belly").is_empty()
+    expect watcher.texts(css(".progress")) == ["Locked in", "Ranking…"]
+
+    rub.click("Lock my ranking")
+    wait(2s)
+    for tab in [pat, rub, watcher] {
+      expect words_on(tab, "head") == head and words_on(tab, "belly") == belly
+      expect tab.texts(css(".target .rank")) == ["2", "4"]
+      expect tab.texts(css(".progress")) == ["Target 2nd", "Target 4th"]
+      expect tab.texts(css(".points b")) == ["1"] and tab.is_visible("Both have holes.")
+      expect tab.is_visible("The worse target came 4th, and 5 − 4 = 1.")
+    }
+  })
+}
+
+test "a guesser drags a word to its place, and it's still there after a look at another screen" {
+  play(() => {
+    party = started()
+    party.give_clue()
+    (tab, listed) = (party.tab_of(:head), party.answer(:head).words)
+    tab.drag(css(".word", text: listed[3]), css(".word", text: listed[0]))
+    wait(1s)
+    tab.click("Rounds")
+    tab.click("Play")
+    tab.click("Lock my ranking")
+    expect party.sight(party.who_is(:head)).head.ranking == [3, 0, 1, 2, 4].map(i => listed[i])
+  })
+}
+
+test "earlier rounds are listed newest first, but not the one in play" {
+  play(() => {
+    party = started()
+    first = "“glow” for {party.answer(:head).target} and {party.answer(:belly).target}"
+    by_line = "Round 1, by {party.name_of(:giver)}"
+    party.play_out(1, 1, clue: "glow")
+    party.deal()
+    party.host().send(Server.rounds.call_off(party.id, 2))
+    party.deal()
+    party.play_out(3, 2)
+    party.deal()
+
+    tab = party.tab_of(:audience)
+    expect tab.texts(css("summary .badge")) == ["2 points"]
+    tab.click("Rounds")
+    expect tab.texts(css("summary .badge, .called-off"))
+      == ["2 points", "Round 2 was called off.", "4 points"]
+    expect tab.is_visible(first) and tab.is_visible(by_line)
+  })
+}

@@ -8,6 +8,7 @@ import ./home_screen
 import ./join_screen
 import ./play_screen
 import ./reset_screens
+import ./rounds_screen
 import ./sign_in { SignInForm }
 import ./words_screen
 

@@ -2,7 +2,15 @@
 .brief { font-size: 1.1rem; overflow-wrap: anywhere }
 .to-head { color: var(--head-ink) }
 .to-belly { color: var(--belly-ink) }
-.clue-field { min-height: 3.25rem; font-size: 1.5rem; font-weight: 700 }
+form { max-width: none; margin: 0 }
+.fields { display: grid; gap: 1rem; align-items: start }
+.fields :global(input) { min-height: 3rem }
+.fields .clue-field { font-size: 1.3rem; font-weight: 700 }
+
+@media (width >= 36rem) {
+  .fields { grid-template-columns: 2fr 3fr }
+}
+
 .call-off { font-size: 0.9rem; text-align: center }
 
 .clue {
@@ -19,3 +27,9 @@
 .clue p, .clue q { color: #e2d5fb }
 .clue q { font-style: italic }
 .clue strong { font: 800 clamp(2rem, 7vw, 3rem) / 1.15 var(--font-heading) }
+
+/* On a phone, a guesser's own list comes first and gets the whole width. */
+@media (width < 36rem) {
+  .guessing { grid-template-columns: 1fr }
+  .guessing :global(.mine) { order: -1 }
+}

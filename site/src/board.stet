@@ -6,6 +6,7 @@ import ../../src/sight { SeenHand, Sight }
 import ./hand_panel { Panel, Side, WordList }
 import ./layout { Field }
 import ./names { name_in }
+import ./ranker { Ranker }
 
 pub view Board(game: GameView, number: Int, round: Sight) {
   live giver = name_in(game, round.giver_id)
@@ -18,9 +19,9 @@ pub view Board(game: GameView, number: Int, round: Sight) {
     if round.clue is some(clue) {
       <ClueBanner giver={@giver} clue={clue} explanation={round.explanation}/>
     }
-    <div class="hands">
-      <Half game={game} round={round} side={:head} hand={round.head}/>
-      <Half game={game} round={round} side={:belly} hand={round.belly}/>
+    <div class="hands" class.guessing={round.role is :head | :belly}>
+      <Half game={game} number={number} round={round} side={:head} hand={round.head}/>
+      <Half game={game} number={number} round={round} side={:belly} hand={round.belly}/>
     </div>
     if round.role is :giver and round.clue is none {
       <ClueForm game={game} number={number} round={round}/>
@@ -54,7 +55,7 @@ pub view ClueBanner(giver: Str, clue: Str, explanation: Text?) {
   </div>
 }
 
-view Half(game: GameView, round: Sight, side: Side, hand: SeenHand) {
+view Half(game: GameView, number: Int, round: Sight, side: Side, hand: SeenHand) {
   live is_mine = (round.role, side) is (:head, :head) | (:belly, :belly)
   live guesser = if @is_mine { "You" } else { name_in(game, hand.guesser_id) }
   live status = if hand.is_locked {
@@ -65,7 +66,13 @@ view Half(game: GameView, round: Sight, side: Side, hand: SeenHand) {
     "Ranking…"
   }
 
-  <Panel side={side} guesser={@guesser} status={@status}><WordList hand={hand}/></Panel>
+  <Panel side={side} guesser={@guesser} status={@status} is_mine={@is_mine}>
+    if @is_mine and round.stage is :ranking and not hand.is_locked and hand.words is some(words) {
+      <Ranker id={game.id} number={number} words={words}/>
+    } else {
+      <WordList hand={hand}/>
+    }
+  </Panel>
 }
 
 view ClueForm(game: GameView, number: Int, round: Sight) {
@@ -79,15 +86,21 @@ view ClueForm(game: GameView, number: Int, round: Sight) {
       <b class="to-belly">{round.belly.target else ""}</b>
       ", with a word that's on neither list."
     </p>
-    <Field
-      label="Your clue"
-      name="word"
-      class="clue-field"
-      autocomplete="off"
-      autocapitalize="none"
-      required
-    />
-    <Field label="Your thinking, for the reveal (optional)" name="explanation" autocomplete="off"/>
+    <div class="fields">
+      <Field
+        label="Your clue"
+        name="word"
+        class="clue-field"
+        autocomplete="off"
+        autocapitalize="none"
+        required
+      />
+      <Field
+        label="Your thinking, for the reveal (optional)"
+        name="explanation"
+        autocomplete="off"
+      />
+    </div>
     <button class="primary big">"Give the clue"</button>
   </form>
 }

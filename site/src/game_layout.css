@@ -12,6 +12,6 @@ nav a:hover { color: var(--foreground) }
 nav a[aria-current] { background: var(--selected); color: var(--primary-text) }
 
 @media (width < 30rem) {
-  nav { flex: 1 0 100%; gap: 0; justify-content: space-between }
-  nav a { padding-inline: 0.6rem; font-size: 0.9rem }
+  nav { flex: 1 0 100%; gap: 0 }
+  nav a { flex: 1; padding-inline: 0.5rem; font-size: 0.9rem; text-align: center }
 }

@@ -5,7 +5,6 @@ import ./layout { Shell }
 
 pub view GameLayout(id: Text, children: view()) at "/games/{id}" in Shell {
   live game = await Server.game_view.show(id)
-  live section = router.segments().get(2) else ""
 
   <title>{@game.name}</title>
   <header>
@@ -14,15 +13,20 @@ pub view GameLayout(id: Text, children: view()) at "/games/{id}" in Shell {
       <p>"Hosted by {if @game.is_host { "you" } else { @game.host_name }}"</p>
     </hgroup>
     <nav aria-label="This game">
-      <a href="/games/{id}" aria-current={if @section == "" { "page" }}>
+      <a href="/games/{id}" aria-current={if router.segments().size == 2 { "page" }}>
         "Play"
       </a>
-      if @game.is_host {
-        <a href="/games/{id}/words" aria-current={if @section == "words" { "page" }}>
-          "Words"
-        </a>
-      }
+      <SectionLink id={id} section="rounds" label="Rounds"/>
+      if @game.is_host { <SectionLink id={id} section="words" label="Words"/> }
     </nav>
   </header>
   children()
+}
+
+view SectionLink(id: Str, section: Str, label: Str) {
+  live is_open = router.segments().get(2) == section
+
+  <a href="/games/{id}/{section}" aria-current={if @is_open { "page" }}>
+    {label}
+  </a>
 }

@@ -11,12 +11,14 @@
   background: var(--side-soft);
 }
 
-header { display: flex; flex-wrap: wrap; align-items: center; gap: 0.25rem 0.6rem; color: var(--side-ink) }
-header > div { flex: 1; min-width: 0 }
+header { display: flex; flex-wrap: wrap; align-items: center; gap: 0.25rem 0.6rem; margin: 0; color: var(--side-ink) }
+header > div { flex: 1 1 5.5rem; min-width: 0 }
 header :global(svg) { width: 1.75rem; height: 1.75rem }
 h3 { font-size: 1.05rem; line-height: 1.2 }
 header p { font-size: 0.9rem; overflow-wrap: anywhere }
 .progress { font-size: 0.85rem; font-weight: 700 }
+
+.panel > :global(button) { margin: 0 }
 
 /* These also style the list that a guesser drags, which is drawn by extra/sortable. */
 .panel :global(.tiles) { display: grid; gap: 0.5rem; margin: 0; padding: 0; list-style: none }
@@ -71,6 +73,5 @@ header p { font-size: 0.9rem; overflow-wrap: anywhere }
   .panel { padding: 0.65rem }
   .panel :global(.tiles > li) { gap: 0.4rem; padding-inline: 0.5rem }
   .word { font-size: 1rem }
-  .progress { flex-basis: 100% }
   .face-down { min-height: 4.5rem }
 }

@@ -8,8 +8,8 @@ pub table Side | title: Str {
 }
 
 // The colored card around a list. `status` says how far its guesser has got.
-pub view Panel(side: Side, guesser: Str, status: Str, children: view()) {
-  <section class="panel {side.name}" aria-label={side.title}>
+pub view Panel(side: Side, guesser: Str, status: Str, is_mine: Bool = false, children: view()) {
+  <section class="panel {side.name}" class.mine={is_mine} aria-label={side.title}>
     <header>
       <Icon name={if side is :head { icons.hand } else { icons.shell }}/>
       <div>

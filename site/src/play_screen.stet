@@ -5,12 +5,16 @@ import ./board { Board }
 import ./game_layout { GameLayout }
 import ./invite_card { InviteCard }
 import ./lobby { DealButton, Lobby }
+import ./reveal { Reveal, Verdict }
+import ./rounds_screen { PastRound }
 
 view PlayScreen(id: Text) at "/games/{id}" in GameLayout {
   live game = await Server.game_view.show(id)
 
   <div class="with-aside">
-    <div class="stack"><LatestRound game={@game}/></div>
+    <div class="stack">
+      if @game.rounds.is_empty() { <Lobby game={@game}/> } else { <LatestRound game={@game}/> }
+    </div>
     <aside class="stack">
       <Roster game={@game}/>
       <InviteCard code={@game.code}/>
@@ -21,13 +25,25 @@ view PlayScreen(id: Text) at "/games/{id}" in GameLayout {
 view LatestRound(game: GameView) {
   live number = game.rounds.size
 
-  match game.rounds.last() {
-    none => <Lobby game={game}/>
-    some(round) if round.stage is :called_off => <section class="card stack centered">
-      <h2>"Round {@number} was called off"</h2>
-      <DealButton game={game}/>
-    </section>
-    some(round) => <Board key={@number} game={game} number={@number} round={round}/>
+  round = game.rounds.last() else return
+
+  match round.stage {
+    :awaiting_clue | :ranking => {
+      <Board key={@number} game={game} number={@number} round={round}/>
+
+      // Someone may have dealt while the others were still reading this.
+      <PastRound key={@number} game={game} number={@number - 1}/>
+    }
+    :scored => {
+      <Verdict number={@number} round={round}><DealButton game={game}/></Verdict>
+      <Reveal game={game} round={round}/>
+    }
+    :called_off => {
+      <section class="card stack centered">
+        <h2>"Round {@number} was called off"</h2>
+        <DealButton game={game}/>
+      </section>
+    }
   }
 }
 

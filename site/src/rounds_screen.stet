@@ -1,0 +1,41 @@
+// The rounds that are over, newest first.
+import ../../src/game_view { GameView }
+import ../../src/sight { Sight }
+import ./game_layout { GameLayout }
+import ./names { name_in }
+import ./reveal { Reveal }
+
+view RoundsScreen(id: Text) at "/games/{id}/rounds" in GameLayout {
+  live game = await Server.game_view.show(id)
+
+  if not @game.rounds.any(round => round.stage is :scored | :called_off) {
+    <p class="empty">"Each round will be kept here, once it's over."</p>
+  }
+  <div class="stack history">
+    for number in reverse 1..=@game.rounds.size { <PastRound game={@game} number={number}/> }
+  </div>
+}
+
+// One line about a round, which opens to show all of it. It's empty for a round that's in play.
+pub view PastRound(game: GameView, number: Int) {
+  round = game.rounds.get(number - 1) else return
+
+  if round.points is some(points) {
+    <details>
+      <summary>
+        <Headline game={game} number={number} round={round}/>
+        <span class="badge" class.success={points == 4}>{points.with_noun("point", "points")}</span>
+      </summary>
+      <div class="stack"><Reveal game={game} round={round}/></div>
+    </details>
+  } else if round.stage is :called_off {
+    <p class="called-off muted">"Round {number} was called off."</p>
+  }
+}
+
+view Headline(game: GameView, number: Int, round: Sight) {
+  <span class="headline">
+    <b>"“{round.clue else ""}” for {round.head.target else ""} and {round.belly.target else ""}"</b>
+    <small class="muted">"Round {number}, by {name_in(game, round.giver_id)}"</small>
+  </span>
+}
