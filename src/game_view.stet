@@ -4,10 +4,11 @@ import server/backend { User }
 import ./access
 import ./account
 import ./rounds
+import ./scores { GroupScore, Tally }
 import ./sight { Sight }
 import ./state { State }
 
-pub data SeatView { key id: Text, name: Text, is_host: Bool, is_you: Bool }
+pub data SeatView { key id: Text, name: Text, is_host: Bool, is_you: Bool, tally: Tally }
 
 pub data GameView {
   id: Text,
@@ -18,6 +19,7 @@ pub data GameView {
   seats: List<SeatView>,
   pool_size: Int,
   rounds: List<Sight>,  // oldest first
+  score: GroupScore,
   deal_refusal: Text?,
   names: Map<Text, Text>,  // by user id, for everyone in `rounds`
 }
@@ -31,20 +33,22 @@ export query show(user: User, db: State, id: Text) -> GameView {
     code: player.game.code,
     host_name: account.name_of(db, player.game.host_id),
     is_host: player.is_host(),
-    seats: seat_views(db, player),
+    seats: seat_views(db, player, sights),
     pool_size: access.pool_size(db, player),
     rounds: sights,
+    score: scores.group_score(sights),
     deal_refusal: rounds.deal_refusal(db, player),
     names: names_in(db, sights),
   }
 }
 
-fn seat_views(db: State, player: access.Player) -> List<SeatView> {
+fn seat_views(db: State, player: access.Player, sights: [Sight]) -> List<SeatView> {
   access.seats(db, player).map(((id, _)) => SeatView {
     id,
     name: account.name_of(db, id),
     is_host: id == player.game.host_id,
     is_you: id == player.id,
+    tally: scores.tally(sights, id),
   })
 }
 

@@ -9,6 +9,7 @@ import ./join_screen
 import ./play_screen
 import ./reset_screens
 import ./rounds_screen
+import ./scores_screen
 import ./sign_in { SignInForm }
 import ./words_screen
 

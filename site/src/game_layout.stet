@@ -17,6 +17,7 @@ pub view GameLayout(id: Text, children: view()) at "/games/{id}" in Shell {
         "Play"
       </a>
       <SectionLink id={id} section="rounds" label="Rounds"/>
+      <SectionLink id={id} section="scores" label="Scores"/>
       if @game.is_host { <SectionLink id={id} section="words" label="Words"/> }
     </nav>
   </header>

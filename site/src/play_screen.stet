@@ -1,11 +1,11 @@
 // The screen that a game is played on.
-import avatar { Avatar }
 import ../../src/game_view { GameView }
 import ./board { Board }
 import ./game_layout { GameLayout }
 import ./invite_card { InviteCard }
 import ./lobby { DealButton, Lobby }
 import ./reveal { Reveal, Verdict }
+import ./roster { Roster }
 import ./rounds_screen { PastRound }
 
 view PlayScreen(id: Text) at "/games/{id}" in GameLayout {
@@ -45,18 +45,4 @@ view LatestRound(game: GameView) {
       </section>
     }
   }
-}
-
-view Roster(game: GameView) {
-  <section class="card stack">
-    <h2 class="eyebrow">"Players"</h2>
-    <ul class="list roster">
-      for seat in game.seats {
-        <li>
-          <Avatar name={seat.name}/>
-          <div>{seat.name}</div>
-        </li>
-      }
-    </ul>
-  </section>
 }

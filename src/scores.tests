@@ -1,0 +1,66 @@
+import test_tabs { css }
+import server/scenarios
+import ./helpers { started }
+import ./main { play }
+import ./round { half_locked, Round, scored }
+import ./rounds
+
+test "only the rounds that a player was in, and that were scored, count for them" {
+  played = [
+    scored(1, 1),
+    scored(1, 4),
+    Round { ..scored(3, 2), giver_id: "di" },
+    half_locked(1).called_off(),
+    half_locked(1),
+  ]
+  rounds = played.map(round => Sight(round, each("ann", "bo")))
+  expect tally(rounds, "ann")
+    == Tally { points: 5, rounds: 2, clues: 2, clue_points: 5, guesses: 0, bullseyes: 0 }
+  expect tally(rounds, "bo")
+    == Tally { points: 7, rounds: 3, clues: 0, clue_points: 0, guesses: 3, bullseyes: 2 }
+  expect tally(rounds, "cy").bullseyes == 1 and tally(rounds, "di").points == 2
+  expect group_score(rounds) == GroupScore { points: 7, possible: 12, rounds: 3, perfect_rounds: 1 }
+}
+
+test "the roster and the standings show each player's figures" with scenarios, test_tabs {
+  play(() => {
+    party = started()
+    (giver, head) = (party.name_of(:giver), party.name_of(:head))
+    (belly, watcher) = (party.name_of(:belly), party.name_of(:audience))
+    tab = party.tab_of(:audience)
+    expect tab.texts(css(".roster div:has(.gives) b")) == [giver]
+    expect tab.texts(css(".roster div:has(.pats) b")) == [head]
+    expect tab.texts(css(".roster div:has(.rubs) b")) == [belly]
+
+    party.play_out(head_rank: 1, belly_rank: 2)
+    tab.reload()
+    expect tab.texts(css(".roster .total")) == ["3", "3", "3", "0"]
+    expect tab.texts(css(".roster b"))[3] == watcher and tab.texts(css(".together b")) == ["3 of 4"]
+
+    tab.click("Scores")
+    rows = tab.texts(css("tbody tr > *")).chunks(5).map(cells => cells.join(" "))
+    expect rows.has("{giver} 3 1 3 0")
+      and rows.has("{head} 3 1 0 1")
+      and rows.has("{belly} 3 1 0 0")
+    expect rows.last() == "{watcher} 0 0 0 0"
+  })
+}
+
+test "the group's figures leave out a round that was called off" with scenarios, test_tabs {
+  play(() => {
+    party = started()
+    tab = party.host().open_tab("/games/{party.id}/scores")
+    expect tab.is_visible("No round has been scored yet.")
+    party.host().send(Server.rounds.call_off(party.id, 1))
+    for (head_rank, belly_rank) in [(1, 1), (5, 1), (2, 2)] {
+      party.deal()
+      party.play_out(head_rank, belly_rank)
+    }
+
+    tab.reload()
+    expect tab.texts(css(".stats dd")) == ["7 of 12", "2.3", "1"]
+    expect tab.texts(css(".bars b")) == ["4", "0", "3"]
+    expect tab.texts(css(".bars small")) == ["R2", "R3", "R4"]
+    expect tab.bounding_boxes(css(".bar")).map(box => box.height) == [84.0, 4.0, 64.0]
+  })
+}
