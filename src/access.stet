@@ -56,10 +56,19 @@ pub fn seats(db: State, player: Player) -> List<(Text, Seat)> {
 
 // The players that a round can be dealt to.
 pub fn ready_ids(db: State, player: Player) -> List<Text> {
-  claim every id in result { db.seats.row((player.game_id, id)) is not none }
+  claim every id in result { db.seats.row((player.game_id, id))?.is_sitting_out == false }
 
   ids = seats(db, player).map(((id, _)) => id)
-  ids.filter(id => db.seats.has((player.game_id, id)))
+  ids.filter(id => db.seats.get((player.game_id, id))?.is_sitting_out == false)
+}
+
+// A player may change their own seat, and the host may change any.
+pub fn seat_to_change(db: State, player: Player, player_id: Str) -> Seat {
+  if player_id != player.id and not player.is_host() {
+    fail calls.forbidden("Only the host can do that for someone else.")
+  }
+
+  db.seats.get((player.game_id, player_id)) else fail calls.not_found("They've left the game.")
 }
 
 // ## The pool
@@ -87,6 +96,14 @@ pub fn sights(db: State, player: Player) -> List<Sight> {
 
 pub fn sight(db: State, player: Player, number: Int) -> Sight {
   Sight(opened(db, player, number), player.id)
+}
+
+// The latest round, unless that's over.
+pub fn round_in_play(db: State, player: Player) -> Sight? {
+  count = round_count(db, player)
+  if count == 0 { return none }
+  latest = sight(db, player, count)
+  if latest.is_in_play() { latest } else { none }
 }
 
 pub type Move = give_clue(Clue) | lock(List<Text>) | call_off

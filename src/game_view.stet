@@ -8,7 +8,14 @@ import ./scores { GroupScore, Tally }
 import ./sight { Sight }
 import ./state { State }
 
-pub data SeatView { key id: Text, name: Text, is_host: Bool, is_you: Bool, tally: Tally }
+pub data SeatView {
+  key id: Text,
+  name: Text,
+  is_host: Bool,
+  is_you: Bool,
+  is_sitting_out: Bool,
+  tally: Tally,
+}
 
 pub data GameView {
   id: Text,
@@ -43,11 +50,12 @@ export query show(user: User, db: State, id: Text) -> GameView {
 }
 
 fn seat_views(db: State, player: access.Player, sights: [Sight]) -> List<SeatView> {
-  access.seats(db, player).map(((id, _)) => SeatView {
+  access.seats(db, player).map(((id, seat)) => SeatView {
     id,
     name: account.name_of(db, id),
     is_host: id == player.game.host_id,
     is_you: id == player.id,
+    is_sitting_out: seat.is_sitting_out,
     tally: scores.tally(sights, id),
   })
 }

@@ -90,6 +90,7 @@ fn arrange(tab: BrowserTab, order: [Text]) {
 }
 
 test "both guessers rank and lock, and then everyone sees both lists and the score" {
+  set_time_limit(2m)  // It needs a real browser.
   play(() => {
     party = started()
     (head, belly) = (party.answer(:head).with_target_at(2), party.answer(:belly).with_target_at(4))
@@ -119,6 +120,7 @@ test "both guessers rank and lock, and then everyone sees both lists and the sco
 }
 
 test "a guesser drags a word to its place, and it's still there after a look at another screen" {
+  set_time_limit(2m)  // It needs a real browser.
   play(() => {
     party = started()
     party.give_clue()

@@ -88,3 +88,8 @@ pub fn Party.play_out(self, head_rank: Int, belly_rank: Int, clue: Str = "hint")
 }
 
 pub fn Party.tab_of(self, role: Role) -> BrowserTab { @who_is(role).open_tab("/games/{@id}") }
+
+pub fn Party.id_of(self, name: Str) -> Text {
+  @seen_by(@host()).seats.first_where(seat => seat.name == name)?.id
+    else panic("{name} has no seat")
+}

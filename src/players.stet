@@ -1,10 +1,11 @@
-// Joining a game.
+// Joining a game, sitting out, and leaving it.
 import calls
-import server/backend { Tx, User }
+import server/backend { After, Tx, User }
 import ../share/limits { max_players }
-import ./access
+import ./access { Player }
 import ./account
-import ./state { Seat, State }
+import ./invite_codes
+import ./state { Game, Seat, State }
 
 // `game_id` is only there for someone who is already in the game.
 pub data Invitation { game_name: Text, host_name: Text, player_count: Int, game_id: Text? }
@@ -29,4 +30,47 @@ export mutation join(edit db: State, edit tx: Tx, code: Text) -> Text {
 
   db.seats.insert((id, tx.user_id), Seat { joined: tx.now })
   id
+}
+
+// This doesn't touch a round that they're already in.
+export mutation set_sitting_out(
+  edit db: State,
+  edit tx: Tx,
+  id: Text,
+  player_id: Text,
+  is_sitting_out: Bool,
+) {
+  seat = access.seat_to_change(db, access.actor(db, tx, id), player_id)
+  db.seats.put((id, player_id), Seat { ..seat, is_sitting_out })
+}
+
+export mutation leave(edit db: State, edit tx: Tx, id: Text) {
+  player = access.actor(db, tx, id)
+  unseat(edit db, player, player.id)
+}
+
+// The game gets a new code, or they could walk straight back in.
+export mutation remove(_user: User, id: Text, player_id: Text) -> After<Removal, ()> {
+  After(Removal { game_id: id, player_id, code: invite_codes.random_code() })
+}
+
+data Removal { game_id: Text, player_id: Text, code: Text }
+
+Removal is backend.Change {
+  fn save(self, _user: User, edit db: State, edit tx: Tx) {
+    player = access.actor(db, tx, @game_id)
+    host = player.as_host()
+    unseat(edit db, player, @player_id)
+    db.games.put(host.game_id, Game { ..host.game, code: @code })
+  }
+}
+
+// A round can't be finished without one of its trio, so it's called off.
+fn unseat(edit db: State, actor: Player, player_id: Str) {
+  if player_id == actor.game.host_id { fail calls.invalid("A host can't leave their own game.") }
+  if access.round_in_play(db, actor)?.has_player(player_id) == true {
+    access.make_move(edit db, actor, access.round_count(db, actor), :call_off)
+  }
+
+  db.seats.remove((actor.game_id, player_id))
 }

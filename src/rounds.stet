@@ -41,9 +41,7 @@ Deal is backend.Change {
 // Returns why this player can't deal the next round, or none if they can. The page shows this too.
 pub fn deal_refusal(db: State, player: Player) -> Text? {
   count = access.round_count(db, player)
-  if count > 0 and access.sight(db, player, count).stage is :awaiting_clue | :ranking {
-    return "Round {count} is still being played."
-  }
+  if access.round_in_play(db, player) is not none { return "Round {count} is still being played." }
 
   if count >= max_rounds { return "A game has at most {max_rounds} rounds." }
   if access.ready_ids(db, player).size < min_players {

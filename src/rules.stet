@@ -30,6 +30,20 @@ pub State is saved_state.Stored {
     kept_joining = tx.keeps_rule("nobody is put in a game by someone else", joins_alone)
     proved require kept_joining
 
+    only_own_seat = seats.all_changes(before.seats, (key, _, _) => {
+      key.1 == user_id or before.is_host(key.0, user_id)
+    })
+
+    kept_seats = tx.keeps_rule("only its player or the host changes a seat", only_own_seat)
+    proved require kept_seats
+
+    host_stays = seats.all_changes(before.seats, (key, _, seat) => {
+      seat is not none or not after.is_host(key.0, key.1)
+    })
+
+    kept_host = tx.keeps_rule("a host can't leave their own game", host_stays)
+    proved require kept_host
+
     only_own_pool = pools.all_changes(before.pools, (game_id, _, _) => {
       before.is_host(game_id, user_id) or after.is_host(game_id, user_id)
     })
@@ -140,7 +154,9 @@ fn State.could_deal(self, game_id: Str, dealt: Round) -> Bool {
     and dealt.belly.words.all(word => pool.words.has(word))
 }
 
-fn State.can_play(self, game_id: Str, user_id: Str) -> Bool { @seats.has((game_id, user_id)) }
+fn State.can_play(self, game_id: Str, user_id: Str) -> Bool {
+  @seats.get((game_id, user_id))?.is_sitting_out == false
+}
 
 fn same_deal(was: Hand, now: Hand) -> Bool {
   was.guesser_id == now.guesser_id and was.words == now.words and was.target == now.target

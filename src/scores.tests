@@ -47,6 +47,7 @@ test "the roster and the standings show each player's figures" with scenarios, t
 }
 
 test "the group's figures leave out a round that was called off" with scenarios, test_tabs {
+  set_time_limit(2m)  // It needs a real browser.
   play(() => {
     party = started()
     tab = party.host().open_tab("/games/{party.id}/scores")

@@ -49,6 +49,8 @@ pub fn Sight.new(round: Round, viewer_id: Str) -> Sight {
   }
 }
 
+pub fn Sight.is_in_play(self) -> Bool { @stage is :awaiting_clue | :ranking }
+
 pub fn Sight.has_player(self, id: Str) -> Bool {
   id == @giver_id or id == @head.guesser_id or id == @belly.guesser_id
 }

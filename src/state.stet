@@ -26,7 +26,7 @@ pub GameIndexes is store.Indexes<Text, Game> {
 }
 
 // A player's place in a game.
-pub data Seat { joined: Moment }
+pub data Seat { joined: Moment, is_sitting_out: Bool = false }
 
 pub data SeatIndexes { player: store.Index<Text> }
 

@@ -40,6 +40,19 @@ test "nobody is put in a game by someone else" {
   expect not is_allowed(each("ann", "bo"), db => db.seats.put(("g", "ed"), seat))
 }
 
+test "only its player or the host changes a seat" {
+  expect is_allowed(each("ann", "bo"), db => db.seats.remove(("g", "bo")))
+  expect not is_allowed("cy", db => db.seats.remove(("g", "bo")))
+  expect not is_allowed("cy", db => db.seats.put(("g", "bo"), Seat {
+    ..seat,
+    is_sitting_out: true,
+  }))
+}
+
+test "a host can't leave their own game" {
+  expect not is_allowed("ann", db => db.seats.remove(("g", "ann")))
+}
+
 test "only the host changes the pool" {
   expect is_allowed("ann", db => db.pools.put("g", Pool { words: ["owl"] }))
   expect not is_allowed(each("bo", "ed"), db => db.pools.put("g", Pool { words: ["owl"] }))
@@ -69,6 +82,10 @@ test "a round is only removed with its game" {
 test "a round is dealt to the game's players, from its pool" {
   expect may_deal(sample_state(), 1, dealt())
   expect not may_deal(sample_state(), 1, each(clued(), Round { ..dealt(), giver_id: "ed" }))
+
+  var resting = sample_state()
+  resting.seats.put(("g", each("ann", "bo", "cy")), Seat { ..seat, is_sitting_out: true })
+  expect not may_deal(resting, 1, dealt())
 
   var short = sample_state()
   gone = each("kite", "piano")

@@ -7,6 +7,7 @@ import ./account_screen
 import ./home_screen
 import ./join_screen
 import ./play_screen
+import ./players_screen
 import ./reset_screens
 import ./rounds_screen
 import ./scores_screen

@@ -18,6 +18,7 @@ pub view GameLayout(id: Text, children: view()) at "/games/{id}" in Shell {
       </a>
       <SectionLink id={id} section="rounds" label="Rounds"/>
       <SectionLink id={id} section="scores" label="Scores"/>
+      <SectionLink id={id} section="players" label="Players"/>
       if @game.is_host { <SectionLink id={id} section="words" label="Words"/> }
     </nav>
   </header>

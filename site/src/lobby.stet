@@ -6,7 +6,7 @@ import ../../src/rounds
 import ./mascot { Mascot }
 
 pub view Lobby(game: GameView) {
-  live missing_players = min_players - game.seats.size
+  live missing_players = min_players - game.seats.count(seat => not seat.is_sitting_out)
   live missing_words = min_pool - game.pool_size
 
   <section class="card stack centered">

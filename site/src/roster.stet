@@ -13,6 +13,7 @@ pub view Roster(game: GameView) {
           <div>
             <b>{seat.name}</b>
             if game.rounds.last() is some(round) { <Part seat={seat} round={round}/> }
+            if seat.is_sitting_out { <small class="muted">"Sitting out"</small> }
           </div>
           if game.score.rounds > 0 {
             <span class="total">"{seat.tally.points}"</span>
