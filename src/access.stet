@@ -48,6 +48,12 @@ pub fn invited_to(db: State, code: Str) -> (Text, Game) {
     else fail calls.not_found("No game has that code. Check it, or ask the host for a new one.")
 }
 
+// The game that follows this one, and its id. It's none once that has been deleted or has a new
+// code.
+pub fn rematch(db: State, player: Player) -> (Text, Game)? {
+  db.games.find(it => it.code, invite_codes.key(try player.game.rematch_code))
+}
+
 // Each player's id and seat, in the order that they joined.
 pub fn seats(db: State, player: Player) -> List<(Text, Seat)> {
   rows = db.seats.all().under(player.game_id).to_list()

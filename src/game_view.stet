@@ -23,6 +23,8 @@ pub data GameView {
   code: Text,
   host_name: Text,
   is_host: Bool,
+  is_finished: Bool,
+  rematch_code: Text?,
   seats: List<SeatView>,
   pool_size: Int,
   rounds: List<Sight>,  // oldest first
@@ -40,6 +42,8 @@ export query show(user: User, db: State, id: Text) -> GameView {
     code: player.game.code,
     host_name: account.name_of(db, player.game.host_id),
     is_host: player.is_host(),
+    is_finished: player.game.is_finished,
+    rematch_code: access.rematch(db, player).map(((_, next)) => next.code),
     seats: seat_views(db, player, sights),
     pool_size: access.pool_size(db, player),
     rounds: sights,

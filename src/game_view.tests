@@ -13,8 +13,7 @@ fn words_on(tab: BrowserTab, side: Str) -> List<Text> { tab.texts(css(".{side} .
 test "the lobby says what's missing, and then the host deals" {
   play(() => {
     party = gather(["Ann", "Bo"])
-    (ann, bo) =
-      (party.host().open_tab("/games/{party.id}"), party.client("Bo").open_tab("/games/{party.id}"))
+    (ann, bo) = (party.open("Ann"), party.open("Bo"))
     expect ann.texts(css(".steps li")) == ["Invite 1 more player", "Add 20 words to the pool"]
     expect bo.is_visible("Ann is choosing the words") and not ann.is_visible("Deal round 1")
 

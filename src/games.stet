@@ -26,9 +26,14 @@ data NewGame { name: GameName, code: Text }
 
 NewGame is backend.Change {
   fn save(self, _user: User, edit db: State, edit tx: Tx) -> Text {
-    id = tx.new_id()
-    db.games.insert(id, Game { name: @name, host_id: tx.user_id, code: @code })
-    db.seats.insert((id, tx.user_id), Seat { joined: tx.now })
-    id
+    create(edit db, edit tx, @name, @code)
   }
+}
+
+// Adds a game that the caller hosts, and returns its id.
+pub fn create(edit db: State, edit tx: Tx, name: GameName, code: Str) -> Text {
+  id = tx.new_id()
+  db.games.insert(id, Game { name, host_id: tx.user_id, code })
+  db.seats.insert((id, tx.user_id), Seat { joined: tx.now })
+  id
 }

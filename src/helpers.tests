@@ -87,7 +87,9 @@ pub fn Party.play_out(self, head_rank: Int, belly_rank: Int, clue: Str = "hint")
   @lock(:belly, belly_rank)
 }
 
-pub fn Party.tab_of(self, role: Role) -> BrowserTab { @who_is(role).open_tab("/games/{@id}") }
+pub fn Party.open(self, name: Str) -> BrowserTab { @client(name).open_tab("/games/{@id}") }
+
+pub fn Party.tab_of(self, role: Role) -> BrowserTab { @open(@name_of(role)) }
 
 pub fn Party.id_of(self, name: Str) -> Text {
   @seen_by(@host()).seats.first_where(seat => seat.name == name)?.id

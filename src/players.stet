@@ -22,8 +22,9 @@ export query invitation(user: User, db: State, code: Text) -> Invitation {
 
 // Returns the game's id. Joining a second time changes nothing.
 export mutation join(edit db: State, edit tx: Tx, code: Text) -> Text {
-  (id, _) = access.invited_to(db, code)
+  (id, game) = access.invited_to(db, code)
   if db.seats.has((id, tx.user_id)) { return id }
+  if game.is_finished { fail calls.invalid("That game has finished.") }
   if db.seats.count_under(id) >= max_players {
     fail calls.invalid("That game is full. It has room for {max_players} players.")
   }

@@ -40,6 +40,7 @@ Deal is backend.Change {
 
 // Returns why this player can't deal the next round, or none if they can. The page shows this too.
 pub fn deal_refusal(db: State, player: Player) -> Text? {
+  if player.game.is_finished { return "This game has finished." }
   count = access.round_count(db, player)
   if access.round_in_play(db, player) is not none { return "Round {count} is still being played." }
 

@@ -3,6 +3,7 @@ import server/backend
 import server/http
 import ./account
 import ./account_mail
+import ./endings
 import ./game_view
 import ./games
 import ./players
@@ -21,6 +22,7 @@ pub fn config() -> http.Config {
 // A file's add_routes serves its queries and mutations.
 pub fn add(edit router: backend.Router) {
   account.add_routes(edit router)
+  endings.add_routes(edit router)
   game_view.add_routes(edit router)
   games.add_routes(edit router)
   players.add_routes(edit router)

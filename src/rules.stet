@@ -71,6 +71,13 @@ pub State is saved_state.Stored {
     kept_turns = tx.keeps_rule("a round is only dealt once the one before it is over", in_turn)
     proved require kept_turns
 
+    ends_quietly = games.all_changes(before.games, (game_id, old_game, game) => {
+      game?.is_finished != true or old_game?.is_finished == true or after.is_quiet(game_id)
+    }) and all_deals(before, after, (game_id, _, _) => games.get(game_id)?.is_finished == false)
+
+    kept_endings = tx.keeps_rule("a finished game has no round in play", ends_quietly)
+    proved require kept_endings
+
     fixed_deals = all_moves(before, after, (_, was, now) => {
       was.giver_id == now.giver_id
         and same_deal(was.head, now.head)
@@ -142,6 +149,12 @@ fn opened(row: Private<Round>?) -> Round? {
 
 fn State.is_host(self, game_id: Str, user_id: Str) -> Bool {
   @games.get(game_id)?.host_id == user_id
+}
+
+// Whether the game's latest round, if it has one, is over.
+fn State.is_quiet(self, game_id: Str) -> Bool {
+  count = @rounds.count_under(game_id)
+  count == 0 or opened(@rounds.get((game_id, count)))?.is_over() == true
 }
 
 fn State.could_deal(self, game_id: Str, dealt: Round) -> Bool {

@@ -17,7 +17,13 @@ pub type UserName = Text
 pub type GameName = Text
   where not it.is_blank() and it.char_count() <= 40, "Name the game, in up to 40 characters."
 
-pub data Game { name: GameName, host_id: Text, code: Text }
+pub data Game {
+  name: GameName,
+  host_id: Text,
+  code: Text,
+  is_finished: Bool = false,
+  rematch_code: Text? = none,
+}
 
 pub data GameIndexes { code: store.Index<Text> }
 

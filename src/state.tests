@@ -135,3 +135,13 @@ test "only the host or its trio calls a round off" {
 test "a round that's over never changes" {
   expect not may_change("ann", dealt().called_off(), each(dealt(), clued().called_off()))
 }
+
+test "a finished game has no round in play" {
+  finished = Game { ..game_of("ann"), is_finished: true }
+  expect is_allowed("ann", with_round(scored(1, 1)), db => db.games.put("g", finished))
+  expect not is_allowed("ann", with_round(clued()), db => db.games.put("g", finished))
+
+  var ended = sample_state()
+  ended.games.put("g", finished)
+  expect not may_deal(ended, 1, dealt())
+}

@@ -1,6 +1,7 @@
 // The screen that a game is played on.
 import ../../src/game_view { GameView }
 import ./board { Board }
+import ./finale { Finale, FinishButton }
 import ./game_layout { GameLayout }
 import ./invite_card { InviteCard }
 import ./lobby { DealButton, Lobby }
@@ -13,11 +14,22 @@ view PlayScreen(id: Text) at "/games/{id}" in GameLayout {
 
   <div class="with-aside">
     <div class="stack">
-      if @game.rounds.is_empty() { <Lobby game={@game}/> } else { <LatestRound game={@game}/> }
+      if @game.is_finished {
+        <Finale game={@game}/>
+      } else if @game.rounds.is_empty() {
+        <Lobby game={@game}/>
+      } else {
+        <LatestRound game={@game}/>
+      }
     </div>
     <aside class="stack">
       <Roster game={@game}/>
-      <InviteCard code={@game.code}/>
+      if not @game.is_finished {
+        <InviteCard code={@game.code}/>
+        if @game.is_host and @game.rounds.last()?.stage is some(:scored | :called_off) {
+          <FinishButton id={id}/>
+        }
+      }
     </aside>
   </div>
 }

@@ -4,6 +4,7 @@ import router
 import widgets/dialog
 import ../../src/game_view { GameView, SeatView }
 import ../../src/players
+import ./finale { DeleteButton }
 import ./game_layout { GameLayout }
 import ./invite_card { InviteCard }
 
@@ -18,7 +19,10 @@ view PlayersScreen(id: Text) at "/games/{id}/players" in GameLayout {
       </ul>
       <p class="muted">"Someone who sits out can still watch, but isn't dealt into new rounds."</p>
     </section>
-    <aside class="stack"><InviteCard code={@game.code}/></aside>
+    <aside class="stack">
+      if not @game.is_finished { <InviteCard code={@game.code}/> }
+      if @game.is_host { <DeleteButton game={@game}/> }
+    </aside>
   </div>
 }
 
@@ -29,7 +33,7 @@ view SeatRow(game: GameView, seat: SeatView) {
       <b>{seat.name}</b>
       <small>{describe(seat)}</small>
     </div>
-    if seat.is_you or game.is_host {
+    if (seat.is_you or game.is_host) and not game.is_finished {
       verb = if seat.is_sitting_out { "Deal in" } else { "Sit out" }
       <button
         aria-label="{verb}: {seat.name}"

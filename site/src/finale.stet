@@ -1,0 +1,126 @@
+// How a game ends: the host's buttons for that, and the final results.
+import icons { Icon }
+import locale
+import router
+import widgets/dialog
+import ../../src/endings
+import ../../src/game_view { GameView, SeatView }
+import ../../src/players
+import ./mascot { Mascot }
+import ./standings { average, RoundBars }
+
+pub view Finale(game: GameView) {
+  <section class="card stack centered">
+    <Mascot class="mascot" is_moving/>
+    <hgroup>
+      <p class="eyebrow">"That's the game"</p>
+      <h2 class="final">"You scored {game.score.points} of {game.score.possible} together"</h2>
+    </hgroup>
+    <RematchButton game={game}/>
+  </section>
+  if game.score.rounds > 0 {
+    <div class="awards">
+      <Award
+        title="Top score"
+        reason="Most points"
+        names={leaders(game.seats, seat => F64(seat.tally.points))}
+      >
+        <Icon name={icons.trophy}/>
+      </Award>
+      <Award
+        title="Silver tongue"
+        reason="Most points per clue"
+        names={leaders(game.seats, seat => average(seat.tally.clue_points, seat.tally.clues))}
+      >
+        <Icon name={icons.message_circle}/>
+      </Award>
+      <Award
+        title="Mind reader"
+        reason="Most bullseyes"
+        names={leaders(game.seats, seat => F64(seat.tally.bullseyes))}
+      >
+        <Icon name={icons.target}/>
+      </Award>
+    </div>
+    <RoundBars rounds={game.rounds}/>
+  }
+}
+
+// A tie shares the award, and nobody gets one for a zero.
+fn leaders(seats: [SeatView], measure: fn(SeatView) -> F64) -> List<Text> {
+  best = seats.filter(
+    seat => measure(seat) > 0.0 and seats.all(other => measure(other) <= measure(seat))
+  )
+  best.map(seat => seat.name)
+}
+
+view Award(title: Str, reason: Str, names: List<Text>, children: view()) {
+  <section class="award">
+    children()
+    <h3 class="eyebrow">{title}</h3>
+    <b>
+      if names.is_empty() { "Nobody" } else { {locale.list(names)} }
+    </b>
+    <small class="muted">{reason}</small>
+  </section>
+}
+
+view RematchButton(game: GameView) {
+  if game.rematch_code is some(code) {
+    <button
+      class="primary big"
+      on.click={
+        id = await Server.players.join(code)
+        router.push("/games/{id}")
+      }
+    >
+      "Go to the rematch"
+    </button>
+  } else if game.is_host {
+    <button
+      class="primary big"
+      on.click={
+        id = await Server.endings.rematch(game.id)
+        router.push("/games/{id}")
+      }
+    >
+      "Play again with these words"
+    </button>
+  } else {
+    <p class="muted">"If {game.host_name} starts a rematch, you can join it from here."</p>
+  }
+}
+
+pub view FinishButton(id: Str) {
+  <button
+    on.click={
+      detail = "Everyone sees the final results, and no more rounds can be dealt."
+      if await dialog.confirm("Finish the game?", detail, accept: "Finish it") {
+        await Server.endings.finish(id)
+      }
+    }
+  >
+    <Icon name={icons.flag}/>
+    "Finish the game"
+  </button>
+}
+
+pub view DeleteButton(game: GameView) {
+  <button
+    class="danger"
+    on.click={
+      detail = "Its words, rounds and scores go for everyone, and can't be brought back."
+      if await dialog.confirm(
+        "Delete {game.name}?",
+        detail,
+        accept: "Delete it",
+        is_destructive: true,
+      ) {
+        await Server.endings.delete(game.id)
+        router.push("/")
+      }
+    }
+  >
+    "Delete this game"
+  </button>
+}

@@ -1,0 +1,49 @@
+// Finishing a game, playing it again, and deleting it.
+import calls
+import server/backend { After, Tx, User }
+import ./access
+import ./games
+import ./invite_codes
+import ./state { Game, State }
+
+export mutation finish(edit db: State, edit tx: Tx, id: Text) {
+  player = access.actor(db, tx, id)
+  host = player.as_host()
+  if access.round_in_play(db, player) is not none {
+    fail calls.invalid("A round is being played. Let it end, or call it off.")
+  }
+
+  db.games.put(id, Game { ..host.game, is_finished: true })
+}
+
+// Starts a new game with the same name and pool, invites the same players, and returns its id.
+export mutation rematch(_user: User, id: Text) -> After<Rematch, Text> {
+  After(Rematch { game_id: id, code: invite_codes.random_code() })
+}
+
+data Rematch { game_id: Text, code: Text }
+
+Rematch is backend.Change {
+  fn save(self, _user: User, edit db: State, edit tx: Tx) -> Text {
+    player = access.actor(db, tx, @game_id)
+    host = player.as_host()
+    if not host.game.is_finished { fail calls.invalid("Finish this game first.") }
+    if access.rematch(db, player) is some((started_id, _)) { return started_id }
+
+    pool = access.pool(db, host)
+    db.games.put(host.game_id, Game { ..host.game, rematch_code: @code })
+    id = games.create(edit db, edit tx, host.game.name, @code)
+    db.pools.put(id, pool)
+    id
+  }
+}
+
+export mutation delete(edit db: State, edit tx: Tx, id: Text) {
+  player = access.actor(db, tx, id)
+  _ = player.as_host()
+  (seats, round_count) = (access.seats(db, player), access.round_count(db, player))
+  db.games.remove(id)
+  db.pools.remove(id)
+  for (player_id, _) in seats { db.seats.remove((id, player_id)) }
+  for number in 1..=round_count { db.rounds.remove((id, number)) }
+}
