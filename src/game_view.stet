@@ -29,6 +29,7 @@ pub data GameView {
   pool_size: Int,
   rounds: List<Sight>,  // oldest first
   score: GroupScore,
+  is_your_turn: Bool,
   deal_refusal: Text?,
   names: Map<Text, Text>,  // by user id, for everyone in `rounds`
 }
@@ -48,6 +49,7 @@ export query show(user: User, db: State, id: Text) -> GameView {
     pool_size: access.pool_size(db, player),
     rounds: sights,
     score: scores.group_score(sights),
+    is_your_turn: sights.last()?.is_your_turn() == true,
     deal_refusal: rounds.deal_refusal(db, player),
     names: names_in(db, sights),
   }

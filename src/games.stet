@@ -1,20 +1,30 @@
 // Hosting a game, and the list of someone's games.
 import server/backend { After, Tx, User }
-import ./access
+import ./access { Player }
 import ./account
 import ./invite_codes
 import ./state { Game, Seat, State }
 
 pub type GameName = state.GameName
 
-pub data ListedGame { key id: Text, name: Text, player_names: List<Text> }
+pub type Progress = gathering | playing(round: Int) | your_turn | finished
+
+pub data ListedGame { key id: Text, name: Text, player_names: List<Text>, progress: Progress }
 
 export query mine(user: User, db: State) -> List<ListedGame> {
   access.own_games(db, user).map(player => ListedGame {
     id: player.game_id,
     name: player.game.name,
     player_names: access.seats(db, player).map(((id, _)) => account.name_of(db, id)),
+    progress: progress(db, player),
   })
+}
+
+fn progress(db: State, player: Player) -> Progress {
+  if player.game.is_finished { return :finished }
+  if access.round_in_play(db, player)?.is_your_turn() == true { return :your_turn }
+  count = access.round_count(db, player)
+  if count == 0 { :gathering } else { :playing(count) }
 }
 
 // Returns the new game's id. A transaction can't draw random numbers, so the code is drawn first.

@@ -1,8 +1,9 @@
-import test_tabs { css, open_tab }
-import server/scenarios { anonymous, becomes_true }
+import test_tabs { BrowserTab, css, open_tab }
+import server/scenarios { anonymous, becomes_true, wait }
 import ./account { join_by_form, joined }
-import ./helpers { gather }
+import ./helpers { gather, started }
 import ./main { play }
+import ./endings
 
 with scenarios
 
@@ -46,5 +47,38 @@ test "a mistyped code is explained, and the right one leads to the game" with te
     expect tab.address() == "/games/{party.id}"
     tab.click("Pat and Rub")
     expect tab.texts(css(".games h2")) == ["Friday night"] and tab.is_visible("Ann and Bo")
+  })
+}
+
+test "the list of games says whose turn it is" with test_tabs {
+  play(() => {
+    party = started()
+    tabs = [party.who_is(:giver), party.who_is(:head), party.who_is(:belly)].map(
+      client => client.open_tab("/")
+    )
+    expect badges(tabs) == ["Your turn", "Round 1", "Round 1"]
+    party.give_clue()
+    expect badges(tabs) == ["Round 1", "Your turn", "Your turn"]
+    party.lock(:head, 1)
+    expect badges(tabs) == ["Round 1", "Round 1", "Your turn"]
+    party.lock(:belly, 1)
+    party.host().send(Server.endings.finish(party.id))
+    expect badges(tabs) == ["Finished", "Finished", "Finished"]
+  })
+}
+
+fn badges(tabs: [BrowserTab]) -> List<Text> {
+  wait(2s)
+  tabs.flat_map(tab => tab.texts(css(".games .badge")))
+}
+
+test "a hidden tab's title says when it's your turn" with test_tabs {
+  play(() => {
+    party = started()
+    tab = party.tab_of(:belly)
+    tab.hide()
+    expect tab.title() == "Friday night"
+    party.give_clue()
+    expect becomes_true(30s, () => tab.title() == "Your turn! Friday night")
   })
 }

@@ -51,6 +51,16 @@ pub fn Sight.new(round: Round, viewer_id: Str) -> Sight {
 
 pub fn Sight.is_in_play(self) -> Bool { @stage is :awaiting_clue | :ranking }
 
+// Whether the round is waiting for the person who sees this.
+pub fn Sight.is_your_turn(self) -> Bool {
+  match (@stage, @role) {
+    (:awaiting_clue, :giver) => true
+    (:ranking, :head) => not @head.is_locked
+    (:ranking, :belly) => not @belly.is_locked
+    else => false
+  }
+}
+
 pub fn Sight.has_player(self, id: Str) -> Bool {
   id == @giver_id or id == @head.guesser_id or id == @belly.guesser_id
 }

@@ -15,3 +15,13 @@ nav a[aria-current] { background: var(--selected); color: var(--primary-text) }
   nav { flex: 1 0 100%; gap: 0 }
   nav a { flex: 1; padding-inline: 0.5rem; font-size: 0.9rem; text-align: center }
 }
+
+.dot {
+  display: inline-block;
+  width: 0.5rem;
+  height: 0.5rem;
+  margin-inline-start: 0.35rem;
+  border-radius: 50%;
+  background: var(--head);
+  vertical-align: middle;
+}

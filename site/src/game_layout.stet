@@ -1,12 +1,23 @@
 // Goes around a game's screens.
 import router
+import tab
 import ../../src/game_view
 import ./layout { Shell }
 
 pub view GameLayout(id: Text, children: view()) at "/games/{id}" in Shell {
   live game = await Server.game_view.show(id)
 
-  <title>{@game.name}</title>
+  // A hidden tab isn't sent changes, but its title should still say when it's their turn.
+  task check_while_hidden {
+    run while not tab.visible and not @game.is_finished
+
+    loop {
+      await sleep(15s)
+      Server.refresh()
+    }
+  }
+
+  <title>"{if @game.is_your_turn { "Your turn! " } else { "" }}{@game.name}"</title>
   <header>
     <hgroup>
       <h1>{@game.name}</h1>
@@ -15,6 +26,7 @@ pub view GameLayout(id: Text, children: view()) at "/games/{id}" in Shell {
     <nav aria-label="This game">
       <a href="/games/{id}" aria-current={if router.segments().size == 2 { "page" }}>
         "Play"
+        if @game.is_your_turn { <span class="dot" aria-hidden="true"></span> }
       </a>
       <SectionLink id={id} section="rounds" label="Rounds"/>
       <SectionLink id={id} section="scores" label="Scores"/>

@@ -2,3 +2,4 @@
 .games a { display: flex; align-items: center; gap: 1rem; color: inherit; text-decoration: none }
 .games a:hover { border-color: var(--primary) }
 .games a > div { display: grid; flex: 1; gap: 0.25rem; min-width: 0 }
+.your-turn { background: var(--primary); color: var(--primary-foreground); font-weight: 700 }

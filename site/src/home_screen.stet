@@ -38,6 +38,12 @@ view GameCard(game: ListedGame) {
         <h2>{game.name}</h2>
         <p class="muted">{locale.list(game.player_names)}</p>
       </div>
+      match game.progress {
+        :gathering => <span class="badge">"Warming up"</span>
+        :playing(round) => <span class="badge success">"Round {round}"</span>
+        :your_turn => <span class="badge your-turn">"Your turn"</span>
+        :finished => <span class="badge">"Finished"</span>
+      }
       <Icon name={icons.chevron_right}/>
     </a>
   </li>
