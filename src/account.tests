@@ -56,3 +56,13 @@ test "a visitor joins with no mail, but not under an address that's taken"
     expect second.is_visible("Create my account") and not second.is_visible("Sign out")
   })
 }
+
+test "a visitor can read the rules, and is told when they've been invited"
+    with scenarios, test_tabs {
+  play(() => {
+    tab = open_tab("/")
+    expect tab.is_visible("How to play") and not tab.screen().contains("invited")
+    tab.visit("/join/K7QM-2X9D")
+    expect tab.screen().contains("You've been invited to a game.")
+  })
+}

@@ -2,16 +2,17 @@
 // import that file here.
 import calls { CallError }
 import site
-import ./layout { FormLayout }
+import ./layout { Layout }
 import ./account_screen
 import ./home_screen
+import ./how_to_play { Welcome }
 import ./join_screen
+import ./mascot { Mascot }
 import ./play_screen
 import ./players_screen
 import ./reset_screens
 import ./rounds_screen
 import ./scores_screen
-import ./sign_in { SignInForm }
 import ./words_screen
 
 // The page's settings, which an ordinary app leaves as they are.
@@ -19,12 +20,17 @@ const config = site.Config {}
 
 // This takes a screen's place if there's no such address, or if a query that the screen awaits is
 // refused.
-view ErrorPage(error: CallError) at else in FormLayout {
+view ErrorPage(error: CallError) at else in Layout {
   // If a session has just ended, the layout is already offering a sign-in.
   if error.kind is :signed_out and not Server.session_ended {
-    <SignInForm/>
+    <Welcome/>
   } else {
-    <h1>{error.message}</h1>
-    <a href="/">"Go to your games"</a>
+    <main class="flow narrow">
+      <div class="card stack centered">
+        <Mascot class="mascot"/>
+        <h1>{error.message}</h1>
+        <a class="button primary" href="/">"Go to your games"</a>
+      </div>
+    </main>
   }
 }

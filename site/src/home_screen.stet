@@ -18,6 +18,7 @@ view HomeScreen() at "/" in Shell {
         <Mascot class="mascot" is_moving/>
         <h2>"One word, two friends, two different answers"</h2>
         <p class="muted">"Host a game for three or more, or join one with a friend's code."</p>
+        <a href="/how-to-play">"See how a round goes"</a>
       </div>
     } else {
       <ul class="games">

@@ -1,5 +1,6 @@
 // What the screens share.
 import avatar { Avatar }
+import icons { Icon }
 import widgets/dialog
 import widgets/toasts
 import ../../src/account
@@ -30,11 +31,18 @@ pub view Shell(children: view()) in Layout {
     <header>
       <a class="brand" href="/"><Mascot width="36" height="36"/>"Pat and Rub"</a>
       <div class="row end">
+        <a class="button ghost" href="/how-to-play" aria-label="How to play">
+          <Icon name={icons.circle_question_mark}/>
+          <span class="wide-only">"How to play"</span>
+        </a>
         <a class="button ghost" href="/account" aria-label="Your account">
           <Avatar name={@name}/>
           <span class="wide-only">{@name}</span>
         </a>
-        <button class="ghost" on.click={Server.sign_out("/")}>"Sign out"</button>
+        <button class="ghost" aria-label="Sign out" on.click={Server.sign_out("/")}>
+          <Icon name={icons.log_out}/>
+          <span class="wide-only">"Sign out"</span>
+        </button>
       </div>
     </header>
     <main class="flow">children()</main>
