@@ -41,6 +41,8 @@ h1, h2, h3 { font-weight: 800; overflow-wrap: anywhere }
 
 /* A card with one thing to say, in its middle. */
 .centered { align-items: center; justify-items: center; padding-block: 2rem; text-align: center }
+.centered > * { align-self: center; justify-self: center; margin-inline: auto }
+.centered h2 { font-size: 1.6rem }
 .mascot { width: 9rem; height: 9rem }
 
 /* The button that moves the game on. */
@@ -57,6 +59,8 @@ h1, h2, h3 { font-weight: 800; overflow-wrap: anywhere }
 }
 
 .sign-in { width: 100%; max-width: 24rem; margin-inline: auto }
+.sign-in button { width: 100%; margin: 0 }
+.sign-in form > a { justify-self: center }
 .signed-out { visibility: hidden }
 .sign-in-again { width: 26rem; border: 0; background: none; box-shadow: none }
 .sign-in-again[open] { display: grid; gap: 1rem }

@@ -60,7 +60,7 @@ test "the giver is told why a clue is refused, and the others see the one that i
     expect giver.has_text(css("form"), "A clue is one word of up to 24 letters")
 
     giver.type("Your clue", " crater ")
-    giver.type("Your thinking, for the reveal (optional)", "Both have holes.")
+    giver.type("Why? Shown at the end (optional)", "Both have holes.")
     giver.click("Give the clue")
     expect becomes_true(2s, () => guesser.texts(css(".clue strong")) == ["crater"])
     expect guesser.is_visible("{party.name_of(:giver)}'s clue")
@@ -113,7 +113,7 @@ test "both guessers rank and lock, and then everyone sees both lists and the sco
       expect tab.texts(css(".target .rank")) == ["2", "4"]
       expect tab.texts(css(".progress")) == ["Target 2nd", "Target 4th"]
       expect tab.texts(css(".points b")) == ["1"] and tab.is_visible("Both have holes.")
-      expect tab.is_visible("The worse target came 4th, and 5 − 4 = 1.")
+      expect tab.texts(css(".sum")) == ["The worse target came 4th: 5 − 4 = 1"]
     }
   })
 }

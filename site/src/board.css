@@ -6,9 +6,10 @@ form { max-width: none; margin: 0 }
 .fields { display: grid; gap: 1rem; align-items: start }
 .fields :global(input) { min-height: 3rem }
 .fields .clue-field { font-size: 1.3rem; font-weight: 700 }
+.fields button { align-self: end; margin: 0 }
 
-@media (width >= 36rem) {
-  .fields { grid-template-columns: 2fr 3fr }
+@media (width >= 48rem) {
+  .fields { grid-template-columns: 2fr 3fr auto }
 }
 
 .call-off { font-size: 0.9rem; text-align: center }

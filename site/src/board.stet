@@ -95,13 +95,9 @@ view ClueForm(game: GameView, number: Int, round: Sight) {
         autocapitalize="none"
         required
       />
-      <Field
-        label="Your thinking, for the reveal (optional)"
-        name="explanation"
-        autocomplete="off"
-      />
+      <Field label="Why? Shown at the end (optional)" name="explanation" autocomplete="off"/>
+      <button class="primary big">"Give the clue"</button>
     </div>
-    <button class="primary big">"Give the clue"</button>
   </form>
 }
 

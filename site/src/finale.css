@@ -1,4 +1,3 @@
-.final { font-size: 1.8rem }
 .awards { display: grid; gap: 1rem; grid-template-columns: repeat(auto-fit, minmax(11rem, 1fr)) }
 
 .award {
@@ -18,3 +17,5 @@
 .award:nth-child(3) { background: var(--belly-soft); color: var(--belly-ink) }
 .award :global(svg) { width: 2rem; height: 2rem }
 .award b { font-size: 1.3rem }
+.award small { margin: 0 }
+.delete { color: var(--destructive) }

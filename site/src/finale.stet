@@ -14,7 +14,7 @@ pub view Finale(game: GameView) {
     <Mascot class="mascot" is_moving/>
     <hgroup>
       <p class="eyebrow">"That's the game"</p>
-      <h2 class="final">"You scored {game.score.points} of {game.score.possible} together"</h2>
+      <h2>"You scored {game.score.points} of {game.score.possible} together"</h2>
     </hgroup>
     <RematchButton game={game}/>
   </section>
@@ -107,7 +107,7 @@ pub view FinishButton(id: Str) {
 
 pub view DeleteButton(game: GameView) {
   <button
-    class="danger"
+    class="ghost delete"
     on.click={
       detail = "Its words, rounds and scores go for everyone, and can't be brought back."
       if await dialog.confirm(
@@ -121,6 +121,7 @@ pub view DeleteButton(game: GameView) {
       }
     }
   >
+    <Icon name={icons.trash}/>
     "Delete this game"
   </button>
 }

@@ -72,6 +72,8 @@ header p { font-size: 0.9rem; overflow-wrap: anywhere }
 @media (width < 36rem) {
   .panel { padding: 0.65rem }
   .panel :global(.tiles > li) { gap: 0.4rem; padding-inline: 0.5rem }
-  .word { font-size: 1rem }
+  .word { font-size: 0.95rem }
+  .mine .word { font-size: 1.15rem }
+  .rank { width: 1.25rem; height: 1.25rem; font-size: 0.8rem }
   .face-down { min-height: 4.5rem }
 }

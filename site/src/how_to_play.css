@@ -2,6 +2,7 @@
 .hero { padding-block: 1rem 2rem }
 .hero h1 { font-size: clamp(2.5rem, 8vw, 4rem); line-height: 1 }
 .hero .pitch { max-width: 32rem; color: var(--muted-foreground); font-size: 1.25rem }
+h2 { font-size: 1.8rem }
 .example { --gap: 0.75rem }
 
 @media (width >= 52rem) {

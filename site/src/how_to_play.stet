@@ -12,9 +12,10 @@ pub view Welcome() {
     <div class="hero">
       <div class="stack">
         <Mascot class="mascot" is_moving/>
+        <p class="eyebrow">"A clue game for 3 to 12 players"</p>
         <h1>"Pat and Rub"</h1>
         <p class="pitch">
-          "One word has to steer two friends to different answers, on lists that they can't show each other. For 3 to 12 players."
+          "One word has to steer two friends to different answers, on lists that they can't show each other."
         </p>
         if router.segments().first() == "join" {
           <p class="alert primary">

@@ -1,5 +1,6 @@
 // Who is in a game, and the buttons for sitting out, leaving and removing someone.
 import avatar { Avatar }
+import icons { Icon }
 import router
 import widgets/dialog
 import ../../src/game_view { GameView, SeatView }
@@ -92,6 +93,7 @@ view RemoveButton(id: Str, seat: SeatView) {
       }
     }
   >
-    "Remove"
+    <Icon name={icons.user_minus}/>
+    <span class="wide-only">"Remove"</span>
   </button>
 }

@@ -1,5 +1,6 @@
 .verdict { display: flex; flex-wrap: wrap; align-items: center; gap: 1rem }
 .verdict hgroup { flex: 1 1 12rem }
+.sum b { white-space: nowrap }
 .verdict h2 { font-size: 1.6rem }
 
 .points {
@@ -16,7 +17,7 @@
 }
 
 .points b { font: 800 2.6rem/1 var(--font-heading) }
-.points.perfect { background: linear-gradient(var(--head), var(--belly)); color: var(--on-side) }
+.points.perfect { background: var(--head); color: var(--on-side) }
 
 @media (prefers-reduced-motion: no-preference) {
   .points { animation: pop 0.5s cubic-bezier(0.3, 1.8, 0.5, 1) }

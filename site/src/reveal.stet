@@ -9,6 +9,7 @@ import ./names { name_in }
 pub view Verdict(number: Int, round: Sight, children: view()) {
   points = round.points else return
   worse = max(round.head.rank else 0, round.belly.rank else 0)
+  subject = if round.head.rank == round.belly.rank { "Both targets" } else { "The worse target" }
 
   <div class="verdict">
     <p class="points" class.perfect={points == 4}>
@@ -18,7 +19,10 @@ pub view Verdict(number: Int, round: Sight, children: view()) {
     <hgroup aria-live="polite">
       <p class="eyebrow">"Round {number}"</p>
       <h2>{verdict(points)}</h2>
-      <p class="sum">"The worse target came {ordinal(worse)}, and 5 − {worse} = {points}."</p>
+      <p class="sum">
+        "{subject} came {ordinal(worse)}: "
+        <b>"5 − {worse} = {points}"</b>
+      </p>
     </hgroup>
     children()
   </div>

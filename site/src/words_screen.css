@@ -11,3 +11,5 @@
 }
 
 .pool button { border-radius: 50% }
+.card { --gap: 0.75rem; gap: 0.75rem }
+aside button { justify-content: start; width: 100%; margin: 0 }
