@@ -28,7 +28,7 @@ h1, h2, h3 { font-weight: 800; overflow-wrap: anywhere }
 .list > li { align-items: center }
 .shell > header { background: var(--paper) }
 .shell > header > .row { --gap: 0px; flex-wrap: nowrap }
-.shell main.flow:has(> .reading) { max-width: 44rem }
+.shell main.flow:has(> .reading) { max-width: 38rem }
 
 /* A small heading over a larger one. */
 .eyebrow {

@@ -1,4 +1,5 @@
 // Joining, signing in, and a user's own account.
+import calls { Edit }
 import server/backend { Password, Session, Tx, User }
 import ./state { database, State }
 
@@ -6,7 +7,17 @@ pub type UserName = state.UserName
 
 pub fn name_of(db: State, user_id: Str) -> Text { db.names.get(user_id) else "" }
 
-export query my_name(user: User, db: State) -> Text { name_of(db, user.id) }
+export query my_name(user: User, db: State) -> UserName { own_name(db, user.id) }
+
+export mutation rename(edit db: State, edit tx: Tx, name: Edit<UserName>) -> UserName {
+  chosen = name.over(own_name(db, tx.user_id))
+  db.names.put(tx.user_id, chosen)
+  chosen
+}
+
+fn own_name(db: State, user_id: Str) -> UserName {
+  db.names.get(user_id) else panic("joining saves a name")
+}
 
 // No code is mailed first, so that a room full of friends can play on a server that has no mail.
 // The function that's passed last runs in the transaction that adds the user.

@@ -1,6 +1,7 @@
 // Scenes get their users from `joined` and `join_by_form`.
 import test_tabs { BrowserTab, open_tab }
 import server/scenarios { Checkpoint, TestClient, anonymous, as_user, becomes_true, last_as_reply }
+import ./helpers { gather }
 import ./main { play }
 
 // `Server.FILE.NAME(…)` makes the call that the page would. A client's `send` sends it and returns
@@ -64,5 +65,18 @@ test "a visitor can read the rules, and is told when they've been invited"
     expect tab.is_visible("How to play") and not tab.screen().contains("invited")
     tab.visit("/join/K7QM-2X9D")
     expect tab.screen().contains("You've been invited to a game.")
+  })
+}
+
+test "a new name shows in the games that someone is already in" with scenarios, test_tabs {
+  play(() => {
+    party = gather(["Ann", "Bo"])
+    tab = party.client("Bo").open_tab("/account")
+    tab.type("The name that other players see", "B".repeat(25))
+    tab.click("Change name")
+    expect tab.is_visible("Enter a name of up to 24 characters.")
+    tab.type("The name that other players see", "Bobby")
+    tab.click("Change name")
+    expect party.seen_by(party.host()).seats.map(seat => seat.name) == ["Ann", "Bobby"]
   })
 }
