@@ -6,10 +6,11 @@ form { max-width: none; margin: 0 }
 .fields { display: grid; gap: 1rem; align-items: start }
 .fields :global(input) { min-height: 3rem }
 .fields .clue-field { font-size: 1.3rem; font-weight: 700 }
-.fields button { align-self: end; margin: 0 }
+.fields button { margin: 0 }
 
 @media (width >= 48rem) {
   .fields { grid-template-columns: 2fr 3fr auto }
+  .fields button { margin-top: calc(1.5rem + 6px) } /* This lines it up with the fields. */
 }
 
 .call-off { font-size: 0.9rem; text-align: center }

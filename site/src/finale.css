@@ -17,5 +17,5 @@
 .award:nth-child(3) { background: var(--belly-soft); color: var(--belly-ink) }
 .award :global(svg) { width: 2rem; height: 2rem }
 .award b { font-size: 1.3rem }
-.award small { margin: 0 }
+.award h3, .award small { margin: 0 }
 .delete { color: var(--destructive) }
