@@ -39,7 +39,7 @@ fn set_up_users(name: Str) -> Customer {
   party.deal()
   party.host().send(Server.rounds.call_off(party.id, 2))
   party.deal()
-  play_a_short_game(party.host(), joined("guest-{name}"))
+  play_a_short_game(party.host(), party.clients[1])
 
   signed_out = joined("old-{name}")
   expect signed_out.post("/_calls/sign_out", "").status() == 204
