@@ -48,7 +48,12 @@ pub fn Round.stage(self) -> Stage {
   if @head.ranking is none or @belly.ranking is none { :ranking } else { :scored }
 }
 
-pub fn Round.is_over(self) -> Bool { @stage() is :scored | :called_off }
+// The saved data's rules rest on this too, so only its claim would notice a mistake in it.
+pub fn Round.is_over(self) -> Bool {
+  claim result == (@is_called_off or (@head.ranking is not none and @belly.ranking is not none))
+
+  @stage() is :scored | :called_off
+}
 
 pub fn Round.has_player(self, id: Str) -> Bool {
   id == @giver_id or id == @head.guesser_id or id == @belly.guesser_id
@@ -128,6 +133,8 @@ pub fn Round.with_ranking(self, user_id: Str, order: [Text]) -> Round {
     == (@stage() is :ranking
       and ((user_id == @head.guesser_id and @head.accepts(order))
         or (user_id == @belly.guesser_id and @belly.accepts(order))))
+  claim if succeeds and user_id == @head.guesser_id { result.head.ranking == order }
+  claim if succeeds and user_id == @belly.guesser_id { result.belly.ranking == order }
 
   is_head = user_id == @head.guesser_id
   if not is_head and user_id != @belly.guesser_id {

@@ -1,5 +1,5 @@
-// The rules that every change to the saved data has to follow. They're worded apart from the code
-// that makes the changes, so that one slip can't be in both.
+// The rules that every change to the saved data has to follow. state.tests breaks each of them on
+// purpose.
 part of state
 
 pub State is saved_state.Stored {

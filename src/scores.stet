@@ -7,7 +7,6 @@ pub data Tally {
   rounds: Int,
   clues: Int,
   clue_points: Int,
-  guesses: Int,
   // The guesses that had the target first, however the other half did.
   bullseyes: Int,
 }
@@ -20,7 +19,6 @@ pub fn tally(rounds: [Sight], player_id: Str) -> Tally {
     rounds: scored.size,
     clues: given.size,
     clue_points: total(given),
-    guesses: scored.size - given.size,
     bullseyes: scored.count(
       round => is_bullseye(round.head, player_id) or is_bullseye(round.belly, player_id)
     ),

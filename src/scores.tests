@@ -15,9 +15,9 @@ test "only the rounds that a player was in, and that were scored, count for them
   ]
   rounds = played.map(round => Sight(round, each("ann", "bo")))
   expect tally(rounds, "ann")
-    == Tally { points: 5, rounds: 2, clues: 2, clue_points: 5, guesses: 0, bullseyes: 0 }
+    == Tally { points: 5, rounds: 2, clues: 2, clue_points: 5, bullseyes: 0 }
   expect tally(rounds, "bo")
-    == Tally { points: 7, rounds: 3, clues: 0, clue_points: 0, guesses: 3, bullseyes: 2 }
+    == Tally { points: 7, rounds: 3, clues: 0, clue_points: 0, bullseyes: 2 }
   expect tally(rounds, "cy").bullseyes == 1 and tally(rounds, "di").points == 2
   expect group_score(rounds) == GroupScore { points: 7, possible: 12, rounds: 3, perfect_rounds: 1 }
 }

@@ -29,6 +29,8 @@ pub fn Sight.new(round: Round, viewer_id: Str) -> Sight {
   spec sees_all = is_revealed or viewer_id == round.giver_id
   claim (result.head.words is not none) == (sees_all or viewer_id == round.head.guesser_id)
   claim (result.belly.words is not none) == (sees_all or viewer_id == round.belly.guesser_id)
+  claim if result.head.words is some(shown) { shown == round.head.words }
+  claim if result.belly.words is some(shown) { shown == round.belly.words }
   claim if sees_all {
     result.head.target == round.head.target and result.belly.target == round.belly.target
   }
