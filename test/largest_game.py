@@ -1,0 +1,95 @@
+#!/usr/bin/env python3
+"""Plays the largest game there can be against the built server, started with no settings or data.
+
+That's twelve players, 500 words of the greatest length, and 100 rounds. The points are worked out
+here too, and compared with the server's.
+"""
+import json
+import os
+import random
+import subprocess
+import time
+import urllib.request
+import uuid
+
+URL = os.environ["URL"]
+
+
+class Player:
+    def __init__(self, name):
+        self.name, self.cookie, self.points = name, "", 0
+        self.call("account/join", name=name, email=f"{name}@example.com", password="a-long-password")
+
+    def call(self, path, **arguments):
+        headers = {
+            "Content-Type": "application/json",
+            "Cookie": self.cookie,
+            "Idempotency-Key": str(uuid.uuid4()),
+        }
+        request = urllib.request.Request(f"{URL}/_calls/{path}", json.dumps(arguments).encode(), headers)
+        with urllib.request.urlopen(request, timeout=30) as reply:
+            self.cookie = reply.headers.get("Set-Cookie", self.cookie).split(";")[0]
+            return json.loads(reply.read() or "null")
+
+
+def play_round(game, number, players, rng):
+    """Returns what the round should have scored."""
+    host = next(iter(players.values()))
+    host.call("rounds/deal", id=game, number=number)
+    giver = players[host.call("game_view/show", id=game)["rounds"][-1]["giver_id"]]
+    dealt = giver.call("game_view/show", id=game)["rounds"][-1]
+    giver.call("rounds/give_clue", id=game, number=number, word="hint", explanation="é" * 200)
+
+    trio, ranks = [giver], []
+    for hand in dealt["head"], dealt["belly"]:
+        guesser, ranking = players[hand["guesser_id"]], rng.sample(hand["words"], 5)
+        guesser.call("rounds/lock", id=game, number=number, ranking=ranking)
+        trio.append(guesser)
+        ranks.append(ranking.index(hand["target"]) + 1)
+
+    for player in trio:
+        player.points += 5 - max(ranks)
+    return 5 - max(ranks)
+
+
+def play_game():
+    everyone = [Player(f"player{i}") for i in range(12)]
+    host = everyone[0]
+    game = host.call("games/host", name="The long one")
+    code = host.call("game_view/show", id=game)["code"]
+    for player in everyone[1:]:
+        player.call("players/join", code=code)
+    host.call("pool/add", id=game, typed=" ".join(f"{'é' * 21}{i:03}" for i in range(500)))
+
+    by_name = {player.name: player for player in everyone}
+    seats = host.call("game_view/show", id=game)["seats"]
+    players, rng = {seat["id"]: by_name[seat["name"]] for seat in seats}, random.Random(1)
+    total = sum(play_round(game, number, players, rng) for number in range(1, 101))
+
+    started = time.monotonic()
+    shown = host.call("game_view/show", id=game)
+    print(f"Reading the whole game took {1000 * (time.monotonic() - started):.0f} ms.")
+    assert (shown["score"]["points"], shown["score"]["possible"]) == (total, 400), shown["score"]
+    for seat in shown["seats"]:
+        assert seat["tally"]["points"] == players[seat["id"]].points, seat
+
+    host.call("endings/delete", id=game)
+    assert everyone[-1].call("games/mine") == []
+
+
+def wait_for_server():
+    for _ in range(300):
+        try:
+            return urllib.request.urlopen(f"{URL}/healthz", timeout=5).close()
+        except OSError:
+            time.sleep(0.1)
+    raise SystemExit("The server didn't start.")
+
+
+server = subprocess.Popen([os.environ["PROGRAM"]], stderr=subprocess.DEVNULL)
+try:
+    wait_for_server()
+    play_game()
+finally:
+    server.terminate()
+    server.wait()
