@@ -38,3 +38,15 @@ The brief leaves these open. Each says what the app does until the owner decides
 - Only the host or one of the trio can call a round off. It then scores nothing.
 - A round that's over never changes.
 - A game has one round in play at a time, and a finished game has none.
+
+## Other rules that a player would notice
+- A game has up to 12 players, 500 words and 100 rounds. People can join after it has begun, but not once it's finished.
+- A word has up to 24 letters or digits. One in the pool may have hyphens or apostrophes, but a clue may not. Phrases are split into their words, and repeats are left out.
+- The host deals the first round, and any player can deal the later ones. A round has no time limit.
+- The giver is whoever has waited longest to give. The guessers are whoever has been dealt in least, so a latecomer plays until they've caught up. A round that's called off counts as a turn.
+- The lists are drawn from the twenty words that have gone longest without being revealed.
+- Sitting out, or a change to the pool, doesn't touch the round that's in play. Leaving or being removed calls that round off, if they're in it.
+- Removing a player gives the game a new code, so that they can't come back uninvited.
+- Someone who leaves drops out of the standings, and has their points again if they rejoin. Their rounds still count for the group.
+- A tied award is shared.
+- Finishing a game is final. A rematch is a new game with the same name and pool, which the old game's players can join from its last screen.
