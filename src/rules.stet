@@ -51,6 +51,15 @@ pub State is saved_state.Stored {
     kept_pools = tx.keeps_rule("only the host changes the pool", only_own_pool)
     proved require kept_pools
 
+    nothing_left = games.all_changes(before.games, (id, _, game) => {
+      game is not none
+        or (not pools.has(id) and seats.count_under(id) + rounds.count_under(id) == 0)
+    })
+
+    // This one is only checked, since the prover doesn't know that rounds are numbered with no
+    // gaps.
+    tx.guard_rule("a deleted game leaves nothing behind", nothing_left)
+
     // ## Rounds
 
     rounds_stay = rounds.all_changes(before.rounds, (key, _, stored) => {

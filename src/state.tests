@@ -32,7 +32,11 @@ test "only its host can change a game" {
   expect is_allowed("bo", db => db.games.put("new", game_of("bo")))
   expect not is_allowed("bo", db => db.games.put("new", game_of("cy")))
   expect not is_allowed("bo", db => db.games.put("g", game_of("bo")))
-  expect not is_allowed("bo", db => db.games.remove("g"))
+
+  // This game has no other rows, so that only this rule can refuse.
+  var bare = State {}
+  bare.games.insert("g", game_of("ann"))
+  expect not is_allowed("bo", bare, db => db.games.remove("g"))
 }
 
 test "nobody is put in a game by someone else" {
@@ -144,4 +148,17 @@ test "a finished game has no round in play" {
   var ended = sample_state()
   ended.games.put("g", finished)
   expect not may_deal(ended, 1, dealt())
+}
+
+test "a deleted game leaves nothing behind" {
+  forgotten = each("nothing", "pool", "seat", "round")
+  is_saved = is_allowed("ann", with_round(dealt()), db => {
+    db.games.remove("g")
+    for id in ["ann", "bo", "cy"] { db.seats.remove(("g", id)) }
+    if forgotten != "pool" { db.pools.remove("g") }
+    if forgotten != "seat" { db.seats.remove(("g", "di")) }
+    if forgotten != "round" { db.rounds.remove(("g", 1)) }
+  })
+
+  expect is_saved == (forgotten == "nothing")
 }
