@@ -25,6 +25,24 @@ test "the host finishes the game, and everyone sees the result and the awards" w
   })
 }
 
+test "clues are judged by their average, and nobody gets an award for a zero" with test_tabs {
+  play(() => {
+    // The first giver gives twice, for 2 points each time, and the second once, for 3.
+    party = started(["Ann", "Bo", "Cy"])
+    party.play_out(3, 2)
+    party.deal()
+    second_giver = party.name_of(:giver)
+    party.play_out(2, 2)
+    for rank in [5, 3] {
+      party.deal()
+      party.play_out(rank, 2)
+    }
+
+    party.host().send(Server.endings.finish(party.id))
+    expect party.open("Bo").texts(css(".award b"))[1..] == [second_giver, "Nobody"]
+  })
+}
+
 test "a game can't be finished in mid-round, and then takes no more rounds or players" {
   play(() => {
     party = started()

@@ -1,10 +1,11 @@
 // A round through the page, as each person sees it.
 import test_tabs { BrowserTab, css }
 import server/scenarios { becomes_true, wait }
-import ./helpers { gather, started }
+import ./helpers { gather, Party, started }
 import ./main { play }
 import ./players
 import ./pool
+import ./sight { Role }
 
 with scenarios, test_tabs
 
@@ -151,5 +152,67 @@ test "earlier rounds are listed newest first, but not the one in play" {
     expect tab.texts(css("summary .badge, .called-off"))
       == ["2 points", "Round 2 was called off.", "4 points"]
     expect tab.is_visible(first) and tab.is_visible(by_line)
+  })
+}
+
+fn instructions(tabs: [BrowserTab]) -> List<Text> {
+  wait(2s)
+  tabs.flat_map(tab => tab.texts(css(".instruction")))
+}
+
+test "each of the trio is told what to do next" {
+  play(() => {
+    party = started()
+    (first, second) = each((Role.head, Role.belly), (Role.belly, Role.head))
+    tabs = [party.tab_of(:giver), party.tab_of(first), party.tab_of(second)]
+    reading = "You're guessing. Read your list while {party.name_of(:giver)} thinks."
+    expect instructions(tabs)
+      == ["You're the giver. Find one word for both targets.", reading, reading]
+
+    party.give_clue()
+    party.lock(first, 1)
+    expect instructions(tabs) == [
+      "Your clue is out. Keep a straight face.",
+      "You're locked in. Now for the other half.",
+      "Rank your words, best match first.",
+    ]
+  })
+}
+
+test "the reveal names the giver and each list's guesser" {
+  play(() => {
+    party = host_watches()
+    party.play_out(2, 2)
+    tab = party.open("Ann")
+    expect tab.is_visible("{party.name_of(:giver)}'s clue")
+    expect tab.texts(css(".panel header p")) == [party.name_of(:head), party.name_of(:belly)]
+    expect tab.texts(css(".sum")) == ["Both targets came 2nd: 5 − 2 = 3"]
+  })
+}
+
+test "a host who is watching sees neither list, but can call the round off" {
+  play(() => {
+    tab = host_watches().open("Ann")
+    expect tab.count(css(".word")) == 0
+    tab.click("Call off this round")
+    tab.click("Call it off")
+    expect tab.is_visible("Round 1 was called off")
+  })
+}
+
+fn host_watches() -> Party {
+  party = gather(["Ann", "Bo", "Cy", "Di"])
+  party.host().send(Server.players.set_sitting_out(party.id, party.id_of("Ann"), true))
+  _ = party.host().send(Server.pool.add_pack(party.id, :kitchen))
+  party.deal()
+  party
+}
+
+test "the lobby doesn't count someone who is sitting out" {
+  play(() => {
+    party = gather(["Ann", "Bo", "Cy"])
+    party.host().send(Server.players.set_sitting_out(party.id, party.id_of("Cy"), true))
+    tab = party.open("Bo")
+    expect tab.is_visible("Invite 1 more player") and tab.is_visible("Sitting out")
   })
 }
