@@ -43,6 +43,7 @@ h1, h2, h3 { font-weight: 800; overflow-wrap: anywhere }
 .centered { align-items: center; justify-items: center; padding-block: 2rem; text-align: center }
 .centered > * { align-self: center; justify-self: center; margin-inline: auto }
 .centered h2 { font-size: 1.6rem }
+.refusal { width: min(100%, 38rem); margin: 2rem auto }
 .mascot { width: 9rem; height: 9rem }
 
 /* The button that moves the game on. */

@@ -25,12 +25,11 @@ view ErrorPage(error: CallError) at else in Layout {
   if error.kind is :signed_out and not Server.session_ended {
     <Welcome/>
   } else {
-    <main class="flow narrow">
-      <div class="card stack centered">
-        <Mascot class="mascot"/>
-        <h1>{error.message}</h1>
-        <a class="button primary" href="/">"Go to your games"</a>
-      </div>
-    </main>
+    // This may be drawn inside a layout's <main>, so it has none of its own.
+    <div class="card stack centered refusal">
+      <Mascot class="mascot"/>
+      <h1>{error.message}</h1>
+      <a class="button primary" href="/">"Go to your games"</a>
+    </div>
   }
 }
