@@ -42,6 +42,8 @@ fn ranks_all(order: [Text], listed: [Word]) -> Bool {
 
 pub fn Round.stage(self) -> Stage {
   claim (result is :scored) == (@head.ranking is not none and @belly.ranking is not none)
+  claim (result is :called_off) == @is_called_off
+  claim (result is :awaiting_clue) == (@clue is none and not @is_called_off)
 
   if @is_called_off { return :called_off }
   if @clue is none { return :awaiting_clue }

@@ -26,16 +26,18 @@ pub data Sight {
 
 pub fn Sight.new(round: Round, viewer_id: Str) -> Sight {
   spec is_revealed = round.head.ranking is not none and round.belly.ranking is not none
-  spec sees_all = is_revealed or viewer_id == round.giver_id
-  claim (result.head.words is not none) == (sees_all or viewer_id == round.head.guesser_id)
-  claim (result.belly.words is not none) == (sees_all or viewer_id == round.belly.guesser_id)
-  claim if result.head.words is some(shown) { shown == round.head.words }
-  claim if result.belly.words is some(shown) { shown == round.belly.words }
-  claim if sees_all {
-    result.head.target == round.head.target and result.belly.target == round.belly.target
-  }
+  spec is_giver = viewer_id == round.giver_id
+  claim shows(result.head, round.head, viewer_id, is_giver, is_revealed)
+  claim shows(result.belly, round.belly, viewer_id, is_giver, is_revealed)
+  claim result.explanation == (if is_revealed or is_giver { round.clue?.explanation } else { none })
 
-  claim result.points == round.points()
+  // Everyone sees these.
+  claim result.giver_id == round.giver_id and result.clue == round.clue?.word
+  claim result.stage == round.stage() and result.points == round.points()
+
+  claim (result.role is :giver) == is_giver
+  claim (result.role is :head) == (viewer_id == round.head.guesser_id)
+  claim (result.role is :belly) == (viewer_id == round.belly.guesser_id)
 
   (role, stage) = (role_in(round, viewer_id), round.stage())
   may_see_explanation = stage is :scored or role is :giver
@@ -49,6 +51,27 @@ pub fn Sight.new(round: Round, viewer_id: Str) -> Sight {
     explanation: if may_see_explanation { round.clue?.explanation } else { none },
     points: round.points(),
   }
+}
+
+// Each part of `seen` is the hand's own if the viewer may see it, and is missing if they may not.
+spec fn shows(
+  seen: SeenHand,
+  hand: Hand,
+  viewer_id: Str,
+  is_giver: Bool,
+  is_revealed: Bool,
+) -> Bool {
+  is_own = viewer_id == hand.guesser_id
+  seen.guesser_id == hand.guesser_id
+    and seen.is_locked == (hand.ranking is not none)
+    and (if is_revealed or is_giver or is_own {
+      seen.words == hand.words
+    } else {
+      seen.words is none
+    })
+    and (if is_revealed or is_giver { seen.target == hand.target } else { seen.target is none })
+    and (if is_revealed or is_own { seen.ranking == hand.ranking } else { seen.ranking is none })
+    and (if is_revealed { seen.rank == hand.rank() } else { seen.rank is none })
 }
 
 pub fn Sight.is_in_play(self) -> Bool { @stage is :awaiting_clue | :ranking }
@@ -98,6 +121,25 @@ fn seen_hand(hand: Hand, shown: Exposure) -> SeenHand {
       rank: hand.rank(),
     }
   }
+}
+
+// Nothing is held back from anyone at the end, whoever they are.
+pub proof fn everyone_sees_all_of_a_scored_round(round: Round, viewer_id: Str) {
+  spec seen = Sight(round, viewer_id)
+  claim if round.head.ranking is not none and round.belly.ranking is not none {
+    seen.clue is not none
+      and seen.explanation is not none
+      and seen.points is not none
+      and is_open(seen.head)
+      and is_open(seen.belly)
+  }
+}
+
+spec fn is_open(seen: SeenHand) -> Bool {
+  seen.words is not none
+    and seen.target is not none
+    and seen.ranking is not none
+    and seen.rank is not none
 }
 
 // ## Secrecy

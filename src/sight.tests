@@ -35,6 +35,8 @@ test "the audience sees the clue and neither list" {
 test "everyone sees it all once both rankings are locked" {
   seen = Sight(scored(1, 3), each("ann", "bo", "cy", "di"))
   expect seen.head.words == head_words and seen.belly.words == belly_words
+  expect seen.head.ranking == ["moon", "kite", "owl", "T-shirt", "drum"]
+  expect seen.belly.ranking == ["café", "river", "cheese", "boot", "piano"]
   expect (seen.head.rank, seen.belly.rank, seen.points) == (some(1), some(3), some(2))
   expect seen.explanation == "Both have holes."
 }
