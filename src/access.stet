@@ -1,6 +1,6 @@
 // Who may see and do what. Queries and mutations get their rows from these functions, and don't
 // test the user themselves.
-import calls
+import calls { CallError }
 import server/backend { Tx, User }
 import server/private_rows { Private }
 import ./invite_codes
@@ -38,6 +38,10 @@ fn seated(db: State, user_id: Str, game_id: Str) -> Player {
 
 // The user, as a player of each of their games. The newest game comes first.
 pub fn own_games(db: State, user: User) -> List<Player> {
+  claim if succeeds {
+    every player in result { player.id == user.id }
+  }
+
   keys = db.seats.all_with_key(it => it.player, user.id).reversed().keys()
   keys.map(((game_id, _)) => viewer(db, user, game_id))
 }
@@ -97,11 +101,19 @@ pub fn round_count(db: State, player: Player) -> Int { db.rounds.count_under(pla
 
 // What the player may see of each round, oldest first.
 pub fn sights(db: State, player: Player) -> List<Sight> {
+  claim result.size == db.rounds.count_in(:under(player.game_id))
+  claim every index, seen in result {
+    saved_sight(db, player.game_id, index + 1, player.id) == seen
+  }
+
   List.filled_by(round_count(db, player), index => sight(db, player, index + 1))
 }
 
 pub fn sight(db: State, player: Player, number: Int) -> Sight {
-  Sight(opened(db, player, number), player.id)
+  claim saved_sight(db, player.game_id, number, player.id) == result
+
+  dealt = opened(db, player, number) else panic("rounds are numbered with no gaps")
+  Sight(dealt, player.id)
 }
 
 // The latest round, unless that's over.
@@ -115,19 +127,69 @@ pub fn round_in_play(db: State, player: Player) -> Sight? {
 pub type Move = give_clue(Clue) | lock(List<Text>) | call_off
 
 pub fn make_move(edit db: State, player: Player, number: Int, move: Move) {
-  current = opened(db, player, number)
-  next = match move {
+  spec expected = refusal_of(saved_round(old db, player.game_id, number), player, move)
+  claim if fails refusal { expected == refusal } else { expected is none }
+  claim identical(db, State { ..old db, rounds: db.rounds })
+  claim db.rounds.differs_only_at(old db.rounds, (player.game_id, number))
+  claim if succeeds {
+    saved_round(old db, player.game_id, number) is some(was)
+      and db.rounds.row((player.game_id, number))?.owner == player.game_id
+      and saved_round(db, player.game_id, number) is some(now)
+      and is_move(was, now, player, move)
+  }
+
+  current = opened(db, player, number) else fail not_dealt()
+  next = after_move(current, player, move)
+  db.rounds.put((player.game_id, number), Private(player.game_id, next))
+}
+
+fn after_move(current: Round, player: Player, move: Move) -> Round {
+  claim never panics
+  claim if succeeds { is_move(current, result, player, move) }
+
+  match move {
     :give_clue(clue) => current.with_clue(player.id, clue)
     :lock(ranking) => current.with_ranking(player.id, ranking)
     :call_off if player.is_host() or current.has_player(player.id) => current.called_off()
     :call_off => fail calls.forbidden("Only the host or one of its trio can call a round off.")
   }
-
-  db.rounds.put((player.game_id, number), Private(player.game_id, next))
 }
 
-fn opened(db: State, player: Player, number: Int) -> Round {
-  stored = db.rounds.get((player.game_id, number))
-    else fail calls.not_found("That round hasn't been dealt.")
+fn opened(db: State, player: Player, number: Int) -> Round? {
+  stored = try db.rounds.get((player.game_id, number))
   stored.read(private_rows.read_as(player.game_id)) else panic("a round's owner is its game")
+}
+
+fn not_dealt() -> CallError { calls.not_found("That round hasn't been dealt.") }
+
+// ## For claims
+// Code can't call these, so they're no way to look inside a round.
+
+pub spec fn saved_round(db: State, game_id: Str, number: Int) -> Round? {
+  stored = try db.rounds.row((game_id, number))
+  stored.read(private_rows.read_as(game_id))
+}
+
+pub spec fn saved_sight(db: State, game_id: Str, number: Int, user_id: Str) -> Sight? {
+  Sight(try saved_round(db, game_id, number), user_id)
+}
+
+// Whether the player may make this move, and `now` has that move and no other change.
+pub spec fn is_move(was: Round, now: Round, player: Player, move: Move) -> Bool {
+  match move {
+    :give_clue(clue) => was.with_clue(player.id, clue) returns made and now == made
+    :lock(order) => was.with_ranking(player.id, order) returns made and now == made
+    :call_off => (player.id == player.game.host_id or was.has_player(player.id))
+      and was.stage() is not :scored
+      and now == Round { ..was, is_called_off: true }
+  }
+}
+
+// What the player is told if the move is refused, or none if it isn't.
+pub spec fn refusal_of(saved: Round?, player: Player, move: Move) -> CallError? {
+  opaque
+
+  current = saved else return not_dealt()
+  _ = after_move(current, player, move) catch refusal { return refusal }
+  none
 }

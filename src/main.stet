@@ -14,6 +14,7 @@ import server/private_rows
 import server/saved_state
 import ./access
 import ./routes
+import ./secrecy
 import ./state { database }
 
 // No query can show more of a round than its Sight, since nothing else can look inside one.

@@ -55,9 +55,9 @@ export mutation remove(_user: User, id: Text, player_id: Text) -> After<Removal,
   After(Removal { game_id: id, player_id, code: invite_codes.random_code() })
 }
 
-data Removal { game_id: Text, player_id: Text, code: Text }
+pub type Removal { game_id: Text, player_id: Text, code: Text }
 
-Removal is backend.Change {
+pub Removal is backend.Change {
   fn save(self, _user: User, edit db: State, edit tx: Tx) {
     player = access.actor(db, tx, @game_id)
     host = player.as_host()

@@ -19,9 +19,9 @@ export mutation deal(_user: User, id: Text, number: Int) -> After<Deal, ()> {
   After(Deal { game_id: id, number, seed: Random.bytes(8).load_le64(0) })
 }
 
-data Deal { game_id: Text, number: Int, seed: u64 }
+pub type Deal { game_id: Text, number: Int, seed: u64 }
 
-Deal is backend.Change {
+pub Deal is backend.Change {
   fn save(self, _user: User, edit db: State, edit tx: Tx) {
     player = access.actor(db, tx, @game_id)
     count = access.round_count(db, player)
