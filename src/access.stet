@@ -18,14 +18,27 @@ pub fn Player.is_host(self) -> Bool { @id == @game.host_id }
 pub check Host { pub readonly game_id: Text, pub readonly game: Game }
 
 pub fn Player.as_host(self) -> Host {
+  claim succeeds == (@id == @game.host_id)
+  claim if succeeds { result.game_id == @game_id and result.game == @game }
+
   if not @is_host() { fail calls.forbidden("That's only for this game's host.") }
   Host { game_id: @game_id, game: @game }
 }
 
 // A query starts from `viewer`, and a mutation from `actor`.
-pub fn viewer(db: State, user: User, game_id: Str) -> Player { seated(db, user.id, game_id) }
+pub fn viewer(db: State, user: User, game_id: Str) -> Player {
+  claim succeeds == is_in_game(db, game_id, user.id)
+  claim if succeeds { result.stands_for(db, game_id, user.id) }
 
-pub fn actor(db: State, tx: Tx, game_id: Str) -> Player { seated(db, tx.user_id, game_id) }
+  seated(db, user.id, game_id)
+}
+
+pub fn actor(db: State, tx: Tx, game_id: Str) -> Player {
+  claim succeeds == is_in_game(db, game_id, tx.user_id)
+  claim if succeeds { result.stands_for(db, game_id, tx.user_id) }
+
+  seated(db, tx.user_id, game_id)
+}
 
 // A stranger gets the same answer whether or not the game exists.
 fn seated(db: State, user_id: Str, game_id: Str) -> Player {
@@ -33,13 +46,17 @@ fn seated(db: State, user_id: Str, game_id: Str) -> Player {
     return Player { id: user_id, game_id, game }
   }
 
-  fail calls.not_found("You aren't in this game, or it has been deleted.")
+  fail not_in_game()
+}
+
+pub fn not_in_game() -> CallError {
+  calls.not_found("You aren't in this game, or it has been deleted.")
 }
 
 // The user, as a player of each of their games. The newest game comes first.
 pub fn own_games(db: State, user: User) -> List<Player> {
   claim if succeeds {
-    every player in result { player.id == user.id }
+    every player in result { player.stands_for(db, player.game_id, user.id) }
   }
 
   keys = db.seats.all_with_key(it => it.player, user.id).reversed().keys()
@@ -164,6 +181,17 @@ fn not_dealt() -> CallError { calls.not_found("That round hasn't been dealt.") }
 
 // ## For claims
 // Code can't call these, so they're no way to look inside a round.
+
+pub spec fn is_in_game(db: State, game_id: Str, user_id: Str) -> Bool {
+  db.games.row(game_id) is not none and db.seats.row((game_id, user_id)) is not none
+}
+
+pub spec fn Player.stands_for(self, db: State, game_id: Str, user_id: Str) -> Bool {
+  @id == user_id
+    and @game_id == game_id
+    and db.games.row(game_id) == @game
+    and is_in_game(db, game_id, user_id)
+}
 
 pub spec fn saved_round(db: State, game_id: Str, number: Int) -> Round? {
   stored = try db.rounds.row((game_id, number))

@@ -21,9 +21,9 @@ export mutation rematch(_user: User, id: Text) -> After<Rematch, Text> {
   After(Rematch { game_id: id, code: invite_codes.random_code() })
 }
 
-data Rematch { game_id: Text, code: Text }
+pub type Rematch { pub readonly game_id: Text, code: Text }
 
-Rematch is backend.Change {
+pub Rematch is backend.Change {
   fn save(self, _user: User, edit db: State, edit tx: Tx) -> Text {
     player = access.actor(db, tx, @game_id)
     host = player.as_host()

@@ -35,6 +35,14 @@ pub data GameView {
 }
 
 export query show(user: User, db: State, id: Text) -> GameView {
+  claim succeeds == access.is_in_game(db, id, user.id)
+
+  // It has each of this game's rounds, as the one who asked may see it.
+  claim if succeeds { result.rounds.size == db.rounds.count_in(:under(id)) }
+  claim if succeeds {
+    every index, seen in result.rounds { access.saved_sight(db, id, index + 1, user.id) == seen }
+  }
+
   player = access.viewer(db, user, id)
   sights = access.sights(db, player)
   GameView {

@@ -12,6 +12,10 @@ pub type Progress = gathering | playing(round: Int) | your_turn | finished
 pub data ListedGame { key id: Text, name: Text, player_names: List<Text>, progress: Progress }
 
 export query mine(user: User, db: State) -> List<ListedGame> {
+  claim if succeeds {
+    every listed in result { access.is_in_game(db, listed.id, user.id) }
+  }
+
   access.own_games(db, user).map(player => ListedGame {
     id: player.game_id,
     name: player.game.name,

@@ -15,6 +15,7 @@ import server/saved_state
 import ./access
 import ./routes
 import ./secrecy
+import ./strangers
 import ./state { database }
 
 // No query can show more of a round than its Sight, since nothing else can look inside one.

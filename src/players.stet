@@ -11,6 +11,8 @@ import ./state { Game, Seat, State }
 pub data Invitation { game_name: Text, host_name: Text, player_count: Int, game_id: Text? }
 
 export query invitation(user: User, db: State, code: Text) -> Invitation {
+  claim if succeeds and result.game_id is some(id) { access.is_in_game(db, id, user.id) }
+
   (id, game) = access.invited_to(db, code)
   Invitation {
     game_name: game.name,
@@ -22,6 +24,13 @@ export query invitation(user: User, db: State, code: Text) -> Invitation {
 
 // Returns the game's id. Joining a second time changes nothing.
 export mutation join(edit db: State, edit tx: Tx, code: Text) -> Text {
+  claim if succeeds {
+    db.games.row(result) is some(game) and invite_codes.key(game.code) == invite_codes.key(code)
+  }
+
+  claim if succeeds { access.is_in_game(db, result, tx.user_id) }
+  claim if succeeds { db.seats.differs_only_at(old db.seats, (result, tx.user_id)) }
+
   (id, game) = access.invited_to(db, code)
   if db.seats.has((id, tx.user_id)) { return id }
   if game.is_finished { fail calls.invalid("That game has finished.") }
@@ -55,7 +64,7 @@ export mutation remove(_user: User, id: Text, player_id: Text) -> After<Removal,
   After(Removal { game_id: id, player_id, code: invite_codes.random_code() })
 }
 
-pub type Removal { game_id: Text, player_id: Text, code: Text }
+pub type Removal { pub readonly game_id: Text, player_id: Text, code: Text }
 
 pub Removal is backend.Change {
   fn save(self, _user: User, edit db: State, edit tx: Tx) {

@@ -12,6 +12,8 @@ pub data Added { new_count: Int, repeat_count: Int }
 
 // The newest words come first.
 export query list(user: User, db: State, id: Text) -> List<Text> {
+  claim succeeds == (access.is_in_game(db, id, user.id) and db.games.row(id)?.host_id == user.id)
+
   host = access.viewer(db, user, id).as_host()
   access.pool(db, host).words.reversed().map(word => Text(word))
 }

@@ -19,7 +19,7 @@ export mutation deal(_user: User, id: Text, number: Int) -> After<Deal, ()> {
   After(Deal { game_id: id, number, seed: Random.bytes(8).load_le64(0) })
 }
 
-pub type Deal { game_id: Text, number: Int, seed: u64 }
+pub type Deal { pub readonly game_id: Text, number: Int, seed: u64 }
 
 pub Deal is backend.Change {
   fn save(self, _user: User, edit db: State, edit tx: Tx) {
