@@ -15,6 +15,9 @@ pub fn deal(player_ids: [Text], pool: [Word], history: [Sight], edit rng: Rng) -
   claim every word in result.belly.words { pool.has(word) }
   claim result.stage() is :awaiting_clue
 
+  // A generator of its own could have fewer seeds than `rng` has.
+  claim never uses random.new
+
   (giver_id, head_id, belly_id) = pick_trio(player_ids, history, edit rng)
   drawn = rested_words(pool, history, edit rng)
 

@@ -57,3 +57,67 @@ test "a target is as likely to be anywhere on its list" {
   place = each(0..5)
   expect 70 <= hands.count(hand => hand.words?.get(place) == hand.target) <= 130
 }
+
+// ## What a guesser could predict
+
+// The first round of a game of four, as each of 2,000 seeds deals it.
+fn first_deals(pool_size: Int = 20) -> List<Round> {
+  (ids, pool) = (players(4), pool_of(pool_size))
+  List.filled_by(2000, seed => {
+    var rng = random.new(seed)
+    deal(ids, pool, [], edit rng)
+  })
+}
+
+// Whether there are `kinds` different values, and none comes up half or twice as often as it
+// should.
+fn is_spread_evenly(values: [Text], kinds: Int) -> Bool {
+  var counts = Map<Text, Int>()
+  for value in values { counts.get_or_insert(value, 0) += 1 }
+  fair_share = values.size / kinds
+  counts.size == kinds and counts.all((_, count) => fair_share / 2 < count < fair_share * 2)
+}
+
+fn target_place(hand: Hand) -> Int { hand.words.find(hand.target) else panic("it's listed") }
+
+test "no two seeds deal the same lists" {
+  expect Set.of(first_deals().map(dealt => dealt.head.words + dealt.belly.words)).size == 2000
+}
+
+test "where one target is says nothing about where the other is" {
+  places = first_deals().map(dealt => "{target_place(dealt.head)} {target_place(dealt.belly)}")
+  expect is_spread_evenly(places, kinds: 25)
+}
+
+test "any word is as likely as another to be a target, or to be at any place on a list" {
+  pool_size = each(20, 50)
+  hands = first_deals(pool_size).flat_map(dealt => [copy dealt.head, copy dealt.belly])
+  expect is_spread_evenly(hands.map(hand => Text(hand.target)), kinds: pool_size)
+  for place in 0..5 {
+    expect is_spread_evenly(hands.map(hand => Text(hand.words[place])), kinds: pool_size)
+  }
+}
+
+test "a word on one list doesn't say which words are on the other" {
+  with_it = first_deals().filter(dealt => dealt.head.words.has("word0"))
+  others = with_it.flat_map(dealt => dealt.belly.words.map(word => Text(word)))
+  expect is_spread_evenly(others, kinds: 19)
+}
+
+test "any three players are as likely to start, in any of their roles" {
+  trios =
+    first_deals().map(dealt => "{dealt.giver_id} {dealt.head.guesser_id} {dealt.belly.guesser_id}")
+  expect is_spread_evenly(trios, kinds: 24)
+}
+
+// Words that sank to the end of the twenty would be known to be on neither list.
+test "a word that was just revealed is as likely as any other of the twenty" {
+  history = played(players(3), pool_of(20), 1, seed: 1)
+  listed = List.filled_by(400, seed => {
+    var rng = random.new(seed)
+    dealt = deal(players(3), pool_of(20), history, edit rng)
+    (dealt.head.words + dealt.belly.words).map(word => Text(word))
+  })
+
+  expect is_spread_evenly(listed.flat_map(drawn => copy drawn), kinds: 20)
+}

@@ -18,6 +18,10 @@ export mutation finish(edit db: State, edit tx: Tx, id: Text) {
 
 // Starts a new game with the same name and pool, invites the same players, and returns its id.
 export mutation rematch(_user: User, id: Text) -> After<Rematch, Text> {
+  claim if succeeds {
+    any invite_codes.random_code returned code { result.value.code == code }
+  }
+
   After(Rematch { game_id: id, code: invite_codes.random_code() })
 }
 

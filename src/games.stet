@@ -33,6 +33,10 @@ fn progress(db: State, player: Player) -> Progress {
 
 // Returns the new game's id. A transaction can't draw random numbers, so the code is drawn first.
 export mutation host(_user: User, name: GameName) -> After<NewGame, Text> {
+  claim if succeeds {
+    any invite_codes.random_code returned code { result.value.code == code }
+  }
+
   After(NewGame { name, code: invite_codes.random_code() })
 }
 

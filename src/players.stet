@@ -61,6 +61,10 @@ export mutation leave(edit db: State, edit tx: Tx, id: Text) {
 
 // The game gets a new code, or they could walk straight back in.
 export mutation remove(_user: User, id: Text, player_id: Text) -> After<Removal, ()> {
+  claim if succeeds {
+    any invite_codes.random_code returned code { result.value.code == code }
+  }
+
   After(Removal { game_id: id, player_id, code: invite_codes.random_code() })
 }
 
@@ -68,6 +72,9 @@ pub type Removal { pub readonly game_id: Text, player_id: Text, code: Text }
 
 pub Removal is backend.Change {
   fn save(self, _user: User, edit db: State, edit tx: Tx) {
+    claim if succeeds { db.games.row(@game_id)?.code == @code }
+    claim if succeeds { not access.is_in_game(db, @game_id, @player_id) }
+
     player = access.actor(db, tx, @game_id)
     host = player.as_host()
     unseat(edit db, player, @player_id)

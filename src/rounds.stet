@@ -16,6 +16,11 @@ pub type Explanation = round.Explanation
 
 // Each deal has a seed of its own, which isn't saved, so one round says nothing about the next.
 export mutation deal(_user: User, id: Text, number: Int) -> After<Deal, ()> {
+  // All 64 bits of it come from the system, and none from the clock or the caller.
+  claim if succeeds {
+    any Random.bytes(size) returned drawn { size == 8 and result.value.seed == drawn.load_le64(0) }
+  }
+
   After(Deal { game_id: id, number, seed: Random.bytes(8).load_le64(0) })
 }
 
@@ -23,6 +28,13 @@ pub type Deal { pub readonly game_id: Text, number: Int, seed: u64 }
 
 pub Deal is backend.Change {
   fn save(self, _user: User, edit db: State, edit tx: Tx) {
+    // The dealer gets the whole seed and one try, and the round that it makes is the one that's
+    // saved.
+    claim before dealer.deal(_, _, _, rng) { identical(rng, random.new(@seed)) }
+    claim dealer.deal.calls.size <= 1
+    claim every dealer.deal returned dealt { access.saved_round(db, @game_id, @number) == dealt }
+    claim dealer.deal called or identical(db, old db)
+
     player = access.actor(db, tx, @game_id)
     count = access.round_count(db, player)
 
