@@ -43,11 +43,9 @@ pub Rematch is backend.Change {
 }
 
 export mutation delete(edit db: State, edit tx: Tx, id: Text) {
-  player = access.actor(db, tx, id)
-  _ = player.as_host()
-  (seats, round_count) = (access.seats(db, player), access.round_count(db, player))
+  _ = access.actor(db, tx, id).as_host()
   db.games.remove(id)
   db.pools.remove(id)
-  for (player_id, _) in seats { db.seats.remove((id, player_id)) }
-  for number in 1..=round_count { db.rounds.remove((id, number)) }
+  _ = db.seats.remove_range(:under(id))
+  _ = db.rounds.remove_range(:under(id))
 }

@@ -23,6 +23,20 @@ pub State is saved_state.Stored {
     kept_games = tx.keeps_rule("only its host can change a game", only_own_games)
     proved require kept_games
 
+    stays_finished = games.all_changes(before.games, (_, old_game, game) => {
+      old_game?.is_finished != true or game?.is_finished != false
+    })
+
+    kept_finished = tx.keeps_rule("a finished game is never reopened", stays_finished)
+    proved require kept_finished
+
+    joins_open_game = seats.all_changes(before.seats, (key, old_seat, _) => {
+      old_seat is not none or games.get(key.0)?.is_finished == false
+    })
+
+    kept_open = tx.keeps_rule("nobody joins a game that's finished or gone", joins_open_game)
+    proved require kept_open
+
     joins_alone = seats.all_changes(before.seats, (key, old_seat, _) => {
       old_seat is not none or key.1 == user_id
     })
@@ -44,6 +58,23 @@ pub State is saved_state.Stored {
     kept_host = tx.keeps_rule("a host can't leave their own game", host_stays)
     proved require kept_host
 
+    frees_trio = seats.all_changes(before.seats, (key, _, seat) => {
+      seat is not none or not games.has(key.0) or not after.is_playing(key.0, key.1)
+    })
+
+    kept_trio =
+      tx.keeps_rule("a round doesn't stay in play once one of its trio has left", frees_trio)
+    proved require kept_trio
+
+    shuts_out = seats.all_changes(before.seats, (key, _, seat) => {
+      seat is not none
+        or key.1 == user_id
+        or games.get(key.0)?.code != before.games.get(key.0)?.code
+    })
+
+    // This one is only checked, since a random code could be the same as the old one.
+    tx.guard_rule("removing a player changes the game's code", shuts_out)
+
     only_own_pool = pools.all_changes(before.pools, (game_id, _, _) => {
       before.is_host(game_id, user_id) or after.is_host(game_id, user_id)
     })
@@ -56,9 +87,8 @@ pub State is saved_state.Stored {
         or (not pools.has(id) and seats.count_under(id) + rounds.count_under(id) == 0)
     })
 
-    // This one is only checked, since the prover doesn't know that rounds are numbered with no
-    // gaps.
-    tx.guard_rule("a deleted game leaves nothing behind", nothing_left)
+    kept_clean = tx.keeps_rule("a deleted game leaves nothing behind", nothing_left)
+    proved require kept_clean
 
     // ## Rounds
 
@@ -72,6 +102,13 @@ pub State is saved_state.Stored {
     fair_deals = all_deals(before, after, (game_id, _, dealt) => before.could_deal(game_id, dealt))
     kept_deals = tx.keeps_rule("a round is dealt to the game's players, from its pool", fair_deals)
     proved require kept_deals
+
+    own_deals = all_deals(before, after, (game_id, number, _) => {
+      before.seats.has((game_id, user_id)) and (number > 1 or before.is_host(game_id, user_id))
+    })
+
+    kept_dealer = tx.keeps_rule("only a player deals, and the host deals first", own_deals)
+    proved require kept_dealer
 
     in_turn = all_deals(before, after, (game_id, number, _) => {
       number == 1 or opened(before.rounds.get((game_id, number - 1)))?.is_over() == true
@@ -126,6 +163,22 @@ pub State is saved_state.Stored {
     stays_over = all_moves(before, after, (_, was, now) => not was.is_over() or now == was)
     kept_over = tx.keeps_rule("a round that's over never changes", stays_over)
     proved require kept_over
+
+    // ## Limits
+
+    has_room = seats.all_changes(before.seats, (key, old_seat, _) => {
+      old_seat is not none or not before.games.has(key.0) or seats.count_under(key.0) <= max_players
+    })
+
+    kept_room = tx.keeps_rule("a game doesn't have too many players", has_room)
+    proved require kept_room
+
+    within_limits = all_deals(before, after, (game_id, number, _) => {
+      number <= max_rounds and (before.pools.get(game_id)?.words.size else 0) >= min_pool
+    })
+
+    kept_limits = tx.keeps_rule("a deal needs enough words, and a round to spare", within_limits)
+    proved require kept_limits
   }
 }
 
@@ -166,9 +219,16 @@ fn State.is_quiet(self, game_id: Str) -> Bool {
   count == 0 or opened(@rounds.get((game_id, count)))?.is_over() == true
 }
 
+// Whether the game's latest round is still in play, with this player in its trio.
+fn State.is_playing(self, game_id: Str, user_id: Str) -> Bool {
+  latest = opened(@rounds.get((game_id, @rounds.count_under(game_id)))) else return false
+  not latest.is_over() and latest.has_player(user_id)
+}
+
 fn State.could_deal(self, game_id: Str, dealt: Round) -> Bool {
   pool = @pools.get(game_id) else return false
   dealt.clue is none
+    and not dealt.is_called_off
     and @can_play(game_id, dealt.giver_id)
     and @can_play(game_id, dealt.head.guesser_id)
     and @can_play(game_id, dealt.belly.guesser_id)

@@ -7,9 +7,11 @@ fn sample_state() -> State {
   var sample = State {}
   sample.games.insert("g", game_of("ann"))
   for id in ["ann", "bo", "cy", "di"] { sample.seats.insert(("g", id), seat) }
-  sample.pools.insert("g", Pool { words: dealt().head.words + dealt().belly.words })
+  sample.pools.insert("g", Pool { words: dealt().head.words + dealt().belly.words + spares(11) })
   sample
 }
+
+fn spares(count: Int) -> List<Word> { List.filled_by(count, i => Word("spare{i}")) }
 
 const seat = Seat { joined: Moment.epoch() }
 
@@ -17,10 +19,15 @@ fn game_of(host_id: Str) -> Game { Game { name: "Friday", host_id, code: host_id
 
 // Returns whether the rules let `user_id` make this edit.
 fn is_allowed(user_id: Str, before: State = sample_state(), make_edit: fn(edit State)) -> Bool {
+  broken_rule(user_id, before, make_edit) is none
+}
+
+// Returns the name of the first rule that the edit breaks.
+fn broken_rule(user_id: Str, before: State, make_edit: fn(edit State)) -> Text? {
   var after = copy before, tx = saved_state.fake_tx(user_id, Moment.epoch())
   make_edit(edit after)
   saved_state.run_rules(before, after, edit tx)
-  tx.broken_rule is none
+  tx.broken_rule.map(rule => "{rule.text()}")
 }
 
 test "only you can change your name" {
@@ -45,16 +52,57 @@ test "nobody is put in a game by someone else" {
 }
 
 test "only its player or the host changes a seat" {
-  expect is_allowed(each("ann", "bo"), db => db.seats.remove(("g", "bo")))
-  expect not is_allowed("cy", db => db.seats.remove(("g", "bo")))
+  expect is_allowed("bo", db => db.seats.remove(("g", "bo")))
+  expect is_allowed("ann", db => remove_player(edit db, "bo"))
+  expect broken_rule("cy", sample_state(), db => db.seats.remove(("g", "bo")))
+    == "only its player or the host changes a seat"
   expect not is_allowed("cy", db => db.seats.put(("g", "bo"), Seat {
     ..seat,
     is_sitting_out: true,
   }))
 }
 
+fn remove_player(edit db: State, id: Str) {
+  db.seats.remove(("g", id))
+  db.games.put("g", Game { ..game_of("ann"), code: "another" })
+}
+
+test "removing a player changes the game's code" {
+  expect broken_rule("ann", sample_state(), db => db.seats.remove(("g", "bo")))
+    == "removing a player changes the game's code"
+}
+
+fn finished_state() -> State {
+  var sample = sample_state()
+  sample.games.put("g", Game { ..game_of("ann"), is_finished: true })
+  sample
+}
+
+test "a finished game is never reopened, but can have a rematch" {
+  expect broken_rule("ann", finished_state(), db => db.games.put("g", game_of("ann")))
+    == "a finished game is never reopened"
+  replayed = Game { ..game_of("ann"), is_finished: true, rematch_code: "next" }
+  expect is_allowed("ann", finished_state(), db => db.games.put("g", replayed))
+}
+
+test "nobody joins a game that's finished or gone" {
+  game_id = each("g", "gone")
+  expect broken_rule("ed", finished_state(), db => db.seats.put((game_id, "ed"), seat))
+    == "nobody joins a game that's finished or gone"
+}
+
+test "a game has room for twelve players" {
+  var crowded = sample_state()
+  for number in 5..=11 { crowded.seats.insert(("g", "player{number}"), seat) }
+  expect is_allowed("ed", crowded, db => db.seats.put(("g", "ed"), seat))
+  crowded.seats.insert(("g", "player12"), seat)
+  expect broken_rule("ed", crowded, db => db.seats.put(("g", "ed"), seat))
+    == "a game doesn't have too many players"
+}
+
 test "a host can't leave their own game" {
-  expect not is_allowed("ann", db => db.seats.remove(("g", "ann")))
+  expect broken_rule("ann", sample_state(), db => db.seats.remove(("g", "ann")))
+    == "a host can't leave their own game"
 }
 
 test "only the host changes the pool" {
@@ -85,7 +133,10 @@ test "a round is only removed with its game" {
 
 test "a round is dealt to the game's players, from its pool" {
   expect may_deal(sample_state(), 1, dealt())
-  expect not may_deal(sample_state(), 1, each(clued(), Round { ..dealt(), giver_id: "ed" }))
+  expect not may_deal(sample_state(), 1, each(clued(), dealt().called_off(), Round {
+    ..dealt(),
+    giver_id: "ed",
+  }))
 
   var resting = sample_state()
   resting.seats.put(("g", each("ann", "bo", "cy")), Seat { ..seat, is_sitting_out: true })
@@ -95,6 +146,50 @@ test "a round is dealt to the game's players, from its pool" {
   gone = each("kite", "piano")
   _ = short.pools.update("g", pool => pool.words.retain(word => word != gone))
   expect not may_deal(short, 1, dealt())
+}
+
+fn broken_by_deal(user_id: Str, before: State, number: Int) -> Text? {
+  broken_rule(user_id, before, db => db.rounds.insert(("g", number), Private("g", dealt())))
+}
+
+test "only a player deals, and the host deals first" {
+  rule = "only a player deals, and the host deals first"
+  expect broken_by_deal(each("bo", "ed"), sample_state(), 1) == rule
+  expect broken_by_deal("ed", with_round(scored(1, 1)), 2) == rule
+  expect broken_by_deal("di", with_round(scored(1, 1)), 2) is none
+}
+
+test "a deal needs twenty words, and a game has a hundred rounds" {
+  rule = "a deal needs enough words, and a round to spare"
+  var sample = sample_state()
+  sample.pools.put("g", Pool { words: dealt().head.words + dealt().belly.words + spares(9) })
+  expect broken_by_deal("ann", sample, 1) == rule
+
+  sample.pools.put("g", Pool { words: dealt().head.words + dealt().belly.words + spares(10) })
+  for number in 1..=99 {
+    sample.rounds.insert(("g", number), Private("g", scored(1, 1)))
+  }
+
+  expect broken_by_deal("ann", sample, 100) is none
+  sample.rounds.insert(("g", 100), Private("g", scored(1, 1)))
+  expect broken_by_deal("ann", sample, 101) == rule
+}
+
+test "a round doesn't stay in play once one of its trio has left" {
+  rule = "a round doesn't stay in play once one of its trio has left"
+  playing = Round { ..half_locked(1), giver_id: "di" }
+  id = each("bo", "cy", "di")
+  expect broken_rule(id, with_round(playing), db => db.seats.remove(("g", id))) == rule
+  expect broken_rule("ann", with_round(playing), db => remove_player(edit db, id)) == rule
+  expect is_allowed(id, with_round(playing), db => {
+    db.seats.remove(("g", id))
+    db.rounds.put(("g", 1), Private("g", playing.called_off()))
+  })
+}
+
+test "a watcher can leave in mid-round, and anyone but the host between rounds" {
+  expect is_allowed("di", with_round(clued()), db => db.seats.remove(("g", "di")))
+  expect is_allowed("bo", with_round(scored(1, 1)), db => db.seats.remove(("g", "bo")))
 }
 
 test "a round is only dealt once the one before it is over" {
@@ -145,9 +240,7 @@ test "a finished game has no round in play" {
   expect is_allowed("ann", with_round(scored(1, 1)), db => db.games.put("g", finished))
   expect not is_allowed("ann", with_round(clued()), db => db.games.put("g", finished))
 
-  var ended = sample_state()
-  ended.games.put("g", finished)
-  expect not may_deal(ended, 1, dealt())
+  expect not may_deal(finished_state(), 1, dealt())
 }
 
 test "a deleted game leaves nothing behind" {
