@@ -14,6 +14,7 @@ pub fn deal(player_ids: [Text], pool: [Word], history: [Sight], edit rng: Rng) -
   claim every word in result.head.words { pool.has(word) }
   claim every word in result.belly.words { pool.has(word) }
   claim result.stage() is :awaiting_clue
+  claim if words.has_no_repeat(pool) { words.has_no_repeat(result.head.words + result.belly.words) }
 
   // A generator of its own could have fewer seeds than `rng` has.
   claim never uses random.new
@@ -57,6 +58,7 @@ fn pick_trio(player_ids: [Text], history: [Sight], edit rng: Rng) -> (Text, Text
 fn rested_words(pool: [Word], history: [Sight], edit rng: Rng) -> List<Word> {
   require pool.size >= min_pool
   claim result.size == min_pool and every word in result { pool.has(word) }
+  claim every k: Text { words.count_of(result, k) <= words.count_of(pool, k) }
 
   last_seen = last_reveals(history)
   var rested: List<Word> = copy pool

@@ -54,8 +54,14 @@ fn not_a_word(piece: Str) -> calls.CallError {
 }
 
 fn with_words(pool: Pool, offered: [Word]) -> Pool {
+  claim if succeeds { result.words.size <= max_pool }
+  claim if succeeds and words.has_no_repeat(pool.words) { words.has_no_repeat(result.words) }
+
   var listed = copy pool.words, keys = Set.of(pool.words.map(word => words.key(word)))
   for word in offered {
+    invariant every k: Text { keys.has(k) == (words.count_of(listed, k) > 0) }
+    invariant if words.has_no_repeat(pool.words) { words.has_no_repeat(listed) }
+
     if keys.add(words.key(word)) { listed.push(word) }
   }
 

@@ -99,6 +99,15 @@ pub State is saved_state.Stored {
     kept_rounds = tx.keeps_rule("a round is only removed with its game", rounds_stay)
     proved require kept_rounds
 
+    // `invariants` checks the pool, which a proof can't assume.
+    different_words = all_deals(before, after, (game_id, _, dealt) => {
+      words.are_all_different(dealt.head.words + dealt.belly.words)
+        or not words.are_all_different(before.pools.get(game_id)?.words else [])
+    })
+
+    kept_different = tx.keeps_rule("no two of a round's ten words match", different_words)
+    proved require kept_different
+
     fair_deals = all_deals(before, after, (game_id, _, dealt) => before.could_deal(game_id, dealt))
     kept_deals = tx.keeps_rule("a round is dealt to the game's players, from its pool", fair_deals)
     proved require kept_deals
@@ -179,6 +188,20 @@ pub State is saved_state.Stored {
 
     kept_limits = tx.keeps_rule("a deal needs enough words, and a round to spare", within_limits)
     proved require kept_limits
+  }
+
+  // This runs after every change too, and at a start on the rows that another release has saved.
+  fn invariants(before: State, after: State, edit checks: saved_state.Checks) {
+    no_repeats = after.pools.all_new_values(
+      before.pools,
+      pool => pool.words,
+      listed => words.are_all_different(listed),
+    )
+    checks.guard_rule("no two words of a pool match", no_repeats)
+
+    fits =
+      after.pools.all_new_values(before.pools, pool => pool.words.size, size => size <= max_pool)
+    checks.guard_rule("a pool isn't too large", fits)
   }
 }
 

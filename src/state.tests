@@ -110,6 +110,19 @@ test "only the host changes the pool" {
   expect not is_allowed(each("bo", "ed"), db => db.pools.put("g", Pool { words: ["owl"] }))
 }
 
+test "no two words of a pool match" {
+  twin: Word = each("café", "Café", "cafe", "c-a-f-e")
+  expect broken_rule("ann", sample_state(), db => db.pools.put("g", Pool {
+    words: ["café", "owl", twin],
+  })) == "no two words of a pool match"
+}
+
+test "a pool holds 500 words" {
+  expect is_allowed("ann", db => db.pools.put("g", Pool { words: spares(500) }))
+  expect broken_rule("ann", sample_state(), db => db.pools.put("g", Pool { words: spares(501) }))
+    == "a pool isn't too large"
+}
+
 // ## Rounds
 // In each of these Ann gives the clue, Bo has the head list, and Cy has the belly list.
 
@@ -150,6 +163,14 @@ test "a round is dealt to the game's players, from its pool" {
 
 fn broken_by_deal(user_id: Str, before: State, number: Int) -> Text? {
   broken_rule(user_id, before, db => db.rounds.insert(("g", number), Private("g", dealt())))
+}
+
+test "no two of a round's ten words match" {
+  twin: Word = each("CAFE", "Kite")
+  head = Hand { ..dealt().head, words: ["kite", "moon", "owl", "T-shirt", twin] }
+  twinned = Private("g", Round { ..dealt(), head })
+  expect broken_rule("ann", sample_state(), db => db.rounds.insert(("g", 1), twinned))
+    == "no two of a round's ten words match"
 }
 
 test "only a player deals, and the host deals first" {

@@ -35,6 +35,45 @@ pub fn key(word: Str) -> Text {
 
 pub fn are_same(a: Str, b: Str) -> Bool { key(a) == key(b) }
 
+// Whether no two of the words match.
+pub fn are_all_different(listed: [Word]) -> Bool {
+  claim result == has_no_repeat(listed)
+
+  var keys = Set<Text>()
+  for at, word in listed {
+    invariant every k: Text {
+      count_of(listed[..at], k) == (if keys.has(k) { 1 } else { 0 })
+    }
+
+    if not keys.add(key(word)) {
+      prove count_of(listed[..at + 1], key(word)) == 2
+      prove count_of(listed, key(word)) >= 2
+      return false
+    }
+  }
+
+  true
+}
+
+// No two of the words have the same key.
+pub spec fn has_no_repeat(listed: [Word]) -> Bool {
+  every k: Text { count_of(listed, k) <= 1 }
+}
+
+pub spec fn count_of(listed: [Word], wanted_key: Str) -> Int {
+  listed.count(word => key(word) == wanted_key)
+}
+
+// A repeat is what `are_same` calls a match, so "Café" and "cafe" are one.
+pub proof fn no_repeat_means_no_match(listed: [Word], i: Int, j: Int) {
+  require 0 <= i < j < listed.size
+
+  claim if has_no_repeat(listed) { not are_same(listed[i], listed[j]) }
+
+  prove count_of(listed, key(listed[i]))
+    == count_of(listed[..j], key(listed[i])) + count_of(listed[j..], key(listed[i]))
+}
+
 // Splits what someone typed or pasted, at white space, commas and semicolons.
 pub fn split(text: Str) -> List<Text> {
   var pieces = List<Text>()
