@@ -43,6 +43,12 @@ export query show(user: User, db: State, id: Text) -> GameView {
     every index, seen in result.rounds { access.saved_sight(db, id, index + 1, user.id) == seen }
   }
 
+  // The totals are for those rounds.
+  claim if succeeds { result.score == scores.group_score(result.rounds) }
+  claim if succeeds {
+    every seat in result.seats { seat.tally == scores.tally(result.rounds, seat.id) }
+  }
+
   player = access.viewer(db, user, id)
   sights = access.sights(db, player)
   GameView {

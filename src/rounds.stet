@@ -74,6 +74,12 @@ export mutation give_clue(
   word: Text,
   explanation: Explanation = "",
 ) {
+  claim if succeeds {
+    access.saved_round(db, id, number)?.clue is some(saved)
+      and saved.word == unicode.trim(word)
+      and saved.explanation == explanation
+  }
+
   player = access.actor(db, tx, id)
   single = SingleWord.of(unicode.trim(word)) else fail calls.invalid(
     "A clue is one word of up to {words.max_length} letters, with no spaces or punctuation.",
@@ -85,6 +91,15 @@ export mutation give_clue(
 
 // `ranking` has the guesser's five words, with their best guess first.
 export mutation lock(edit db: State, edit tx: Tx, id: Text, number: Int, ranking: List<Text>) {
+  claim succeeds
+    == (access.is_in_game(old db, id, old tx.user_id)
+      and access.saved_round(old db, id, number) is some(was)
+      and was.with_ranking(old tx.user_id, ranking) succeeds)
+  claim if succeeds {
+    access.saved_round(db, id, number) is some(now)
+      and (if tx.user_id == now.head.guesser_id { now.head } else { now.belly }).ranking == ranking
+  }
+
   player = access.actor(db, tx, id)
   access.make_move(edit db, player, number, :lock(ranking))
 }

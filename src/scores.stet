@@ -12,6 +12,10 @@ pub data Tally {
 }
 
 pub fn tally(rounds: [Sight], player_id: Str) -> Tally {
+  // Each of the trio gets the round's points, and nobody else does.
+  claim result.points
+    == rounds.sum(round => if is_in_trio(round, player_id) { round.points else 0 } else { 0 })
+
   scored = rounds.filter(round => round.points is not none and round.has_player(player_id))
   given = scored.filter(round => round.giver_id == player_id)
   Tally {
@@ -23,6 +27,10 @@ pub fn tally(rounds: [Sight], player_id: Str) -> Tally {
       round => is_bullseye(round.head, player_id) or is_bullseye(round.belly, player_id)
     ),
   }
+}
+
+spec fn is_in_trio(round: Sight, id: Str) -> Bool {
+  round.giver_id == id or round.head.guesser_id == id or round.belly.guesser_id == id
 }
 
 fn is_bullseye(hand: SeenHand, player_id: Str) -> Bool {
@@ -37,6 +45,8 @@ pub data GroupScore { points: Int, possible: Int, rounds: Int, perfect_rounds: I
 const best_round = 4
 
 pub fn group_score(rounds: [Sight]) -> GroupScore {
+  claim result.points == rounds.sum(round => round.points else 0)
+
   scored = rounds.count(round => round.points is not none)
   GroupScore {
     points: total(rounds),
