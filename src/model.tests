@@ -1,0 +1,223 @@
+// Plays generated games through the real exports and through a plain model of NOTES.md. The proofs
+// mostly say what's refused, so this also notices a fair move that isn't let through.
+import server/backend { Change, Tx }
+import server/saved_state
+import ./endings
+import ./game_view { GameView }
+import ./games
+import ./players
+import ./pool
+import ./rounds
+import ./state { State }
+
+// Ann hosts. Bo, Cy and Di have joined, and Ed hasn't.
+type Person = ann | bo | cy | di | ed
+
+type Act =
+  | join
+  | leave
+  | remove(Person)
+  | set_sitting_out(Person, Bool)
+  | deal
+  | give_clue
+  | lock
+  | call_off
+  | finish
+
+// Few acts by chance are the ones that a round is waiting for, so `play_on` makes up to four.
+type Step = act(Person, Act) | play_on(Moves)
+type Moves = Int where 1 <= it <= 4
+type Steps = List<Step> where it.size <= 40
+
+// ## The model
+
+data ModelRound {
+  giver: Person,
+  guessers: List<Person>,
+  has_clue: Bool = false,
+  locked: List<Person> = [],
+  is_called_off: Bool = false,
+}
+
+fn ModelRound.has(self, who: Person) -> Bool { who == @giver or @guessers.has(who) }
+
+fn ModelRound.is_revealed(self) -> Bool { @locked.size == 2 }
+
+data Model {
+  seated: List<Person> = [:ann, :bo, :cy, :di],
+  resting: List<Person> = [],
+  played: List<ModelRound> = [],
+  is_finished: Bool = false,
+}
+
+fn Model.in_play(self) -> ModelRound? {
+  latest = try @played.last()
+  if latest.is_called_off or latest.is_revealed() { none } else { latest }
+}
+
+fn Model.ready(self) -> List<Person> { @seated.filter(who => not @resting.has(who)) }
+
+fn Model.allows(self, who: Person, act: Act) -> Bool {
+  if not @seated.has(who) { return act is :join and not @is_finished }
+  (current, is_host) = (@in_play(), who is :ann)
+  match act {
+    :join => true
+    :leave => not is_host
+    :remove(other) => is_host and other is not :ann
+    :set_sitting_out(other, _) => @seated.has(other) and (is_host or other == who)
+    :deal => current is none
+      and not @is_finished
+      and @ready().size >= 3
+      and (is_host or not @played.is_empty())
+    :give_clue => current is some(round) and round.giver == who and not round.has_clue
+    :lock => current is some(round)
+      and round.has_clue
+      and round.guessers.has(who)
+      and not round.locked.has(who)
+    // Calling a round off a second time does no harm.
+    :call_off =>
+      @played.last() is some(round) and not round.is_revealed() and (is_host or round.has(who))
+    :finish => is_host and current is none
+  }
+}
+
+// The model doesn't pick a trio, so it takes that from what the host sees afterward.
+fn Model.apply(edit self, who: Person, act: Act, shown: GameView) {
+  last = @played.size - 1
+  match act {
+    :join => if not @seated.has(who) { @seated.push(who) }
+    :leave => @unseat(who)
+    :remove(other) => @unseat(other)
+    :set_sitting_out(other, is_out) => {
+      @resting.retain(resting => resting != other)
+      if is_out { @resting.push(other) }
+    }
+    :deal => {
+      dealt = shown.rounds.last() else panic("a round was dealt")
+      trio = [copy dealt.giver_id, copy dealt.head.guesser_id, copy dealt.belly.guesser_id].map(
+        id => person(id)
+      )
+      expect trio.all(member => @ready().has(member))
+      @played.push(ModelRound { giver: trio[0], guessers: copy trio[1..] })
+    }
+    :give_clue => @played[last].has_clue = true
+    :lock => @played[last].locked.push(who)
+    :call_off => @played[last].is_called_off = true
+    :finish => @is_finished = true
+  }
+}
+
+fn Model.unseat(edit self, who: Person) {
+  if @in_play()?.has(who) == true { @played[@played.size - 1].is_called_off = true }
+  @seated.retain(other => other != who)
+  @resting.retain(other => other != who)
+}
+
+fn Model.next_move(self) -> (Person, Act) {
+  round = @in_play() else return (:ann, :deal)
+  if not round.has_clue { return (round.giver, :give_clue) }
+  (round.guessers.first_where(who => not round.locked.has(who)) else never, :lock)
+}
+
+fn person(id: Str) -> Person { Person.from_name(id) else panic("{id} isn't a person") }
+
+// ## The real thing
+
+type RealGame { db: State, id: Text }
+
+fn RealGame.new() -> RealGame {
+  var db = State {}, tx = saved_state.fake_tx("ann", Moment.epoch())
+  id = games.create(edit db, edit tx, "Friday", "CODE")
+  _ = pool.add_pack(edit db, edit tx, id, :kitchen)
+  var real = RealGame { db, id }
+  for guest in [Person.bo, :cy, :di] { expect real.accepts(guest, :join) }
+  real
+}
+
+fn RealGame.seen_by(self, who: Person) -> GameView {
+  game_view.show(backend.fake_user(who.name), @db, @id)
+}
+
+// As on the server, a refused call changes nothing, and any other has to pass the rules.
+fn RealGame.accepts(edit self, who: Person, act: Act) -> Bool {
+  var after = copy @db, tx = saved_state.fake_tx(who.name, Moment.epoch())
+  @send(edit after, edit tx, act) catch _ { return false }
+  saved_state.run_rules(@db, after, edit tx)
+  expect tx.broken_rule is none
+  @db = after
+  true
+}
+
+fn RealGame.send(self, edit db: State, edit tx: Tx, act: Act) {
+  (user, game) = (backend.fake_user(tx.user_id), @seen_by(:ann))
+  number = game.rounds.size
+  match act {
+    :join => _ = players.join(edit db, edit tx, game.code)
+    :leave => players.leave(edit db, edit tx, @id)
+    :remove(other) => players.remove(user, @id, other.name).value.save(user, edit db, edit tx)
+    :set_sitting_out(other, is_out) => {
+      players.set_sitting_out(edit db, edit tx, @id, other.name, is_out)
+    }
+    :deal => rounds.deal(user, @id, number + 1).value.save(user, edit db, edit tx)
+    :give_clue => rounds.give_clue(edit db, edit tx, @id, number, "hint")
+    :lock => rounds.lock(edit db, edit tx, @id, number, @own_list(person(user.id)))
+    :call_off => rounds.call_off(edit db, edit tx, @id, number)
+    :finish => endings.finish(edit db, edit tx, @id)
+  }
+}
+
+fn RealGame.own_list(self, who: Person) -> List<Text> {
+  seen = @seen_by(who).rounds.last() else return []
+  (if seen.role is :belly { seen.belly.words } else { seen.head.words }) else []
+}
+
+// ## The comparison
+
+fn compare(real: RealGame, model: Model, who: Person) {
+  if not model.seated.has(who) {
+    expect real.seen_by(who) fails _
+    return
+  }
+
+  game = real.seen_by(who)
+  expect game.is_finished == model.is_finished and game.rounds.size == model.played.size
+  expect game.seats.size == model.seated.size
+  expect (game.deal_refusal is none) == model.allows(who, :deal)
+  expect game.is_your_turn == (model.allows(who, :give_clue) or model.allows(who, :lock))
+  for index, seen in game.rounds {
+    round = model.played[index]
+    sees_all = round.is_revealed() or who == round.giver
+    expect (seen.stage is :called_off) == round.is_called_off
+    for hand in [copy seen.head, copy seen.belly] {
+      expect (hand.words is not none) == (sees_all or hand.guesser_id == who.name)
+      expect (hand.target is not none) == sees_all
+    }
+
+    // The rules only look at a game's latest round, and count on the earlier ones being over.
+    if seen.is_in_play() {
+      expect index == game.rounds.size - 1 and not game.is_finished
+      expect game.seats.count(seat => seen.has_player(seat.id)) == 3
+    }
+  }
+}
+
+fn take_act(edit real: RealGame, edit model: Model, who: Person, act: Act) {
+  is_allowed = model.allows(who, act)
+  expect real.accepts(who, act) == is_allowed
+  if is_allowed { model.apply(who, act, real.seen_by(:ann)) }
+  for viewer in Person.all { compare(real, model, viewer) }
+}
+
+test "a game allows and shows what a plain model of its rules does" (steps: Steps) {
+  set_time_limit(2m)
+  var real = RealGame(), model = Model {}
+  for step in steps {
+    match step {
+      :act(who, act) => take_act(edit real, edit model, who, act)
+      :play_on(count) => for _ in 0..count {
+        (who, act) = model.next_move()
+        take_act(edit real, edit model, who, act)
+      }
+    }
+  }
+}
