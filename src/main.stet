@@ -13,13 +13,18 @@ import server/http
 import server/private_rows
 import server/saved_state
 import ./access
+import ./dealer
+import ./rounds
 import ./routes
-import ./secrecy
-import ./strangers
+import ./secrecy    // so that it's proved
+import ./strangers  // so that it's proved
 import ./state { database }
 
 // No query can show more of a round than its Sight, since nothing else can look inside one.
 claim never uses private_rows.read_as except [access.sight, access.make_move, state.State.rules]
+
+// That's where it's proved that the dealer gets a fresh seed.
+claim never uses dealer.deal except [rounds.Deal.save]
 
 fn main() {
   system.private_file_modes()  // so that this machine's other users can't read what it saves
