@@ -19,28 +19,33 @@ The brief leaves these open. Each says what the app does until the owner decides
 - Until then, nobody sees another's ranking or the giver's explanation.
 - Once both rankings are locked, everyone in the game sees all of the round.
 - A round that's called off shows nothing more than it did before.
+- A refusal tells nobody more than they may see.
 - Nobody sees another's email address.
 
 ### Who does what
 - Anyone with an account can host a game, or join one whose code they have.
 - Only the host changes the pool, finishes the game, deletes it or removes a player.
 - Nobody is put in a game by someone else, and the host can't leave their own.
+- Only a player deals a round.
+- A finished game is never reopened, and nobody joins one.
 - Only you can change your name.
 
 ### A round
 - It has a giver and two guessers. They're three different players, and none is sitting out when it's dealt.
-- The head list and the belly list each have five words from the pool and one target, and share no word.
+- The head list and the belly list each have five words from the pool and one target. No two of the ten words match, and nor do two in the pool.
+- Its lists and targets are drawn at random, so nobody can work them out from the pool or from earlier rounds.
 - Its trio, lists and targets never change.
 - Only the giver gives the clue, and only once. It's a single word.
 - A clue that matches any of the ten listed words is refused.
 - A guesser ranks all five of their words, after the clue has come. Only they can lock their ranking, and it never changes after that.
 - The round scores five points minus the worse of the two targets' ranks, so from 0 to 4.
 - Only the host or one of the trio can call a round off. It then scores nothing.
+- It doesn't stay in play once one of its trio has left the game.
 - A round that's over never changes.
 - A game has one round in play at a time, and a finished game has none.
 
 ## Other rules that a player would notice
-- A game has up to 12 players, 500 words and 100 rounds. People can join after it has begun, but not once it's finished.
+- A game has up to 12 players, 500 words and 100 rounds. People can join after it has begun.
 - A word has up to 24 letters or digits. One in the pool may have hyphens or apostrophes, but a clue may not. Phrases are split into their words, and repeats are left out.
 - The host deals the first round, and any player can deal the later ones. A round has no time limit.
 - The giver is whoever has waited longest to give. The guessers are whoever has been dealt in least, so a latecomer plays until they've caught up. A round that's called off counts as a turn.
@@ -49,4 +54,4 @@ The brief leaves these open. Each says what the app does until the owner decides
 - Removing a player gives the game a new code, so that they can't come back uninvited.
 - Someone who leaves drops out of the standings, and has their points again if they rejoin. Their rounds still count for the group.
 - A tied award is shared.
-- Finishing a game is final. A rematch is a new game with the same name and pool, which the old game's players can join from its last screen.
+- A rematch is a new game with the same name and pool, which the old game's players can join from its last screen.
