@@ -48,6 +48,11 @@ test "a clue that matches a word on either list is refused, target or not" {
   expect dealt().with_clue("ann", Clue { word }) fails e and e.message.contains("is on a list")
 }
 
+test "a listed word is still refused with a rare accent, or an apostrophe that counts as a letter" {
+  word: SingleWord = each("moon\u{1dc4}", "che\u{20d7}ese", "ki\u{5c4}te", "Tʼshirt", "ʻowl")
+  expect dealt().with_clue("ann", Clue { word }) fails e and e.message.contains("is on a list")
+}
+
 test "only the giver gives the clue, and only once" {
   expect dealt().with_clue(each("bo", "di"), Clue { word: "cheese" }) fails e
     and e.message == "Only this round's giver can give its clue."
