@@ -3,7 +3,7 @@
 ## Open questions
 The brief leaves these open. Each says what the app does until the owner decides otherwise.
 
-- **How close is a "matching" clue?** It's the same word, whatever its capitals, accents, hyphens or apostrophes. Plurals, compounds and letters from another alphabet that look alike are different words, so "cats" is allowed beside "cat". Telling "cats" from "news" takes a dictionary for the players' language, so that's left to their honor.
+- **How close is a "matching" clue?** It's the same word, whatever its capitals, accents, hyphens or apostrophes. The marks that a script spells with, such as Hindi's vowels or the one on й, do count. Plurals, compounds and letters from another alphabet that look alike are different words, so "cats" is allowed beside "cat", and so is "cat" with a Cyrillic а, which looks just the same. Telling "cats" from "news" takes a dictionary for the players' language, so that's left to their honor.
 - **What do the other players see?** Only the clue, until both rankings are locked. That goes for the host too. Anyone who saw a list could pass it on, and a guesser could join a second time to look.
 - **How small may the pool be?** Twenty words. A round needs only ten, but then a host who is guessing would know the other list, as the five words that aren't on theirs.
 - **Who gets the points?** Each of the trio gets the round's score, and it counts once toward the group's total.

@@ -44,6 +44,23 @@ pub SeatIndexes is store.Indexes<(Text, Text), Seat> {
 // The words that a game's lists are drawn from, oldest first.
 pub data Pool { words: List<Word> = [] }
 
+// A release doesn't start on a pool that has two words that match. So whenever `words.key` comes to
+// match more spellings, this needs a new version that drops the repeats.
+pub Pool is store.Row {
+  version = 2
+  fn upgrade(take old: PoolV1) -> Pool {
+    var keys = Set<Text>(), kept = List<Word>()
+    for word in old.words {
+      if keys.add(words.key(word)) { kept.push(word) }
+    }
+
+    Pool { words: kept }
+  }
+}
+
+data PoolV1 { words: List<Word> = [] }
+pub PoolV1 is store.Row
+
 pub type State {
   // By user id. Show these to others, and not email addresses.
   pub names: store.Table<Text, UserName> = store.Table(),

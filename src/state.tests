@@ -117,6 +117,11 @@ test "no two words of a pool match" {
   })) == "no two words of a pool match"
 }
 
+test "an older release's pool loses the words that have come to match, and no others" {
+  older = PoolV1 { words: ["o'clock", "owl", "oʼclock", "kite"] }
+  expect Pool.upgrade(older).words == ["o'clock", "owl", "kite"]
+}
+
 test "a pool holds 500 words" {
   expect is_allowed("ann", db => db.pools.put("g", Pool { words: spares(500) }))
   expect broken_rule("ann", sample_state(), db => db.pools.put("g", Pool { words: spares(501) }))

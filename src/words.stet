@@ -30,8 +30,29 @@ fn without_joiners(text: Str) -> Text { text.replace("-", "").replace("'", "").r
 
 // What's left of a word without its capitals, accents, hyphens and apostrophes.
 pub fn key(word: Str) -> Text {
-  text_search.fold(unicode.fold_full(unicode.nfkc(without_joiners(word))))
+  text_search.fold(unicode.fold_full(bare(unicode.nfkc(word))))
 }
+
+// Keeps the letters and digits, and the marks that are part of their spelling, as a Hindi vowel is.
+// `text_search.fold` only knows the common accents.
+fn bare(word: Str) -> Text {
+  var kept = "", script = unicode.Script.latin
+  for c in word.chars {
+    if unicode.mark_category(c) is not none {
+      if unicode.script(c) == script and script is not :latin | :greek | :cyrillic | :common {
+        kept.push_char(c)
+      }
+    } else if (unicode.is_letter(c) or unicode.is_digit(c)) and not is_tick(c) {
+      kept.push_char(c)
+      script = unicode.script(c)
+    }
+  }
+
+  kept
+}
+
+// Unicode counts these as letters, but they're written as apostrophes and accents, as in Hawaiʻi.
+fn is_tick(c: Char) -> Bool { c is '\u{2b9}'..='\u{2ff}' | 'Ꞌ' | 'ꞌ' }
 
 pub fn are_same(a: Str, b: Str) -> Bool { key(a) == key(b) }
 
