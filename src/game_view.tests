@@ -134,6 +134,18 @@ test "a guesser drags a word to its place, and it's still there after a look at 
   })
 }
 
+test "a guesser's order is still there after a reload" {
+  set_time_limit(2m)  // It needs a real browser.
+  play(() => {
+    party = started()
+    party.give_clue()
+    (tab, listed) = (party.tab_of(:head), party.answer(:head).words)
+    tab.click("Move {listed[1]} up")
+    tab.reload()
+    expect words_on(tab, "head") == [1, 0, 2, 3, 4].map(i => listed[i])
+  })
+}
+
 test "earlier rounds are listed newest first, but not the one in play" {
   play(() => {
     party = started()
