@@ -50,6 +50,7 @@ The brief leaves these open. Each says what the app does until the owner decides
 - The host deals the first round, and any player can deal the later ones. A round has no time limit.
 - The giver is whoever has waited longest to give. The guessers are whoever has been dealt in least, so a latecomer plays until they've caught up. A round that's called off counts as a turn.
 - The lists are drawn from the twenty words that have gone longest without being revealed.
+- A guesser's order is kept in their browser until they sign out, so a reload doesn't lose it. It doesn't follow them to another device until it's locked.
 - Sitting out, or a change to the pool, doesn't touch the round that's in play. Leaving or being removed calls that round off, if they're in it.
 - Removing a player gives the game a new code, so that they can't come back uninvited.
 - Someone who leaves drops out of the standings, and has their points again if they rejoin. Their rounds still count for the group.

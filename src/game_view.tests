@@ -207,6 +207,20 @@ test "the order that's locked is the one that the guesser made, whatever came be
   })
 }
 
+test "a guesser can still rank if their browser has no room to keep the order" {
+  set_time_limit(2m)  // It needs a real browser.
+  play(() => {
+    party = started()
+    party.give_clue()
+    (tab, listed) = (party.tab_of(:head), party.answer(:head).words)
+    order = [2, 0, 1, 4, 3].map(i => listed[i])
+    tab.set_storage_full(true)
+    arrange(tab, order)
+    tab.click("Lock my ranking")
+    expect party.sight(party.who_is(:head)).head.ranking == order
+  })
+}
+
 test "a guesser's order doesn't follow them into the next round" {
   set_time_limit(2m)  // It needs a real browser.
   play(() => {

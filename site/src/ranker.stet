@@ -1,23 +1,26 @@
 // A guesser's own list, to put in order and lock.
 import icons { Icon }
+import storage
 import extra/sortable { Sortable }
 import ../../src/rounds
 import ./hand_panel { Tile }
 
-// By game id and round number, so that an order outlasts a look at another screen.
-var drafts = Map<(Text, Int), List<Text>>()
-
 pub view Ranker(id: Str, number: Int, words: List<Text>) {
-  live order = @drafts.get((id, number)) else words
+  // This outlasts a reload. A game has one draft, which may be left from an earlier round.
+  live draft = storage.slot("ranking {id}", List<Text>())
+  live order = if @draft.value.sorted() == words.sorted() { @draft.value } else { words }
 
   fn move(dropped: sortable.Move<Text>) {
-    dropped.apply(edit @drafts.get_or_insert((id, number), words), word => word)
+    var moved = copy @order
+    dropped.apply(edit moved, word => word)
+    @draft.set(moved)
   }
 
   // Tapping an arrow is easier than dragging on a small screen.
   fn move_up(word: Str) {
-    edit draft = @drafts.get_or_insert((id, number), words)
-    if draft.find(word) is some(index) and index > 0 { draft.swap(index - 1, index) }
+    var moved = copy @order
+    if moved.find(word) is some(index) and index > 0 { moved.swap(index - 1, index) }
+    @draft.set(moved)
   }
 
   <Sortable
