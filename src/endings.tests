@@ -91,6 +91,25 @@ test "a rematch has the same words and no scores, and the old players can follow
   })
 }
 
+test "removing one player from a rematch doesn't cut the others off from it" with test_tabs {
+  play(() => {
+    party = started()
+    party.play_out(1, 1)
+    party.host().send(Server.endings.finish(party.id))
+    id = party.host().send(Server.endings.rematch(party.id))
+    for name in ["Bo", "Cy"] { party.open(name).click("Go to the rematch") }
+    party.host().send(Server.players.remove(id, party.id_of("Bo")))
+
+    for name in ["Ann", "Cy"] {
+      tab = party.open(name)
+      tab.click("Go to the rematch")
+      expect tab.address() == "/games/{id}"
+    }
+
+    expect party.host().send(Server.endings.rematch(party.id)) == id
+  })
+}
+
 test "a deleted game is gone for everyone, and leaves the others alone" with test_tabs {
   play(() => {
     party = started()
