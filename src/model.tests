@@ -221,3 +221,57 @@ test "a game allows and shows what a plain model of its rules does" (steps: Step
     }
   }
 }
+
+// ## Rematches
+
+type RematchStep = play_again | follow(Person) | leave(Person) | remove(Person) | delete
+type RematchSteps = List<RematchStep> where it.size <= 20
+
+// `is_invited` is whether the old game's players may still let themselves in.
+data ModelRematch { id: Text, seated: List<Person> = [:ann], is_invited: Bool = true }
+
+fn take_step(edit real: RealGame, edit rematch: ModelRematch?, step: RematchStep) {
+  who = if step is :follow(guest) | :leave(guest) { guest } else { Person.ann }
+  (user, now) = (backend.fake_user(who.name), Moment.epoch() + real.db.games.size() * 1s)
+  var tx = saved_state.fake_tx(who.name, now)
+  if step is :play_again {
+    id = endings.rematch(user, real.id).value.save(user, edit real.db, edit tx)
+    if rematch is none { rematch = ModelRematch { id } }
+    expect rematch?.id == id
+    return
+  }
+
+  var next = copy rematch else return
+  match step {
+    :follow(_) if who is not :ed and real.seen_by(who).rematch_code is some(code) => {
+      expect players.join(edit real.db, edit tx, code) == next.id
+      if not next.seated.has(who) { next.seated.push(who) }
+    }
+    :leave(_) if who is not :ann and next.seated.has(who) => {
+      players.leave(edit real.db, edit tx, next.id)
+      next.seated.retain(other => other != who)
+    }
+    :remove(guest) if guest is not :ann => {
+      players.remove(user, next.id, guest.name).value.save(user, edit real.db, edit tx)
+      next.seated.retain(other => other != guest)
+      next.is_invited = false
+    }
+    :delete => endings.delete(edit real.db, edit tx, next.id)
+    else => {}
+  }
+
+  rematch = if step is :delete { none } else { next }
+}
+
+test "a game has one rematch, and leads to it just those who may be there" (steps: RematchSteps) {
+  var real = RealGame(), rematch: ModelRematch? = none
+  expect real.accepts(:ann, :finish)
+  for step in steps {
+    take_step(edit real, edit rematch, step)
+    expect real.db.games.size() == (if rematch is none { 1 } else { 2 })
+    for who in [Person.ann, :bo, :cy, :di] {
+      may_follow = rematch is some(next) and (next.is_invited or next.seated.has(who))
+      expect (real.seen_by(who).rematch_code is not none) == may_follow
+    }
+  }
+}
