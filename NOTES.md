@@ -55,4 +55,4 @@ The brief leaves these open. Each says what the app does until the owner decides
 - Removing a player gives the game a new code, so that they can't come back uninvited.
 - Someone who leaves drops out of the standings, and has their points again if they rejoin. Their rounds still count for the group.
 - A tied award is shared.
-- A rematch is a new game with the same name and pool, which the old game's players can join from its last screen.
+- A rematch is a new game with the same name and pool, which the old game's players can join from its last screen. A game has one, unless that's deleted. Once someone is removed from it, those who aren't in it need its new code from the host.

@@ -69,10 +69,19 @@ pub fn invited_to(db: State, code: Str) -> (Text, Game) {
     else fail calls.not_found("No game has that code. Check it, or ask the host for a new one.")
 }
 
-// The game that follows this one, and its id. It's none once that has been deleted or has a new
-// code.
+// The game that follows this one, and its id. It's none once that has been deleted.
 pub fn rematch(db: State, player: Player) -> (Text, Game)? {
+  if player.game.rematch_id is some(id) { return (id, try db.games.get(id)) }
+
+  // The first release saved only the code.
   db.games.find(it => it.code, invite_codes.key(try player.game.rematch_code))
+}
+
+// A removal gives the rematch a new code, and only those who are in it may see that.
+pub fn rematch_code(db: State, player: Player) -> Text? {
+  (id, next) = try rematch(db, player)
+  is_invited = player.game.rematch_code == next.code
+  if is_invited or db.seats.has((id, player.id)) { next.code } else { none }
 }
 
 // Each player's id and seat, in the order that they joined.

@@ -35,8 +35,8 @@ pub Rematch is backend.Change {
     if access.rematch(db, player) is some((started_id, _)) { return started_id }
 
     pool = access.pool(db, host)
-    db.games.put(host.game_id, Game { ..host.game, rematch_code: @code })
     id = games.create(edit db, edit tx, host.game.name, @code)
+    db.games.put(host.game_id, Game { ..host.game, rematch_code: @code, rematch_id: id })
     db.pools.put(id, pool)
     id
   }

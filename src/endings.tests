@@ -107,6 +107,7 @@ test "removing one player from a rematch doesn't cut the others off from it" wit
     }
 
     expect party.host().send(Server.endings.rematch(party.id)) == id
+    expect party.open("Di").is_visible("There's a rematch. To join it, ask Ann for its code.")
   })
 }
 

@@ -24,7 +24,8 @@ pub data GameView {
   host_name: Text,
   is_host: Bool,
   is_finished: Bool,
-  rematch_code: Text?,
+  has_rematch: Bool,
+  rematch_code: Text?,  // if they may join it, or have
   seats: List<SeatView>,
   pool_size: Int,
   rounds: List<Sight>,  // oldest first
@@ -49,6 +50,14 @@ export query show(user: User, db: State, id: Text) -> GameView {
     every seat in result.seats { seat.tally == scores.tally(result.rounds, seat.id) }
   }
 
+  // An old game doesn't hand a rematch's new code to someone who has been removed from that.
+  claim if succeeds and result.rematch_code is some(code) {
+    db.games.row(id)?.rematch_code == code
+      or any other_id: Text {
+        access.is_in_game(db, other_id, user.id) and db.games.row(other_id)?.code == code
+      }
+  }
+
   player = access.viewer(db, user, id)
   sights = access.sights(db, player)
   GameView {
@@ -58,7 +67,8 @@ export query show(user: User, db: State, id: Text) -> GameView {
     host_name: account.name_of(db, player.game.host_id),
     is_host: player.is_host(),
     is_finished: player.game.is_finished,
-    rematch_code: access.rematch(db, player).map(((_, next)) => next.code),
+    has_rematch: access.rematch(db, player) is not none,
+    rematch_code: access.rematch_code(db, player),
     seats: seat_views(db, player, sights),
     pool_size: access.pool_size(db, player),
     rounds: sights,

@@ -1,5 +1,6 @@
 // Plays generated games through the real exports and through a plain model of NOTES.md. The proofs
 // mostly say what's refused, so this also notices a fair move that isn't let through.
+import clock { FakeRandom }
 import server/backend { Change, Tx }
 import server/saved_state
 import ./endings
@@ -263,7 +264,9 @@ fn take_step(edit real: RealGame, edit rematch: ModelRematch?, step: RematchStep
   rematch = if step is :delete { none } else { next }
 }
 
-test "a game has one rematch, and leads to it just those who may be there" (steps: RematchSteps) {
+// Generated random numbers are mostly 0, and would make the same code twice.
+test "a game has one rematch, and leads to it just those who may be there" (steps: RematchSteps)
+    with Random = FakeRandom() {
   var real = RealGame(), rematch: ModelRematch? = none
   expect real.accepts(:ann, :finish)
   for step in steps {
@@ -274,4 +277,14 @@ test "a game has one rematch, and leads to it just those who may be there" (step
       expect (real.seen_by(who).rematch_code is not none) == may_follow
     }
   }
+}
+
+test "a rematch that the first release saved is still found, by its code" {
+  var real = RealGame(), rematch: ModelRematch? = none
+  expect real.accepts(:ann, :finish)
+  take_step(edit real, edit rematch, :play_again)
+  _ = real.db.games.update(real.id, game => game.rematch_id = none)
+  take_step(edit real, edit rematch, :play_again)
+  take_step(edit real, edit rematch, :follow(:bo))
+  expect rematch?.seated == [Person.ann, :bo]
 }

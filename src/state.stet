@@ -23,7 +23,9 @@ pub data Game {
   host_id: Text,
   code: Text,
   is_finished: Bool = false,
+  // The code that its players were invited to the rematch with, which that may no longer have.
   rematch_code: Text? = none,
+  rematch_id: Text? = none,
 }
 
 pub data GameIndexes { code: store.Index<Text> }

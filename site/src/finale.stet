@@ -76,6 +76,8 @@ view RematchButton(game: GameView) {
     >
       "Go to the rematch"
     </button>
+  } else if game.has_rematch {
+    <p class="muted">"There's a rematch. To join it, ask {game.host_name} for its code."</p>
   } else if game.is_host {
     <button
       class="primary big"
