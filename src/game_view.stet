@@ -52,10 +52,9 @@ export query show(user: User, db: State, id: Text) -> GameView {
 
   // An old game doesn't hand a rematch's new code to someone who has been removed from that.
   claim if succeeds and result.rematch_code is some(code) {
-    db.games.row(id)?.rematch_code == code
-      or any other_id: Text {
-        access.is_in_game(db, other_id, user.id) and db.games.row(other_id)?.code == code
-      }
+    db.games.row(id)?.rematch_code == code or any other_id: Text {
+      access.is_in_game(db, other_id, user.id) and db.games.row(other_id)?.code == code
+    }
   }
 
   player = access.viewer(db, user, id)

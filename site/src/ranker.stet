@@ -1,26 +1,30 @@
 // A guesser's own list, to put in order and lock.
 import icons { Icon }
+import json { Json }
 import storage
 import extra/sortable { Sortable }
 import ../../src/rounds
 import ./hand_panel { Tile }
 
+data Draft { order: List<Text> = [] }
+Draft is Json
+
 pub view Ranker(id: Str, number: Int, words: List<Text>) {
   // This outlasts a reload. A game has one draft, which may be left from an earlier round.
-  live draft = storage.slot("ranking {id}", List<Text>())
-  live order = if @draft.value.sorted() == words.sorted() { @draft.value } else { words }
+  live draft = storage.slot("ranking {id}", Draft {})
+  live order = if @draft.value.order.sorted() == words.sorted() { @draft.value.order } else { words }
 
   fn move(dropped: sortable.Move<Text>) {
     var moved = copy @order
     dropped.apply(edit moved, word => word)
-    @draft.set(moved)
+    @draft.set(Draft { order: moved })
   }
 
   // Tapping an arrow is easier than dragging on a small screen.
   fn move_up(word: Str) {
     var moved = copy @order
     if moved.find(word) is some(index) and index > 0 { moved.swap(index - 1, index) }
-    @draft.set(moved)
+    @draft.set(Draft { order: moved })
   }
 
   <Sortable
