@@ -52,6 +52,7 @@ The brief leaves these open. Each says what the app does until the owner decides
 - The lists are drawn from the twenty words that have gone longest without being revealed.
 - A guesser's order is kept in their browser until they sign out, so a reload doesn't lose it. It doesn't follow them to another device until it's locked.
 - Sitting out, or a change to the pool, doesn't touch the round that's in play. Leaving or being removed calls that round off, if they're in it.
+- An invitation code has twelve symbols, or eight in an older game. Its capitals, spaces and hyphens don't matter.
 - Removing a player gives the game a new code, so that they can't come back uninvited.
 - Someone who leaves drops out of the standings, and has their points again if they rejoin. Their rounds still count for the group.
 - A tied award is shared.

@@ -1,10 +1,10 @@
-// The codes that let people into a game. They look like K7QM-2X9D, and are made to be read aloud.
+// The codes that let people into a game. They look like K7QM-2X9D-4HTP, to be read aloud.
 
 // This leaves out the letters and digits that are easily taken for one another.
 const alphabet = "23456789ABCDEFGHJKMNPQRSTUVWXYZ"
 
-// There are some 850 billion codes, so nobody finds a game by trying them.
-pub fn random_code() -> Text { "{random_group()}-{random_group()}" }
+// Nothing limits how fast codes can be tried, so only their length keeps strangers out.
+pub fn random_code() -> Text { "{random_group()}-{random_group()}-{random_group()}" }
 
 fn random_group() -> Text {
   var group = ""
@@ -12,7 +12,7 @@ fn random_group() -> Text {
   group
 }
 
-// Codes are looked up by this, so capitals, spaces and the hyphen don't matter.
+// Codes are looked up by this, so capitals, spaces and hyphens don't matter.
 pub fn key(code: Str) -> Text { code.replace("-", "").replace(" ", "").upper_ascii() }
 
 expect key(" k7qm 2x9d") == key("K7QM-2X9D")

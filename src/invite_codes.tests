@@ -1,7 +1,7 @@
-test "codes don't repeat, and any of 31 symbols may be at each of their eight places" {
+test "codes don't repeat, and any of 31 symbols may be at each of their twelve places" {
   codes = List.filled_by(2000, _ => key(random_code()))
-  expect Set.of(codes).size == 2000 and codes.all(code => code.size == 8)
-  for place in 0..8 { expect Set.of(codes.map(code => code[place])).size == 31 }
+  expect Set.of(codes).size == 2000 and codes.all(code => code.size == 12)
+  for place in 0..12 { expect Set.of(codes.map(code => code[place])).size == 31 }
 }
 
 // One account can try 50,000 codes a second, and any game's will do.

@@ -82,7 +82,7 @@ view CodeForm() {
     <Field
       label="Invitation code"
       name="code"
-      placeholder="K7QM-2X9D"
+      placeholder="K7QM-2X9D-4HTP"
       autocomplete="off"
       autocapitalize="characters"
       spellcheck="false"
