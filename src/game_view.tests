@@ -1,6 +1,7 @@
 // A round through the page, as each person sees it.
 import test_tabs { BrowserTab, css }
 import server/scenarios { becomes_true, kill, start, wait }
+import ./endings
 import ./games
 import ./helpers { gather, Party, started }
 import ./main { play }
@@ -321,5 +322,38 @@ test "the lobby doesn't count someone who is sitting out" {
     party.host().send(Server.players.set_sitting_out(party.id, party.id_of("Cy"), true))
     tab = party.open("Bo")
     expect tab.is_visible("Invite 1 more player") and tab.is_visible("Sitting out")
+  })
+}
+
+fn fits(tab: BrowserTab) -> Bool { not tab.overflows_horizontally(css("html")) }
+
+test "each screen fits a phone, with the widest names and words that there can be" {
+  set_time_limit(3m)  // It needs a real browser.
+  play(() => {
+    party = gather(["W".repeat(24), "M".repeat(24), "Q".repeat(24)])
+    (host, guest) = (party.open(party.names[0]), party.open(party.names[1]))
+    outsider = account.joined("Di").open_tab("/join/{party.code}")
+    for tab in [host, guest, outsider] { tab.resize(360, 800) }
+    expect fits(guest) and fits(outsider)
+
+    typed = List.filled_by(20, i => "{"W".repeat(22)}{i}").join(" ")
+    _ = party.host().send(Server.pool.add(party.id, typed))
+    party.deal()
+    party.give_clue("M".repeat(24), "W".repeat(200))
+    wait(2s)
+    expect fits(host) and fits(guest)
+    host.click("Words")
+    expect fits(host)
+
+    party.lock(:head, 1)
+    party.lock(:belly, 1)
+    wait(2s)
+    expect fits(guest)
+    party.host().send(Server.endings.finish(party.id))
+    wait(2s)
+    for link in ["Rounds", "Scores", "Players", "Play", "Pat and Rub"] {
+      guest.click(link)
+      expect fits(guest)
+    }
   })
 }
