@@ -20,7 +20,10 @@
 }
 
 body { background: var(--paper) }
-h1, h2, h3 { font-weight: 800; overflow-wrap: anywhere }
+h1, h2, h3 { font-weight: 800 }
+
+/* A name or a word can be wider than a phone. */
+h1, h2, h3, p, li { overflow-wrap: anywhere }
 
 /* Nearly everything here is spaced by its container's gap. */
 .card p, .stack p, .stack h3 { max-width: none; margin-block: 0 }
