@@ -12,7 +12,8 @@ Draft is Json
 pub view Ranker(id: Str, number: Int, words: List<Text>) {
   // This outlasts a reload. A game has one draft, which may be left from an earlier round.
   live draft = storage.slot("ranking {id}", Draft {})
-  live order = if @draft.value.order.sorted() == words.sorted() { @draft.value.order } else { words }
+  live is_current = @draft.value.order.sorted() == words.sorted()
+  live order = if @is_current { @draft.value.order } else { words }
 
   fn move(dropped: sortable.Move<Text>) {
     var moved = copy @order
