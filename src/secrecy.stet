@@ -109,7 +109,7 @@ pub fn an_invitation_shows_no_secret(a: State, b: State, user: User, code: Text)
 }
 
 // ## Mutations
-// These are the ones that play a round or edit a pool. One proof for them all takes too long.
+// These are all that take a game's id or its code. One proof for them all takes too long.
 
 pub fn a_clue_tells_no_secret(
   edit a: State,
@@ -257,6 +257,80 @@ pub fn removing_a_word_tells_no_secret(
   from_a = outcome(() => pool.remove(edit a, edit tx, id, word))
   from_b = outcome(() => pool.remove(edit b, edit tx, id, word))
   proof_only(if look_alike(old a, old b, old tx.user_id) { identical(from_a, from_b) })
+}
+
+pub fn joining_tells_no_secret(
+  edit a: State,
+  edit b: State,
+  edit tx: Tx,
+  code: Text,
+) -> ProofOnly<Bool> fails nothing {
+  claim result
+
+  spec is_alike = look_alike(a, b, tx.user_id)
+  prove if is_alike { identical(a.games, b.games) and identical(a.seats, b.seats) }
+  prove if is_alike and access.invited_to(a, code) returns in_a {
+    access.invited_to(b, code) returns in_b and identical(in_a, in_b)
+  }
+
+  from_a = outcome(() => players.join(edit a, edit tx, code))
+  from_b = outcome(() => players.join(edit b, edit tx, code))
+
+  // The search doesn't split these cases by itself.
+  prove tx.user_id == old tx.user_id
+  prove if is_alike and from_a is :replied(x) and from_b is :replied(y) { x == y }
+  prove if is_alike and from_a is :replied(_) { from_b is :replied(_) }
+  prove if is_alike and from_a is :refused(_) { from_b is :refused(_) }
+  prove if is_alike and from_a is :refused(x) and from_b is :refused(y) { identical(x, y) }
+  proof_only(if look_alike(old a, old b, old tx.user_id) { identical(from_a, from_b) })
+}
+
+pub fn sitting_out_tells_no_secret(
+  edit a: State,
+  edit b: State,
+  edit tx: Tx,
+  id: Text,
+  player_id: Text,
+  is_out: Bool,
+) -> ProofOnly<Bool> fails nothing {
+  claim result
+
+  from_a = outcome(() => players.set_sitting_out(edit a, edit tx, id, player_id, is_out))
+  from_b = outcome(() => players.set_sitting_out(edit b, edit tx, id, player_id, is_out))
+  proof_only(if look_alike(old a, old b, old tx.user_id) { identical(from_a, from_b) })
+}
+
+pub fn deleting_tells_no_secret(
+  edit a: State,
+  edit b: State,
+  edit tx: Tx,
+  id: Text,
+) -> ProofOnly<Bool> fails nothing {
+  claim result
+
+  from_a = outcome(() => endings.delete(edit a, edit tx, id))
+  from_b = outcome(() => endings.delete(edit b, edit tx, id))
+  proof_only(if look_alike(old a, old b, old tx.user_id) { identical(from_a, from_b) })
+}
+
+// Each call has its own Tx, since a rematch takes a new id from that.
+pub fn a_rematch_tells_no_secret(
+  edit a: State,
+  edit b: State,
+  edit tx_a: Tx,
+  edit tx_b: Tx,
+  user: User,
+  rematch: endings.Rematch,
+) -> ProofOnly<Bool> fails nothing {
+  claim result
+
+  from_a = outcome(() => rematch.save(user, edit a, edit tx_a))
+  from_b = outcome(() => rematch.save(user, edit b, edit tx_b))
+  proof_only(
+    if look_alike(old a, old b, old tx_a.user_id) and identical(old tx_a, old tx_b) {
+      identical(from_a, from_b)
+    }
+  )
 }
 
 // ## Moves
