@@ -34,6 +34,7 @@ pub Deal is backend.Change {
     claim dealer.deal.calls.size <= 1
     claim every dealer.deal returned dealt { access.saved_round(db, @game_id, @number) == dealt }
     claim dealer.deal called or identical(db, old db)
+    claim changes_only_round(old db, db, @game_id, @number)
 
     player = access.actor(db, tx, @game_id)
     count = access.round_count(db, player)
@@ -74,6 +75,12 @@ export mutation give_clue(
   word: Text,
   explanation: Explanation = "",
 ) {
+  claim succeeds
+    == (access.is_in_game(old db, id, old tx.user_id)
+      and access.saved_round(old db, id, number) is some(was)
+      and SingleWord.of(unicode.trim(word)) is some(single)
+      and was.with_clue(old tx.user_id, Clue { word: single, explanation }) succeeds)
+  claim changes_only_round(old db, db, id, number)
   claim if succeeds {
     access.saved_round(db, id, number)?.clue is some(saved)
       and saved.word == unicode.trim(word)
@@ -95,6 +102,7 @@ export mutation lock(edit db: State, edit tx: Tx, id: Text, number: Int, ranking
     == (access.is_in_game(old db, id, old tx.user_id)
       and access.saved_round(old db, id, number) is some(was)
       and was.with_ranking(old tx.user_id, ranking) succeeds)
+  claim changes_only_round(old db, db, id, number)
   claim if succeeds {
     access.saved_round(db, id, number) is some(now)
       and (if tx.user_id == now.head.guesser_id { now.head } else { now.belly }).ranking == ranking
@@ -106,6 +114,14 @@ export mutation lock(edit db: State, edit tx: Tx, id: Text, number: Int, ranking
 
 // For when one of the trio has gone quiet.
 export mutation call_off(edit db: State, edit tx: Tx, id: Text, number: Int) {
+  claim changes_only_round(old db, db, id, number)
+
   player = access.actor(db, tx, id)
   access.make_move(edit db, player, number, :call_off)
+}
+
+// Anything else that was saved could carry a list or a target to where others can read it.
+spec fn changes_only_round(before: State, after: State, game_id: Str, number: Int) -> Bool {
+  identical(after, State { ..before, rounds: after.rounds })
+    and after.rounds.differs_only_at(before.rounds, (game_id, number))
 }
