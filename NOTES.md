@@ -3,10 +3,14 @@
 ## Open questions
 The brief leaves these open. Each says what the app does until the owner decides otherwise.
 
+- **Who may make an account, and how much may they keep?** Anyone, and any number of games. So a script with two accounts can fill the server's memory, and then nobody can save a move: that took 6 seconds at 256 MB. A limit on each host's games wouldn't be enough, since accounts are free. The alternative is that limit with accounts by invitation. Decide this before strangers can reach the server.
 - **How close is a "matching" clue?** It's the same word, whatever its capitals, accents, hyphens or apostrophes. The marks that a script spells with, such as Hindi's vowels or the one on й, do count. Plurals, compounds and letters from another alphabet that look alike are different words, so "cats" is allowed beside "cat", and so is "cat" with a Cyrillic а, which looks just the same. Telling "cats" from "news" takes a dictionary for the players' language, so that's left to their honor.
+- **May a clue be a code?** Nothing stops one. The giver sees each list in the order that its guesser does, so "23" can mean the second word and the third, and "fridgeVinegar" can name both targets. The app could show the giver another order, and refuse a clue that has a listed word inside it, though that would also refuse "education" beside "cat".
 - **What do the other players see?** Only the clue, until both rankings are locked. That goes for the host too. Anyone who saw a list could pass it on, and a guesser could join a second time to look.
 - **How small may the pool be?** Twenty words. A round needs only ten, but then a host who is guessing would know the other list, as the five words that aren't on theirs.
 - **Who gets the points?** Each of the trio gets the round's score, and it counts once toward the group's total.
+- **Are a finished game's results final?** The group's score is. But someone who leaves or is removed afterward drops out of the standings and awards, and can't rejoin, so a host can remove the winner. The alternative is to go on listing everyone who played.
+- **Must players' names differ?** No. Two can be called Ann, and a name can be an invisible character. The alternative is to refuse such a name, or to number the repeats.
 
 ## Rules that always hold
 
@@ -48,7 +52,7 @@ The brief leaves these open. Each says what the app does until the owner decides
 - A game has up to 12 players, 500 words and 100 rounds. People can join after it has begun.
 - A word has up to 24 letters or digits. One in the pool may have hyphens or apostrophes, but a clue may not. Phrases are split into their words, and repeats are left out.
 - The host deals the first round, and any player can deal the later ones. A round has no time limit.
-- The giver is whoever has waited longest to give. The guessers are whoever has been dealt in least, so a latecomer plays until they've caught up. A round that's called off counts as a turn.
+- The giver is whoever has waited longest to give, and chance picks among those who never have. The guessers are whoever has been dealt in least, so a latecomer plays until they've caught up. A round that's called off counts as a turn.
 - The lists are drawn from the twenty words that have gone longest without being revealed.
 - A guesser's order is kept in their browser until they sign out, so a reload doesn't lose it. It doesn't follow them to another device until it's locked.
 - Sitting out, or a change to the pool, doesn't touch the round that's in play. Leaving or being removed calls that round off, if they're in it.
