@@ -4,6 +4,8 @@ import ./account { join_by_form, joined }
 import ./helpers { gather, started }
 import ./main { play }
 import ./endings
+import ./game_view
+import ./players
 
 with scenarios
 
@@ -80,5 +82,29 @@ test "a hidden tab's title says when it's your turn" with test_tabs {
     expect tab.title() == "Friday night"
     party.give_clue()
     expect becomes_true(30s, () => tab.title() == "Your turn! Friday night")
+  })
+}
+
+// ## The limit on hosting
+
+const too_many = "You can host up to 50 games, counting finished ones. Delete one to make room."
+
+test "a host with 50 games has to delete one before starting another or a rematch" {
+  play(() => {
+    party = gather(["Ann", "Bo"])
+    (ann, bo) = (party.host(), party.client("Bo"))
+    ann.send(Server.endings.finish(party.id))
+    others = List.filled_by(49, _ => ann.send(Server.games.host("Another")))
+    expect ann.send(Server.games.host("One more")) fails e and e.message == too_many
+    expect ann.send(Server.endings.rematch(party.id)) fails e and e.message == too_many
+
+    // Being a guest is neither limited nor counted.
+    bos_id = bo.send(Server.games.host("Saturday"))
+    expect ann.send(Server.players.join(bo.send(Server.game_view.show(bos_id)).code)) == bos_id
+
+    ann.send(Server.endings.delete(others[0]))
+    rematch_id = ann.send(Server.endings.rematch(party.id))
+    expect ann.send(Server.games.host("One more")) fails e and e.message == too_many
+    expect ann.send(Server.endings.rematch(party.id)) == rematch_id
   })
 }
