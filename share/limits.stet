@@ -9,3 +9,6 @@ pub const min_pool = 20
 pub const max_pool = 500
 
 pub const max_rounds = 100
+
+// Finished games and rematches count too, since they take as much memory.
+pub const max_hosted_games = 50

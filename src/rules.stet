@@ -175,6 +175,16 @@ pub State is saved_state.Stored {
 
     // ## Limits
 
+    // This only looks at new games, so a host who already has more keeps them.
+    hosts_few = games.all_new_values(
+      before.games,
+      game => game.host_id,
+      host_id => { games.count_by(it => it.host, host_id) <= max_hosted_games },
+    )
+
+    kept_few = tx.keeps_rule("nobody starts more games than they may host", hosts_few)
+    proved require kept_few
+
     has_room = seats.all_changes(before.seats, (key, old_seat, _) => {
       old_seat is not none or not before.games.has(key.0) or seats.count_under(key.0) <= max_players
     })

@@ -6,7 +6,7 @@ import server/members
 import server/private_rows { Private }
 import server/saved_state
 import server/store
-import ../share/limits { max_players, max_pool, max_rounds, min_pool }
+import ../share/limits { max_hosted_games, max_players, max_pool, max_rounds, min_pool }
 import ./invite_codes
 import ./round { Hand, Round }
 import ./words { Word }
@@ -28,10 +28,13 @@ pub data Game {
   rematch_id: Text? = none,
 }
 
-pub data GameIndexes { code: store.Index<Text> }
+pub data GameIndexes { code: store.Index<Text>, host: store.Index<Text> }
 
 pub GameIndexes is store.Indexes<Text, Game> {
-  fn add_keys(edit self, _id: Text, game: Game) { @code.add_unique(invite_codes.key(game.code)) }
+  fn add_keys(edit self, _id: Text, game: Game) {
+    @code.add_unique(invite_codes.key(game.code))
+    @host.add(game.host_id)
+  }
 }
 
 // A player's place in a game.

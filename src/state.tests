@@ -100,6 +100,27 @@ test "a game has room for twelve players" {
     == "a game doesn't have too many players"
 }
 
+// Ann hosts this many games in all.
+fn with_hosted(count: Int) -> State {
+  var sample = sample_state()
+  for number in 2..=count {
+    sample.games.insert("g{number}", Game { ..game_of("ann"), code: "code{number}" })
+  }
+
+  sample
+}
+
+test "nobody starts a 51st game, but a host who has more can still change and delete them" {
+  another = Game { ..game_of("ann"), code: "another" }
+  expect is_allowed("ann", with_hosted(49), db => db.games.put("new", another))
+  expect broken_rule("ann", with_hosted(each(50, 60)), db => db.games.put("new", another))
+    == "nobody starts more games than they may host"
+
+  expect is_allowed("bo", with_hosted(60), db => db.games.put("new", game_of("bo")))
+  expect is_allowed("ann", with_hosted(60), db => db.games.put("g", another))
+  expect is_allowed("ann", with_hosted(60), db => db.games.remove("g2"))
+}
+
 test "a host can't leave their own game" {
   expect broken_rule("ann", sample_state(), db => db.seats.remove(("g", "ann")))
     == "a host can't leave their own game"
