@@ -28,6 +28,7 @@ The brief leaves these open. Each says what the app does until the owner decides
 
 ### Who does what
 - Anyone with an account can host a game, or join one whose code they have.
+- Someone who hosts 50 games, counting finished ones and rematches, can't start another until they delete one. A host who already has more keeps them all.
 - Only the host changes the pool, finishes the game, deletes it or removes a player.
 - Nobody is put in a game by someone else, and the host can't leave their own.
 - Only a player deals a round.

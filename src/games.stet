@@ -1,5 +1,7 @@
 // Hosting a game, and the list of someone's games.
+import calls
 import server/backend { After, Tx, User }
+import ../share/limits { max_hosted_games }
 import ./access { Player }
 import ./account
 import ./invite_codes
@@ -50,6 +52,14 @@ NewGame is backend.Change {
 
 // Adds a game that the caller hosts, and returns its id.
 pub fn create(edit db: State, edit tx: Tx, name: GameName, code: Str) -> Text {
+  claim succeeds == ((old db).games.count_by(it => it.host, old tx.user_id) < max_hosted_games)
+
+  if db.games.count_by(it => it.host, tx.user_id) >= max_hosted_games {
+    fail calls.invalid(
+      "You can host up to {max_hosted_games} games, counting finished ones. Delete one to make room."
+    )
+  }
+
   id = tx.new_id()
   db.games.insert(id, Game { name, host_id: tx.user_id, code })
   db.seats.insert((id, tx.user_id), Seat { joined: tx.now })

@@ -1,3 +1,4 @@
+import tasks
 import test_tabs { BrowserTab, css, open_tab }
 import server/scenarios { anonymous, becomes_true, wait }
 import ./account { join_by_form, joined }
@@ -106,5 +107,27 @@ test "a host with 50 games has to delete one before starting another or a rematc
     rematch_id = ann.send(Server.endings.rematch(party.id))
     expect ann.send(Server.games.host("One more")) fails e and e.message == too_many
     expect ann.send(Server.endings.rematch(party.id)) == rematch_id
+  })
+}
+
+test "of a host's three requests for their last game, one succeeds, and the page says why"
+    with test_tabs {
+  play(() => {
+    party = gather(["Ann"])
+    ann = party.host()
+    ann.send(Server.endings.finish(party.id))
+    for _ in 0..48 { _ = ann.send(Server.games.host("Another")) }
+    replies = tasks.map_index(3, _ => ann.post_call(Server.games.host("The last")))
+    expect replies.count(reply => reply.contains(too_many)) == 2
+    expect ann.send(Server.games.mine()).size == 50
+
+    tab = party.open("Ann")
+    tab.click("Play again with these words")
+    expect tab.is_visible(too_many)
+    tab.reload()
+    tab.click("Pat and Rub")
+    tab.type("Name of the game", "One more")
+    tab.click("Start hosting")
+    expect tab.has_text(css("aside"), too_many)
   })
 }
