@@ -1,6 +1,8 @@
 // Scenes get their users from `joined` and `join_by_form`.
 import test_tabs { BrowserTab, open_tab }
-import server/scenarios { Checkpoint, TestClient, anonymous, as_user, becomes_true, last_as_reply }
+import server/scenarios {
+  Checkpoint, TestClient, anonymous, as_user, becomes_true, last_as_reply, start,
+}
 import ./helpers { gather }
 import ./main { play }
 
@@ -78,5 +80,17 @@ test "a new name shows in the games that someone is already in" with scenarios, 
     tab.type("The name that other players see", "Bobby")
     tab.click("Change name")
     expect party.seen_by(party.host()).seats.map(seat => seat.name) == ["Ann", "Bobby"]
+  })
+}
+
+test "with a door phrase set, a stranger makes no account, and can't tell who has one"
+    with scenarios {
+  play(() => {
+    _ = joined("ann")
+    start(["DOOR_PHRASE=purple walrus at noon"])
+    joining = Server.account.join("Mal", each("mal@example.com", "ann@example.com"), "a-password")
+    expect anonymous().send(joining) fails e
+      and e.message
+        == "To create an account, you need the door phrase or an invitation to an open game."
   })
 }
