@@ -9,6 +9,9 @@ limits src/main.stet
   may edit ($DATA or data) including $MORE_DATA
   // A mutation that called this would be left out of the proofs in src/rules.stet.
   nobody may use saved_state.Tx.skip_proof
+  // These have other ways to make an account, which would go round the door in src/door.stet.
+  nobody may use server/members, backend.sign_up_with_code, password_reset.invite, password_reset.invite_by_hand
+  only src/door may use settings.Secret.expose
 
 // The sites that the page may load from or send to. It checks each address against this as it runs (stet doc NEEDS, Pages).
 limits site

@@ -1,6 +1,7 @@
 // Joining, signing in, and a user's own account.
 import calls { Edit }
 import server/backend { Password, Session, Tx, User }
+import ./door { Door }
 import ./state { database, State }
 
 pub type UserName = state.UserName
@@ -27,6 +28,8 @@ export mutation join(
   email: Text,
   password: Password,
 ) by anyone {
+  claim before backend.sign_up(_, _, _, _, _) { Door.check returned _ }
+
   backend.sign_up(edit session, email, password, database, (draft, _) => {
     draft.state.names.insert(draft.tx.user_id, name)
   })

@@ -13,7 +13,9 @@ import server/http
 import server/private_rows
 import server/saved_state
 import ./access
+import ./account
 import ./dealer
+import ./door
 import ./rounds
 import ./routes
 import ./secrecy    // so that it's proved
@@ -25,6 +27,9 @@ claim never uses private_rows.read_as except [access.sight, access.make_move, st
 
 // That's where it's proved that the dealer gets a fresh seed.
 claim never uses dealer.deal except [rounds.Deal.save]
+
+// That's where it's proved that a newcomer has to get past the door.
+claim never uses backend.sign_up except [account.join]
 
 fn main() {
   system.private_file_modes()  // so that this machine's other users can't read what it saves
