@@ -3,7 +3,6 @@
 ## Open questions
 The brief leaves these open. Each says what the app does until the owner decides otherwise.
 
-- **Who may make an account, and how much may they keep?** Anyone, and any number of games. So a script with two accounts can fill the server's memory, and then nobody can save a move: that took 6 seconds at 256 MB. A limit on each host's games wouldn't be enough, since accounts are free. The alternative is that limit with accounts by invitation. Decide this before strangers can reach the server.
 - **How close is a "matching" clue?** It's the same word, whatever its capitals, accents, hyphens or apostrophes. The marks that a script spells with, such as Hindi's vowels or the one on й, do count. Plurals, compounds and letters from another alphabet that look alike are different words, so "cats" is allowed beside "cat", and so is "cat" with a Cyrillic а, which looks just the same. Telling "cats" from "news" takes a dictionary for the players' language, so that's left to their honor.
 - **May a clue be a code?** Nothing stops one. The giver sees each list in the order that its guesser does, so "23" can mean the second word and the third, and "fridgeVinegar" can name both targets. The app could show the giver another order, and refuse a clue that has a listed word inside it, though that would also refuse "education" beside "cat".
 - **What do the other players see?** Only the clue, until both rankings are locked. That goes for the host too. Anyone who saw a list could pass it on, and a guesser could join a second time to look.
@@ -25,8 +24,10 @@ The brief leaves these open. Each says what the app does until the owner decides
 - A round that's called off shows nothing more than it did before.
 - A refusal tells nobody more than they may see.
 - Nobody sees another's email address.
+- The door phrase is never shown to anyone.
 
 ### Who does what
+- With a door phrase set, nobody makes an account without that phrase, or the current code of a game that's neither finished nor full. Anyone else is refused, and isn't told whether their email address is taken.
 - Anyone with an account can host a game, or join one whose code they have.
 - Someone who hosts 50 games, counting finished ones and rematches, can't start another until they delete one. A host who already has more keeps them all.
 - Only the host changes the pool, finishes the game, deletes it or removes a player.
@@ -50,6 +51,7 @@ The brief leaves these open. Each says what the app does until the owner decides
 - A game has one round in play at a time, and a finished game has none.
 
 ## Other rules that a player would notice
+- The door phrase has to be typed exactly as it was set. A guest who came by a link types nothing extra, unless its code is refused. Anyone else types the phrase or a code.
 - A game has up to 12 players, 500 words and 100 rounds. People can join after it has begun.
 - A word has up to 24 letters or digits. One in the pool may have hyphens or apostrophes, but a clue may not. Phrases are split into their words, and repeats are left out.
 - The host deals the first round, and any player can deal the later ones. A round has no time limit.

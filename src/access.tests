@@ -21,6 +21,7 @@ test "each route keeps users apart" {
   set_time_limit(5m)
   access_test.run(play, set_up_users, [
     :shared("/_calls/account/join"),
+    :shared("/_calls/account/is_door_locked"),
     :shared("/_calls/reset/*"),
     :shared_input("/_calls/players/invitation /_calls/players/join", "code"),
   ])

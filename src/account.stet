@@ -1,5 +1,6 @@
 // Joining, signing in, and a user's own account.
 import calls { Edit }
+import settings { Given }
 import server/backend { Password, Session, Tx, User }
 import ./door { Door }
 import ./state { database, State }
@@ -20,17 +21,33 @@ fn own_name(db: State, user_id: Str) -> UserName {
   db.names.get(user_id) else panic("joining saves a name")
 }
 
-// No code is mailed first, so that a room full of friends can play on a server that has no mail.
-// The function that's passed last runs in the transaction that adds the user.
+// Whether joining takes the door phrase or an invitation.
+export query is_door_locked() -> Bool by anyone { Given<Door>.get().is_locked() }
+
+// `pass` is the door phrase or a game's code. No code is mailed first, so that a room full of
+// friends can play on a server that has no mail.
 export mutation join(
   edit session: Session,
   name: UserName,
   email: Text,
   password: Password,
+  pass: Text = "",
 ) by anyone {
-  claim before backend.sign_up(_, _, _, _, _) { Door.check returned _ }
+  claim before backend.sign_up(_, _, _, _, _) {
+    any Given<Door>.get returned given {
+      any Door.check(asked, _, offered) returned _ { asked == given and offered == pass }
+    }
+  }
 
+  // This comes first, or signing up would tell a stranger whether the address is taken.
+  door = Given<Door>.get()
+  door.check(database.state(), pass)
+
+  // The closure is in the transaction that adds the user, and the code may have lapsed by then.
   backend.sign_up(edit session, email, password, database, (draft, _) => {
+    claim if succeeds { door.check((old draft).state, pass) succeeds }
+
+    door.check(draft.state, pass)
     draft.state.names.insert(draft.tx.user_id, name)
   })
 }

@@ -1,6 +1,6 @@
 // Who may make an account. If the setting DOOR_PHRASE is there, it takes that phrase or an
 // invitation.
-import calls { CallError }
+import error
 import settings
 import sha256 { constant_time_eq, sha256 }
 import ../share/limits { max_players }
@@ -12,9 +12,12 @@ const min_phrase_length = 16
 // This has only the phrase's hash, so nothing can show the phrase.
 pub type Door { phrase_hash: [u8; 32]? }
 
-// An empty setting is too short, and not unset, so that a slip in a script can't open the door.
 pub fn from_settings() -> Door {
-  if not settings.has("DOOR_PHRASE") { return Door { phrase_hash: none } }
+  // `settings` takes an empty value for an unset one, which would leave the door open.
+  if not settings.has("DOOR_PHRASE") and not Env.names().has("DOOR_PHRASE") {
+    return Door { phrase_hash: none }
+  }
+
   if settings.secret("DOOR_PHRASE") is some(phrase)
       and phrase.expose().char_count() >= min_phrase_length {
     return Door { phrase_hash: sha256(phrase.expose().bytes) }
@@ -34,7 +37,7 @@ pub fn Door.check(self, db: State, pass: Str) {
     == (@phrase_hash is none or @phrase_hash == sha256(pass.bytes) or is_invitation(db, pass))
 
   // A stranger can't tell a wrong guess from the code of a game that's finished or full.
-  claim if fails refusal { refusal == turned_away() }
+  claim if fails refusal { identical(refusal, turned_away()) }
 
   hash = @phrase_hash else return
   if not constant_time_eq(hash, sha256(pass.bytes)) and not is_invitation(db, pass) {
@@ -56,8 +59,8 @@ fn is_invitation(db: State, code: Str) -> Bool {
   not game.is_finished and db.seats.count_under(id) < max_players
 }
 
-fn turned_away() -> CallError {
-  calls.forbidden(
+fn turned_away() -> error.Error {
+  error.forbidden(
     "To create an account, you need the door phrase or an invitation to an open game."
   )
 }

@@ -1,11 +1,10 @@
 // The rules, with a round to show them. Visitors see these under the form for signing in.
-import router
 import ../../src/sight { SeenHand }
 import ./board { ClueBanner }
 import ./hand_panel { Panel, WordList }
 import ./layout { Shell }
 import ./mascot { Mascot }
-import ./sign_in { SignInForm }
+import ./sign_in { linked_code, SignInForm }
 
 pub view Welcome() {
   <main class="flow">
@@ -17,7 +16,7 @@ pub view Welcome() {
         <p class="pitch">
           "One word has to steer two friends to different answers, on lists that they can't show each other."
         </p>
-        if router.segments().first() == "join" {
+        if linked_code() is not none {
           <p class="alert primary">
             "You've been invited to a game. Sign in or create an account to join it."
           </p>

@@ -1,5 +1,6 @@
 // Signing in and joining. Either one loads the page afresh, at the same address.
 import calls
+import router
 import ../../src/account
 import ./layout { Field }
 
@@ -33,15 +34,25 @@ pub view SignInForm() {
   </div>
 }
 
+// The code in the address, if an invitation's link led here.
+pub fn linked_code() -> Text? {
+  if router.segments() is ["join", code] { code } else { none }
+}
+
 view JoinForm() {
-  action join(name: account.UserName, email: Text, password: Text) {
+  // A link may have lapsed, and its guest may still know the phrase or a newer code.
+  var was_turned_away = false
+  live is_door_locked = Server.account.is_door_locked()
+
+  action join(name: account.UserName, email: Text, password: Text, pass: Text) {
     skip if running
 
-    await Server.account.join(name, email, password) catch error {
+    await Server.account.join(name, email, password, pass) catch error {
       if error.kind is :uncertain {
         fail calls.invalid("Your account may have been created. If you can't sign in, try again.")
       }
 
+      if error.kind is :forbidden { @was_turned_away = true }
       fail error
     }
   }
@@ -50,6 +61,11 @@ view JoinForm() {
     <Field label="Name" name="name" required autocomplete="nickname" autofocus/>
     <Field label="Email" name="email" type="email" required autocomplete="username"/>
     <Field label="Password" name="password" type="password" required autocomplete="new-password"/>
+    if @was_turned_away or (@is_door_locked == true and linked_code() is none) {
+      <Field label="Door phrase or invitation code" name="pass" type="password" autocomplete="off"/>
+    } else {
+      <input type="hidden" name="pass" value={linked_code() else ""}/>
+    }
     <button class="primary">"Create my account"</button>
   </form>
 }
