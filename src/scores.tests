@@ -1,9 +1,14 @@
-import test_tabs { css }
+import test_tabs { BrowserTab, css }
 import server/scenarios
-import ./helpers { started }
+import ./endings
+import ./games
+import ./helpers { gather, Party, started }
 import ./main { play }
+import ./players
+import ./pool
 import ./round { half_locked, Round, scored }
 import ./rounds
+import ./game_view
 
 test "only the rounds that a player was in, and that were scored, count for them" {
   played = [
@@ -63,5 +68,69 @@ test "the group's figures leave out a round that was called off" with scenarios,
     expect tab.texts(css(".bars b")) == ["4", "0", "3"]
     expect tab.texts(css(".bars small")) == ["R2", "R3", "R4"]
     expect tab.bounding_boxes(css(".bar")).map(box => box.height) == [84.0, 4.0, 64.0]
+  })
+}
+
+// ## People who have left
+
+// Plays a round that scores `points`, with everyone but these three sitting out.
+fn play_with(party: Party, trio: [Str], points: Int) {
+  for seat in party.seen_by(party.host()).seats {
+    party.host().send(Server.players.set_sitting_out(party.id, seat.id, not trio.has(seat.name)))
+  }
+
+  _ = party.host().send(Server.pool.add_pack(party.id, :outdoors))
+  party.deal()
+  party.play_out(1, 5 - points)
+}
+
+// Each row's player and points.
+fn standings_on(tab: BrowserTab) -> List<Text> {
+  tab.click("Scores")
+  tab.texts(css("tbody tr > *")).chunks(5).map(cells => "{cells[0]}: {cells[1]}")
+}
+
+test "a host who removes the winner doesn't change the results" with scenarios, test_tabs {
+  play(() => {
+    party = gather(["Ann", "Bo", "Cy", "Di"])
+    for (one, other) in [("Ann", "Cy"), ("Ann", "Cy"), ("Ann", "Di"), ("Ann", "Di"), ("Cy", "Di")] {
+      play_with(party, ["Bo", one, other], points: 4)
+    }
+
+    party.host().send(Server.endings.finish(party.id))
+    awards = party.open("Cy").texts(css(".award b"))
+    party.host().send(Server.players.remove(party.id, party.id_of("Bo")))
+
+    tab = party.open("Cy")
+    expect tab.texts(css(".award b"))[0] == "Bo" and awards[0] == "Bo"
+    expect tab.has_text(css(".award:first-child"), "Bo has left")
+    expect tab.texts(css(".roster .total")) == ["20", "16", "12", "12"]
+    expect tab.texts(css(".roster div:has(.left) b")) == ["Bo"]
+    expect standings_on(tab) == ["Bo Left: 20", "Ann: 16", "Cy: 12", "Di: 12"]
+
+    bo = party.client("Bo")
+    expect bo.send(Server.games.mine()).is_empty()
+    expect party.seen_by(bo) fails gone
+      and bo.send(Server.game_view.show("no-such-game")) fails missing
+      and gone == missing
+  })
+}
+
+test "someone who leaves keeps their row if they were in a scored round, and has it on their return"
+    with scenarios, test_tabs {
+  play(() => {
+    party = gather(["Ann", "Bo", "Cy", "Di"])
+    for points in [4, 3] { play_with(party, ["Ann", "Bo", "Cy"], points) }
+
+    // Di's only round is called off when they leave.
+    for (name, is_out) in [("Bo", true), ("Di", false)] {
+      party.host().send(Server.players.set_sitting_out(party.id, party.id_of(name), is_out))
+    }
+
+    party.deal()
+    for name in ["Di", "Cy"] { party.client(name).send(Server.players.leave(party.id)) }
+    expect standings_on(party.open("Bo")) == ["Ann: 7", "Bo: 7", "Cy Left: 7"]
+    _ = party.client("Cy").send(Server.players.join(party.code))
+    expect standings_on(party.open("Bo")) == ["Ann: 7", "Bo: 7", "Cy: 7"]
   })
 }
