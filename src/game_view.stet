@@ -14,8 +14,9 @@ pub data SeatView {
   is_host: Bool,
   is_you: Bool,
   is_sitting_out: Bool,
-  tally: Tally,
 }
+
+pub data Standing { key id: Text, name: Text, has_left: Bool, tally: Tally }
 
 pub data GameView {
   id: Text,
@@ -27,6 +28,7 @@ pub data GameView {
   has_rematch: Bool,
   rematch_code: Text?,  // if they may join it, or have
   seats: List<SeatView>,
+  standings: List<Standing>,
   pool_size: Int,
   rounds: List<Sight>,  // oldest first
   score: GroupScore,
@@ -47,7 +49,22 @@ export query show(user: User, db: State, id: Text) -> GameView {
   // The totals are for those rounds.
   claim if succeeds { result.score == scores.group_score(result.rounds) }
   claim if succeeds {
-    every seat in result.seats { seat.tally == scores.tally(result.rounds, seat.id) }
+    every row in result.standings { row.tally == scores.tally(result.rounds, row.id) }
+  }
+
+  // Everyone who was in a scored round is in the standings, and is marked just if they've left.
+  claim if succeeds {
+    every seen in result.rounds {
+      every who: Text {
+        if seen.points is not none and seen.has_player(who) {
+          any row in result.standings { row.id == who }
+        }
+      }
+    }
+  }
+
+  claim if succeeds {
+    every row in result.standings { row.has_left != access.is_in_game(db, id, row.id) }
   }
 
   // An old game doesn't hand a rematch's new code to someone who has been removed from that.
@@ -68,7 +85,8 @@ export query show(user: User, db: State, id: Text) -> GameView {
     is_finished: player.game.is_finished,
     has_rematch: access.rematch(db, player) is not none,
     rematch_code: access.rematch_code(db, player),
-    seats: seat_views(db, player, sights),
+    seats: seat_views(db, player),
+    standings: standings(db, player, sights),
     pool_size: access.pool_size(db, player),
     rounds: sights,
     score: scores.group_score(sights),
@@ -78,13 +96,21 @@ export query show(user: User, db: State, id: Text) -> GameView {
   }
 }
 
-fn seat_views(db: State, player: access.Player, sights: [Sight]) -> List<SeatView> {
+fn seat_views(db: State, player: access.Player) -> List<SeatView> {
   access.seats(db, player).map(((id, seat)) => SeatView {
     id,
     name: account.name_of(db, id),
     is_host: id == player.game.host_id,
     is_you: id == player.id,
     is_sitting_out: seat.is_sitting_out,
+  })
+}
+
+fn standings(db: State, player: access.Player, sights: [Sight]) -> List<Standing> {
+  access.seats(db, player).map(((id, _)) => Standing {
+    id,
+    name: account.name_of(db, id),
+    has_left: false,
     tally: scores.tally(sights, id),
   })
 }

@@ -9,6 +9,7 @@ import ./games
 import ./players
 import ./pool
 import ./rounds
+import ./scores { Tally }
 import ./state { State }
 
 // Ann hosts. Bo, Cy and Di have joined, and Ed hasn't.
@@ -57,6 +58,10 @@ fn Model.in_play(self) -> ModelRound? {
 }
 
 fn Model.ready(self) -> List<Person> { @seated.filter(who => not @resting.has(who)) }
+
+fn Model.scored_rounds(self, who: Person) -> Int {
+  @played.count(round => round.is_revealed() and round.has(who))
+}
 
 fn Model.allows(self, who: Person, act: Act) -> Bool {
   if not @seated.has(who) { return act is :join and not @is_finished }
@@ -183,6 +188,13 @@ fn compare(real: RealGame, model: Model, who: Person) {
   game = real.seen_by(who)
   expect game.is_finished == model.is_finished and game.rounds.size == model.played.size
   expect game.seats.size == model.seated.size
+  for other in Person.all {
+    (has_left, scored) = (not model.seated.has(other), model.scored_rounds(other))
+    rows = game.standings.filter(row => row.id == other.name)
+    expect rows.size == (if has_left and scored == 0 { 0 } else { 1 })
+    expect rows.all(row => row.has_left == has_left and row.tally.rounds == scored)
+  }
+
   expect (game.deal_refusal is none) == model.allows(who, :deal)
   expect game.is_your_turn == (model.allows(who, :give_clue) or model.allows(who, :lock))
   for index, seen in game.rounds {
@@ -202,9 +214,16 @@ fn compare(real: RealGame, model: Model, who: Person) {
   }
 }
 
+// All that the points and the awards are worked out from.
+fn results(real: RealGame) -> Map<Text, Tally> {
+  rows = real.seen_by(:ann).standings.filter(row => row.tally.rounds > 0)
+  Map.of(rows, row => (row.id, row.tally))
+}
+
 fn take_act(edit real: RealGame, edit model: Model, who: Person, act: Act) {
-  is_allowed = model.allows(who, act)
+  (is_allowed, before) = (model.allows(who, act), results(real))
   expect real.accepts(who, act) == is_allowed
+  if act is not :lock { expect results(real) == before }
   if is_allowed { model.apply(who, act, real.seen_by(:ann)) }
   for viewer in Person.all { compare(real, model, viewer) }
 }

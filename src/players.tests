@@ -124,6 +124,6 @@ test "someone who has left is still named in their rounds, and has their points 
     bo.send(Server.players.leave(party.id))
     expect party.seen_by(party.host()).names.get(bo_id) == "Bo"
     _ = bo.send(Server.players.join(party.code))
-    expect party.seen_by(bo).seats.map(seat => seat.tally.points) == [3, 3, 3]
+    expect party.seen_by(bo).standings.map(row => row.tally.points) == [3, 3, 3]
   })
 }

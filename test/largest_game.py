@@ -70,8 +70,8 @@ def play_game():
     shown = host.call("game_view/show", id=game)
     print(f"Reading the whole game took {1000 * (time.monotonic() - started):.0f} ms.")
     assert (shown["score"]["points"], shown["score"]["possible"]) == (total, 400), shown["score"]
-    for seat in shown["seats"]:
-        assert seat["tally"]["points"] == players[seat["id"]].points, seat
+    points = {row["id"]: row["tally"]["points"] for row in shown["standings"]}
+    assert points == {id: player.points for id, player in players.items()}, points
 
     host.call("endings/delete", id=game)
     assert everyone[-1].call("games/mine") == []

@@ -4,7 +4,7 @@ import locale
 import router
 import widgets/dialog
 import ../../src/endings
-import ../../src/game_view { GameView, SeatView }
+import ../../src/game_view { GameView, Standing }
 import ../../src/players
 import ./mascot { Mascot }
 import ./standings { average, RoundBars }
@@ -23,21 +23,21 @@ pub view Finale(game: GameView) {
       <Award
         title="Top score"
         reason="Most points"
-        names={leaders(game.seats, seat => F64(seat.tally.points))}
+        names={leaders(game.standings, row => F64(row.tally.points))}
       >
         <Icon name={icons.trophy}/>
       </Award>
       <Award
         title="Silver tongue"
         reason="Most points per clue"
-        names={leaders(game.seats, seat => average(seat.tally.clue_points, seat.tally.clues))}
+        names={leaders(game.standings, row => average(row.tally.clue_points, row.tally.clues))}
       >
         <Icon name={icons.message_circle}/>
       </Award>
       <Award
         title="Mind reader"
         reason="Most bullseyes"
-        names={leaders(game.seats, seat => F64(seat.tally.bullseyes))}
+        names={leaders(game.standings, row => F64(row.tally.bullseyes))}
       >
         <Icon name={icons.target}/>
       </Award>
@@ -47,11 +47,9 @@ pub view Finale(game: GameView) {
 }
 
 // A tie shares the award, and nobody gets one for a zero.
-fn leaders(seats: [SeatView], measure: fn(SeatView) -> F64) -> List<Text> {
-  best = seats.filter(
-    seat => measure(seat) > 0.0 and seats.all(other => measure(other) <= measure(seat))
-  )
-  best.map(seat => seat.name)
+fn leaders(rows: [Standing], measure: fn(Standing) -> F64) -> List<Text> {
+  best = rows.filter(row => measure(row) > 0.0 and rows.all(other => measure(other) <= measure(row)))
+  best.map(row => row.name)
 }
 
 view Award(title: Str, reason: Str, names: List<Text>, children: view()) {

@@ -1,7 +1,7 @@
 // A game's scores: the group's, each round's and each player's.
 import fields
 import extra/data_table
-import ../../src/game_view { GameView, SeatView }
+import ../../src/game_view { GameView, Standing }
 import ../../src/scores { GroupScore }
 import ../../src/sight { Sight }
 
@@ -30,17 +30,17 @@ pub view RoundBars(rounds: [Sight]) {
   </section>
 }
 
-data Standing { id: Text, name: Text, points: Int, rounds: Int, clue_points: Int, bullseyes: Int }
-Standing is fields.Fields
+data Row { id: Text, name: Text, points: Int, rounds: Int, clue_points: Int, bullseyes: Int }
+Row is fields.Fields
 
-fn Standing.new(seat: SeatView) -> Standing {
-  Standing {
-    id: seat.id,
-    name: seat.name,
-    points: seat.tally.points,
-    rounds: seat.tally.rounds,
-    clue_points: seat.tally.clue_points,
-    bullseyes: seat.tally.bullseyes,
+fn Row.new(standing: Standing) -> Row {
+  Row {
+    id: standing.id,
+    name: standing.name,
+    points: standing.tally.points,
+    rounds: standing.tally.rounds,
+    clue_points: standing.tally.clue_points,
+    bullseyes: standing.tally.bullseyes,
   }
 }
 
@@ -52,7 +52,7 @@ pub view StandingsTable(game: GameView) {
     data_table.column("clue_points", "Points as giver", numeric: true),
     data_table.column("bullseyes", "Bullseyes", numeric: true),
   ]
-  live rows = game.seats.map(seat => Standing(seat))
+  live rows = game.standings.map(standing => Row(standing))
   live table = data_table.table(@rows, row => row.id, @columns, default_sort: "-points")
 
   <section class="card stack">
