@@ -8,7 +8,6 @@ The brief leaves these open. Each says what the app does until the owner decides
 - **What do the other players see?** Only the clue, until both rankings are locked. That goes for the host too. Anyone who saw a list could pass it on, and a guesser could join a second time to look.
 - **How small may the pool be?** Twenty words. A round needs only ten, but then a host who is guessing would know the other list, as the five words that aren't on theirs.
 - **Who gets the points?** Each of the trio gets the round's score, and it counts once toward the group's total.
-- **Are a finished game's results final?** The group's score is. But someone who leaves or is removed afterward drops out of the standings and awards, and can't rejoin, so a host can remove the winner. The alternative is to go on listing everyone who played.
 - **Must players' names differ?** No. Two can be called Ann, and a name can be an invisible character. The alternative is to refuse such a name, or to number the repeats.
 
 ## Rules that always hold
@@ -50,6 +49,11 @@ The brief leaves these open. Each says what the app does until the owner decides
 - A round that's over never changes.
 - A game has one round in play at a time, and a finished game has none.
 
+### The results
+- Nobody's leaving or removal changes anyone's points or awards.
+- The standings and awards count everyone who was in a scored round, and mark those who have left.
+- Those who have left see nothing of the game, aren't dealt in, and take none of its places.
+
 ## Other rules that a player would notice
 - The door phrase has to be typed exactly as it was set. A guest who came by a link types nothing extra, unless its code is refused. Anyone else types the phrase or a code.
 - A game has up to 12 players, 500 words and 100 rounds. People can join after it has begun.
@@ -61,6 +65,6 @@ The brief leaves these open. Each says what the app does until the owner decides
 - Sitting out, or a change to the pool, doesn't touch the round that's in play. Leaving or being removed calls that round off, if they're in it.
 - An invitation code has twelve symbols, or eight in an older game. Its capitals, spaces and hyphens don't matter.
 - Removing a player gives the game a new code, so that they can't come back uninvited.
-- Someone who leaves drops out of the standings, and has their points again if they rejoin. Their rounds still count for the group.
+- Someone who leaves without having been in a scored round drops out of the standings. Someone who rejoins has one row, with their points and no mark. The list of players and points beside the round follows the standings.
 - A tied award is shared.
 - A rematch is a new game with the same name and pool, which the old game's players can join from its last screen. A game has one, unless that's deleted. Once someone is removed from it, those who aren't in it need its new code from the host.

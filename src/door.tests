@@ -3,8 +3,6 @@ import test_tabs { open_tab }
 import server/scenarios { anonymous, checkpoint, start }
 import ./account { join_by_form, joined, sign_in_by_form }
 import ./endings
-import ./game_view
-import ./games
 import ./helpers { gather }
 import ./main { play }
 import ./players

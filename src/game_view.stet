@@ -8,13 +8,7 @@ import ./scores { GroupScore, Tally }
 import ./sight { Sight }
 import ./state { State }
 
-pub data SeatView {
-  key id: Text,
-  name: Text,
-  is_host: Bool,
-  is_you: Bool,
-  is_sitting_out: Bool,
-}
+pub data SeatView { key id: Text, name: Text, is_host: Bool, is_you: Bool, is_sitting_out: Bool }
 
 pub data Standing { key id: Text, name: Text, has_left: Bool, tally: Tally }
 
@@ -53,16 +47,7 @@ export query show(user: User, db: State, id: Text) -> GameView {
   }
 
   // Everyone who was in a scored round is in the standings, and is marked just if they've left.
-  claim if succeeds {
-    every seen in result.rounds {
-      every who: Text {
-        if seen.points is not none and seen.has_player(who) {
-          any row in result.standings { row.id == who }
-        }
-      }
-    }
-  }
-
+  claim if succeeds { lists_all_who_scored(result.standings, result.rounds) }
   claim if succeeds {
     every row in result.standings { row.has_left != access.is_in_game(db, id, row.id) }
   }
@@ -106,16 +91,53 @@ fn seat_views(db: State, player: access.Player) -> List<SeatView> {
   })
 }
 
+// Today's players, and then anyone else who was in a scored round.
 fn standings(db: State, player: access.Player, sights: [Sight]) -> List<Standing> {
-  access.seats(db, player).map(((id, _)) => Standing {
+  claim lists_all_who_scored(result, sights)
+
+  seated = access.seats(db, player).map(((id, _)) => id)
+  ids = Set.of(seated + dealt_in(sights.filter(seen => seen.points is not none))).keys()
+  rows = ids.map(id => Standing {
     id,
     name: account.name_of(db, id),
-    has_left: false,
+    has_left: not db.seats.has((player.game_id, id)),
     tally: scores.tally(sights, id),
   })
+
+  prove every seen in sights {
+    every who: Text {
+      if seen.points is not none and seen.has_player(who) { ids.has(who) }
+    }
+  }
+
+  prove every who in ids {
+    any row in rows { row.id == who }
+  }
+
+  rows
+}
+
+spec fn lists_all_who_scored(rows: [Standing], sights: [Sight]) -> Bool {
+  every seen in sights {
+    every who: Text {
+      if seen.points is not none and seen.has_player(who) {
+        any row in rows { row.id == who }
+      }
+    }
+  }
+}
+
+// Each round's trio, so some people are listed many times.
+fn dealt_in(sights: [Sight]) -> List<Text> {
+  claim every seen in sights {
+    every who: Text {
+      if seen.has_player(who) { result.has(who) }
+    }
+  }
+
+  sights.flat_map(seen => [seen.giver_id, seen.head.guesser_id, seen.belly.guesser_id])
 }
 
 fn names_in(db: State, sights: [Sight]) -> Map<Text, Text> {
-  ids = sights.flat_map(seen => [seen.giver_id, seen.head.guesser_id, seen.belly.guesser_id])
-  Map.of(ids, id => (id, account.name_of(db, id)))
+  Map.of(dealt_in(sights), id => (id, account.name_of(db, id)))
 }

@@ -9,6 +9,7 @@ import ./pool
 import ./round { half_locked, Round, scored }
 import ./rounds
 import ./game_view
+import ./account
 
 test "only the rounds that a player was in, and that were scored, count for them" {
   played = [
@@ -84,9 +85,13 @@ fn play_with(party: Party, trio: [Str], points: Int) {
   party.play_out(1, 5 - points)
 }
 
-// Each row's player and points.
 fn standings_on(tab: BrowserTab) -> List<Text> {
   tab.click("Scores")
+  standings_on_page(tab)
+}
+
+// Each row's player and points.
+fn standings_on_page(tab: BrowserTab) -> List<Text> {
   tab.texts(css("tbody tr > *")).chunks(5).map(cells => "{cells[0]}: {cells[1]}")
 }
 
@@ -132,5 +137,30 @@ test "someone who leaves keeps their row if they were in a scored round, and has
     expect standings_on(party.open("Bo")) == ["Ann: 7", "Bo: 7", "Cy Left: 7"]
     _ = party.client("Cy").send(Server.players.join(party.code))
     expect standings_on(party.open("Bo")) == ["Ann: 7", "Bo: 7", "Cy: 7"]
+  })
+}
+
+test "those who have left take no place and aren't dealt in, and each can be found in the standings"
+    with scenarios, test_tabs {
+  play(() => {
+    party = gather(["Ann"])
+    _ = party.host().send(Server.pool.add_pack(party.id, :outdoors))
+    for pair in 0..13 {
+      names: List<Text> = ["a{pair}", "b{pair}"]
+      guests = names.map(name => account.joined(name))
+      for guest in guests { _ = guest.send(Server.players.join(party.code)) }
+      trio = Party { ..party, names: party.names + names, clients: party.clients + guests }
+      trio.deal()
+      trio.play_out(1, 1)
+      for guest in guests { guest.send(Server.players.leave(party.id)) }
+    }
+
+    tab = party.open("Ann")
+    first_page = standings_on(tab)
+    tab.click("Next page")
+    rows = first_page + standings_on_page(tab)
+    expect rows.size == 27
+      and rows[0] == "Ann: 52"
+      and rows.count(row => row.ends_with("Left: 4")) == 26
   })
 }

@@ -23,21 +23,21 @@ pub view Finale(game: GameView) {
       <Award
         title="Top score"
         reason="Most points"
-        names={leaders(game.standings, row => F64(row.tally.points))}
+        winners={leaders(game.standings, row => F64(row.tally.points))}
       >
         <Icon name={icons.trophy}/>
       </Award>
       <Award
         title="Silver tongue"
         reason="Most points per clue"
-        names={leaders(game.standings, row => average(row.tally.clue_points, row.tally.clues))}
+        winners={leaders(game.standings, row => average(row.tally.clue_points, row.tally.clues))}
       >
         <Icon name={icons.message_circle}/>
       </Award>
       <Award
         title="Mind reader"
         reason="Most bullseyes"
-        names={leaders(game.standings, row => F64(row.tally.bullseyes))}
+        winners={leaders(game.standings, row => F64(row.tally.bullseyes))}
       >
         <Icon name={icons.target}/>
       </Award>
@@ -47,19 +47,23 @@ pub view Finale(game: GameView) {
 }
 
 // A tie shares the award, and nobody gets one for a zero.
-fn leaders(rows: [Standing], measure: fn(Standing) -> F64) -> List<Text> {
-  best = rows.filter(row => measure(row) > 0.0 and rows.all(other => measure(other) <= measure(row)))
-  best.map(row => row.name)
+fn leaders(rows: [Standing], measure: fn(Standing) -> F64) -> List<Standing> {
+  rows.filter(row => measure(row) > 0.0 and rows.all(other => measure(other) <= measure(row)))
 }
 
-view Award(title: Str, reason: Str, names: List<Text>, children: view()) {
+view Award(title: Str, reason: Str, winners: List<Standing>, children: view()) {
+  live gone = winners.filter(row => row.has_left).map(row => row.name)
+
   <section class="award">
     children()
     <h3 class="eyebrow">{title}</h3>
     <b>
-      if names.is_empty() { "Nobody" } else { {locale.list(names)} }
+      if winners.is_empty() { "Nobody" } else { {locale.list(winners.map(row => row.name))} }
     </b>
     <small class="muted">{reason}</small>
+    if not @gone.is_empty() {
+      <small>"{locale.list(@gone)} {if @gone.size == 1 { "has" } else { "have" }} left"</small>
+    }
   </section>
 }
 

@@ -13,7 +13,10 @@ pub view Roster(game: GameView) {
           <div>
             <b>{row.name}</b>
             if game.rounds.last() is some(round) { <Part id={row.id} round={round}/> }
-            if game.seats.any(seat => seat.id == row.id and seat.is_sitting_out) { <small class="muted">"Sitting out"</small> }
+            if row.has_left { <small class="muted left">"Left"</small> }
+            if game.seats.any(seat => seat.id == row.id and seat.is_sitting_out) {
+              <small class="muted">"Sitting out"</small>
+            }
           </div>
           if game.score.rounds > 0 {
             <span class="total">"{row.tally.points}"</span>

@@ -30,13 +30,23 @@ pub view RoundBars(rounds: [Sight]) {
   </section>
 }
 
-data Row { id: Text, name: Text, points: Int, rounds: Int, clue_points: Int, bullseyes: Int }
+data Row {
+  id: Text,
+  name: Text,
+  has_left: Bool,
+  points: Int,
+  rounds: Int,
+  clue_points: Int,
+  bullseyes: Int,
+}
+
 Row is fields.Fields
 
 fn Row.new(standing: Standing) -> Row {
   Row {
     id: standing.id,
     name: standing.name,
+    has_left: standing.has_left,
     points: standing.tally.points,
     rounds: standing.tally.rounds,
     clue_points: standing.tally.clue_points,
@@ -57,7 +67,15 @@ pub view StandingsTable(game: GameView) {
 
   <section class="card stack">
     <h2 class="eyebrow">"Standings"</h2>
-    <data_table.Table table={@table} label="Standings"/>
+    <data_table.Table table={@table} label="Standings">
+      view cell(row, field) {
+        "{@table.cell_text(row, field)}"
+        if field == "name" and row.has_left { " " <span class="badge">"Left"</span> }
+      }
+    </data_table.Table>
+
+    // With those who have left, there can be more rows than a page holds.
+    if @table.page_count > 1 { <data_table.Footer table={@table}/> }
     <p class="muted">
       "Each of a trio gets its round's points. A bullseye is a target that you ranked first."
     </p>
