@@ -53,6 +53,37 @@ test "a listed word is still refused with a rare accent, or an apostrophe that c
   expect dealt().with_clue("ann", Clue { word }) fails e and e.message.contains("is on a list")
 }
 
+// A round with these ten words, whose targets are the second and the sixth.
+pub fn dealt_from(listed: [Word]) -> Round {
+  Round {
+    giver_id: "ann",
+    head: Hand { guesser_id: "bo", words: copy listed[..5], target: listed[1] },
+    belly: Hand { guesser_id: "cy", words: copy listed[5..], target: listed[5] },
+  }
+}
+
+pub const camping: List<Word> = [
+  "volcano", "beach", "sunflower", "ox", "yo-yo", "elephant", "cat", "ring", "moon", "tent",
+]
+
+test "a clue that begins with a listed word, or is the start of one, is refused by that word's name" {
+  (word, listed) = each(
+    ("Volcanos", "volcano"),
+    ("beachElephant", "beach"),
+    ("sun", "sunflower"),
+    ("cáts", "cat"),
+    ("yoyos", "yo-yo"),
+    ("OX", "ox"),
+  )
+  expect dealt_from(camping).with_clue("ann", Clue { word: SingleWord(word) }) fails e
+    and e.message.starts_with("“{listed}” is on a list")
+}
+
+test "a clue that's only like a listed word is accepted" {
+  word: SingleWord = each("volcanic", "flower", "su", "oxen", "education", "soaring", "23")
+  expect dealt_from(camping).with_clue("ann", Clue { word }) succeeds
+}
+
 test "only the giver gives the clue, and only once" {
   expect dealt().with_clue(each("bo", "di"), Clue { word: "cheese" }) fails e
     and e.message == "Only this round's giver can give its clue."
