@@ -84,6 +84,44 @@ test "a clue that's only like a listed word is accepted" {
   expect dealt_from(camping).with_clue("ann", Clue { word }) succeeds
 }
 
+// Each of these counts as one letter or digit, whatever its bytes and marks, and is written in two
+// ways that make no difference.
+table Letter | plain: Str | fancy: Str {
+  a          | "a"        | "Á"
+  e          | "e"        | "e\u{301}"
+  seven      | "7"        | "７"
+  ya         | "я"        | "Я"
+  gi         | "ぎ"       | "き\u{3099}"
+  han        | "한"       | "\u{1112}\u{1161}\u{11ab}"
+  ko         | "को"       | "कोʼ"
+}
+
+type Letters = List<Letter> where it.size <= 4
+
+test "a clue is refused just if it's a listed word, or the shorter starts the longer and has 3 letters" (
+  shared: Letters,
+  listed_end: Letters,
+  clue_end: Letters,
+  place: u8,
+  joiner: Bool,
+) {
+  (listed, clue) = (shared + listed_end, shared + clue_end)
+  shorter = min(listed.size, clue.size)
+  if shorter == 0 { return }
+  is_giveaway = listed == clue or (shorter >= 3 and listed[..shorter] == clue[..shorter])
+
+  var ten: List<Word> = copy camping[..9]
+  spelling = Word(listed.map(letter => Text(letter.plain)).join(if joiner { "-" } else { "" }))
+  ten.insert(Int(place % 10), spelling)
+  word = SingleWord(clue.map(letter => Text(letter.fancy)).join(""))
+  if is_giveaway {
+    expect dealt_from(ten).with_clue("ann", Clue { word }) fails e
+      and e.message.starts_with("“{spelling}” is on a list")
+  } else {
+    expect dealt_from(ten).with_clue("ann", Clue { word }) succeeds
+  }
+}
+
 test "only the giver gives the clue, and only once" {
   expect dealt().with_clue(each("bo", "di"), Clue { word: "cheese" }) fails e
     and e.message == "Only this round's giver can give its clue."

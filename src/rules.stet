@@ -150,7 +150,7 @@ pub State is saved_state.Stored {
     proved require kept_giver
 
     unlisted = all_moves(before, after, (_, was, now) => now.clue == was.clue or is_unlisted(now))
-    kept_unlisted = tx.keeps_rule("a clue matches no listed word", unlisted)
+    kept_unlisted = tx.keeps_rule("a new clue isn't too close to a listed word", unlisted)
     proved require kept_unlisted
 
     own_locks = all_moves(before, after, (_, was, now) => {
@@ -279,8 +279,8 @@ fn same_deal(was: Hand, now: Hand) -> Bool {
 
 fn is_unlisted(now: Round) -> Bool {
   clue = now.clue else return true
-  not now.head.words.any(word => words.are_same(word, clue.word))
-    and not now.belly.words.any(word => words.are_same(word, clue.word))
+  not now.head.words.any(word => words.are_too_close(word, clue.word))
+    and not now.belly.words.any(word => words.are_too_close(word, clue.word))
 }
 
 fn may_rank(user_id: Str, was: Hand, now: Hand) -> Bool {

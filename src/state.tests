@@ -261,8 +261,8 @@ test "only the giver gives the clue, and only once" {
   expect not may_change("ann", clued(), Round { ..dealt(), clue: Clue { word: "holes" } })
 }
 
-test "a clue matches no listed word" {
-  word: words.SingleWord = each("MOON", "cafe")
+test "a new clue isn't too close to a listed word" {
+  word: words.SingleWord = each("MOON", "cafe", "moons", "pia")
   expect not may_change("ann", dealt(), Round { ..dealt(), clue: Clue { word } })
 }
 

@@ -1,4 +1,4 @@
-// What counts as a word, and when two words are the same one.
+// What counts as a word, and when two words are the same one or nearly so.
 import text_search
 import unicode
 
@@ -55,6 +55,23 @@ fn bare(word: Str) -> Text {
 fn is_tick(c: Char) -> Bool { c is '\u{2b9}'..='\u{2ff}' | 'Ꞌ' | 'ꞌ' }
 
 pub fn are_same(a: Str, b: Str) -> Bool { key(a) == key(b) }
+
+// The fewest letters or digits that give away a longer word that begins with them.
+const min_stem = 3
+
+// Whether the words are the same, or one begins with the other, as "cats" does with "cat". That's
+// too close for a clue, but a pool may have both.
+pub fn are_too_close(a: Str, b: Str) -> Bool {
+  claim if are_same(a, b) { result }
+
+  (one, other) = (key(a), key(b))
+  one == other or is_stem(one, other) or is_stem(other, one)
+}
+
+fn is_stem(stem: Str, whole: Str) -> Bool {
+  whole.starts_with(stem)
+    and stem.chars.filter(c => unicode.is_letter(c) or unicode.is_digit(c)).size >= min_stem
+}
 
 // Whether no two of the words match.
 pub fn are_all_different(listed: [Word]) -> Bool {
