@@ -3,8 +3,6 @@
 ## Open questions
 The brief leaves these open. Each says what the app does until the owner decides otherwise.
 
-- **How close is a "matching" clue?** It's the same word, whatever its capitals, accents, hyphens or apostrophes. The marks that a script spells with, such as Hindi's vowels or the one on й, do count. Plurals, compounds and letters from another alphabet that look alike are different words, so "cats" is allowed beside "cat", and so is "cat" with a Cyrillic а, which looks just the same. Telling "cats" from "news" takes a dictionary for the players' language, so that's left to their honor.
-- **May a clue be a code?** Nothing stops one. The giver sees each list in the order that its guesser does, so "23" can mean the second word and the third, and "fridgeVinegar" can name both targets. The app could show the giver another order, and refuse a clue that has a listed word inside it, though that would also refuse "education" beside "cat".
 - **What do the other players see?** Only the clue, until both rankings are locked. That goes for the host too. Anyone who saw a list could pass it on, and a guesser could join a second time to look.
 - **How small may the pool be?** Twenty words. A round needs only ten, but then a host who is guessing would know the other list, as the five words that aren't on theirs.
 - **Who gets the points?** Each of the trio gets the round's score, and it counts once toward the group's total.
@@ -41,7 +39,8 @@ The brief leaves these open. Each says what the app does until the owner decides
 - Its lists and targets are drawn at random, so nobody can work them out from the pool or from earlier rounds.
 - Its trio, lists and targets never change.
 - Only the giver gives the clue, and only once. It's a single word.
-- A clue that matches any of the ten listed words is refused.
+- A new clue is refused if it matches any of the ten listed words. It's also refused if it begins with one, or one begins with it, and the shorter of the two has at least three letters or digits. The refusal names the listed word, and the giver may try again. Any other single word is accepted.
+- A clue that has been given stands, even if today's rules would refuse it.
 - A guesser ranks all five of their words, after the clue has come. Only they can lock their ranking, and it never changes after that.
 - The round scores five points minus the worse of the two targets' ranks, so from 0 to 4.
 - Only the host or one of the trio can call a round off. It then scores nothing.
@@ -58,6 +57,8 @@ The brief leaves these open. Each says what the app does until the owner decides
 - The door phrase has to be typed exactly as it was set. A guest who came by a link types nothing extra, unless its code is refused. Anyone else types the phrase or a code.
 - A game has up to 12 players, 500 words and 100 rounds. People can join after it has begun.
 - A word has up to 24 letters or digits. One in the pool may have hyphens or apostrophes, but a clue may not. Phrases are split into their words, and repeats are left out.
+- Two words match if they differ only in capitals, accents, hyphens or apostrophes. The marks that a script spells with, such as Hindi's vowels or the one on й, do make a difference. A pool can hold both "cat" and "cats".
+- Toward the three letters that make a clue too close, a mark counts as none, and ß, æ and œ count as two, since they match ss, ae and oe.
 - The host deals the first round, and any player can deal the later ones. A round has no time limit.
 - The giver is whoever has waited longest to give, and chance picks among those who never have. The guessers are whoever has been dealt in least, so a latecomer plays until they've caught up. A round that's called off counts as a turn.
 - The lists are drawn from the twenty words that have gone longest without being revealed.

@@ -65,6 +65,8 @@ test "a visitor can read the rules, and is told when they've been invited"
   play(() => {
     tab = open_tab("/")
     expect tab.is_visible("How to play") and not tab.screen().contains("invited")
+    expect tab.screen().contains("begin with a listed word")
+      and tab.screen().contains("matter of honor")
     tab.visit("/join/K7QM-2X9D")
     expect tab.screen().contains("You've been invited to a game.")
   })

@@ -58,6 +58,11 @@ test "the giver is told why a clue is refused, and the others see the one that i
     giver.type("Your clue", listed.upper_ascii())
     giver.click("Give the clue")
     expect giver.is_visible("“{listed}” is on a list, so it can't be your clue.")
+    giver.type("Your clue", "{listed}ish")
+    giver.click("Give the clue")
+    expect giver.is_visible(
+      "“{listed}” is on a list, so your clue can't begin with it, or be the start of it."
+    )
     giver.type("Your clue", "two words")
     giver.click("Give the clue")
     expect giver.has_text(css("form"), "A clue is one word of up to 24 letters")

@@ -8,6 +8,10 @@ test "each pack has forty words, and no two packs share one" {
   expect with_words(Pool {}, Pack.all.flat_map(pack => read_words(pack.words()))).words.size == 160
 }
 
+test "a pool can hold a word and a longer one that begins with it" {
+  expect with_words(Pool {}, read_words("cat cats")).words == ["cat", "cats"]
+}
+
 test "the host adds words, repeats are left out, and one can be removed" with scenarios, test_tabs {
   play(() => {
     party = gather(["Ann"])

@@ -91,26 +91,30 @@ pub fn Round.points(self) -> Int? {
 
 // ## Moves
 
-// Returns the word on either list that `clue` matches.
-pub fn Round.listed_match(self, clue: Str) -> Text? {
-  claim (result is none)
-    == ((every word in @head.words { not words.are_same(word, clue) })
-      and (every word in @belly.words { not words.are_same(word, clue) }))
+spec fn Round.is_fair_clue(self, clue: Str) -> Bool {
+  (every word in @head.words { not words.are_too_close(word, clue) })
+    and (every word in @belly.words { not words.are_too_close(word, clue) })
+}
 
-  for word in @head.words {
-    if words.are_same(word, clue) { return word }
+fn Round.check_fair_clue(self, clue: Str) {
+  claim succeeds == @is_fair_clue(clue)
+
+  listed = @head.words + @belly.words
+  if listed.first_where(word => words.are_same(word, clue)) is some(same) {
+    fail calls.invalid("“{same}” is on a list, so it can't be your clue.", field: "word")
   }
 
-  for word in @belly.words {
-    if words.are_same(word, clue) { return word }
+  if listed.first_where(word => words.are_too_close(word, clue)) is some(close) {
+    fail calls.invalid(
+      "“{close}” is on a list, so your clue can't begin with it, or be the start of it.",
+      field: "word",
+    )
   }
-
-  none
 }
 
 pub fn Round.with_clue(self, user_id: Str, clue: Clue) -> Round {
   claim succeeds
-    == (user_id == @giver_id and @stage() is :awaiting_clue and @listed_match(clue.word) is none)
+    == (user_id == @giver_id and @stage() is :awaiting_clue and @is_fair_clue(clue.word))
   claim if succeeds { result == Round { ..self, clue } }
 
   // This comes before the lists are looked at, or a guesser could try out words to find them.
@@ -123,10 +127,7 @@ pub fn Round.with_clue(self, user_id: Str, clue: Clue) -> Round {
     fail calls.invalid("You've already given this round's clue.")
   }
 
-  if @listed_match(clue.word) is some(listed) {
-    fail calls.invalid("“{listed}” is on a list, so it can't be your clue.", field: "word")
-  }
-
+  @check_fair_clue(clue.word)
   Round { ..self, clue }
 }
 

@@ -266,6 +266,12 @@ test "a new clue isn't too close to a listed word" {
   expect not may_change("ann", dealt(), Round { ..dealt(), clue: Clue { word } })
 }
 
+test "a saved round plays on, though its clue would now be refused" {
+  saved = Round { ..half_locked(2), clue: Clue { word: "moons" } }
+  locked = saved.with_ranking("cy", round.with_target_at(saved.belly, 1))
+  expect may_change("cy", saved, locked) and locked.points() == 3
+}
+
 test "only its guesser locks a ranking, and only once" {
   expect may_change("bo", clued(), half_locked(5))
   expect not may_change(each("ann", "cy"), clued(), half_locked(5))

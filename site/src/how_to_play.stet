@@ -44,7 +44,9 @@ view Rules() {
       </li>
       <li>
         <b>"The giver writes a single word. "</b>
-        "They see both lists, with a target marked in each. The clue has to serve both, and can't be a word from either list."
+        "They see both lists, with a target marked in each. The clue has to serve both, and can't be a word from either list. "
+        "Nor can it begin with a listed word or be the start of one, if the shorter of the two has at least three letters or digits. So “moon” rules out “moonlight” and “moo”, whatever their capitals, accents, hyphens or apostrophes. "
+        "Other tricks, such as “23” for positions or look-alike letters from another alphabet, are a matter of honor."
       </li>
       <li>
         <b>"Each guesser ranks their five words. "</b>
