@@ -8,8 +8,8 @@ import ./main { play }
 
 // `Server.FILE.NAME(…)` makes the call that the page would. A client's `send` sends it and returns
 // the result, or fails as it would on the page. `post_call` returns the whole reply.
-pub fn joined(name: Str, pass: Str = "") -> TestClient {
-  joining = Server.account.join(name, "{name}@example.com", "a-password", pass)
+pub fn joined(name: Str, pass: Str = "", shown_as: Text? = none) -> TestClient {
+  joining = Server.account.join(shown_as else name, "{name}@example.com", "a-password", pass)
   as_user(name).with_login(anonymous().post_call(joining))
 }
 
