@@ -1,6 +1,7 @@
 // Plays generated games through the real exports and through a plain model of NOTES.md. The proofs
 // mostly say what's refused, so this also notices a fair move that isn't let through.
 import clock { FakeRandom }
+import unicode
 import server/backend { Change, Tx }
 import server/saved_state
 import ./endings
@@ -31,6 +32,18 @@ type Step = act(Person, Act) | play_on(Moves)
 type Moves = Int where 1 <= it <= 4
 type Steps = List<Step> where it.size <= 40
 
+// The name on someone's account, and what's left of that without its capitals and outer spaces.
+table Name | typed: Str | plain: Str {
+  bo       | "Bo"       | "bo"
+  padded   | " bO "     | "bo"
+  numbered | "Bo (2)"   | "bo (2)"
+  other    | "Éa"       | "éa"
+  lower    | "éa"       | "éa"
+}
+
+// One for each Person.
+type Names = [Name; 5]
+
 // ## The model
 
 data ModelRound {
@@ -46,6 +59,8 @@ fn ModelRound.has(self, who: Person) -> Bool { who == @giver or @guessers.has(wh
 fn ModelRound.is_revealed(self) -> Bool { @locked.size == 2 }
 
 data Model {
+  names: Names,
+  arrivals: List<Person> = [:ann, :bo, :cy, :di],
   seated: List<Person> = [:ann, :bo, :cy, :di],
   resting: List<Person> = [],
   played: List<ModelRound> = [],
@@ -61,6 +76,20 @@ fn Model.ready(self) -> List<Person> { @seated.filter(who => not @resting.has(wh
 
 fn Model.scored_rounds(self, who: Person) -> Int {
   @played.count(round => round.is_revealed() and round.has(who))
+}
+
+// In the order that they first came, each takes the lowest number that makes their label a new one.
+fn Model.label(self, who: Person) -> Text {
+  var taken = List<Text>()
+  for arrival in @arrivals {
+    name = @names[Int(arrival)]
+    suffixes: List<Text> = ["", " (2)", " (3)", " (4)", " (5)"]
+    suffix = suffixes.first_where(end => not taken.has("{name.plain}{end}")) else never
+    if arrival == who { return "{name.typed.trim()}{suffix}" }
+    taken.push("{name.plain}{suffix}")
+  }
+
+  panic("{who.name} has never been in the game")
 }
 
 fn Model.allows(self, who: Person, act: Act) -> Bool {
@@ -91,7 +120,10 @@ fn Model.allows(self, who: Person, act: Act) -> Bool {
 fn Model.apply(edit self, who: Person, act: Act, shown: GameView) {
   last = @played.size - 1
   match act {
-    :join => if not @seated.has(who) { @seated.push(who) }
+    :join => {
+      @seated.push_unique(who)
+      @arrivals.push_unique(who)
+    }
     :leave => @unseat(who)
     :remove(other) => @unseat(other)
     :set_sitting_out(other, is_out) => {
@@ -129,10 +161,14 @@ fn person(id: Str) -> Person { Person.from_name(id) else panic("{id} isn't a per
 
 // ## The real thing
 
-type RealGame { db: State, id: Text }
+type RealGame { db: State, id: Text, now: Moment = Moment.epoch() }
 
-fn RealGame.new() -> RealGame {
+fn RealGame.new(names: Names = [Name.bo; 5]) -> RealGame {
   var db = State {}, tx = saved_state.fake_tx("ann", Moment.epoch())
+  for who in Person.all {
+    db.names.put(who.name, state.UserName(names[Int(who)].typed))
+  }
+
   id = games.create(edit db, edit tx, "Friday", "CODE")
   _ = pool.add_pack(edit db, edit tx, id, :kitchen)
   var real = RealGame { db, id }
@@ -146,7 +182,8 @@ fn RealGame.seen_by(self, who: Person) -> GameView {
 
 // As on the server, a refused call changes nothing, and any other has to pass the rules.
 fn RealGame.accepts(edit self, who: Person, act: Act) -> Bool {
-  var after = copy @db, tx = saved_state.fake_tx(who.name, Moment.epoch())
+  @now += 1s
+  var after = copy @db, tx = saved_state.fake_tx(who.name, @now)
   @send(edit after, edit tx, act) catch _ { return false }
   saved_state.run_rules(@db, after, edit tx)
   expect tx.broken_rule is none
@@ -186,6 +223,7 @@ fn compare(real: RealGame, model: Model, who: Person) {
   }
 
   game = real.seen_by(who)
+  compare_labels(real, model, who)
   expect game.is_finished == model.is_finished and game.rounds.size == model.played.size
   expect game.seats.size == model.seated.size
   for other in Person.all {
@@ -214,6 +252,19 @@ fn compare(real: RealGame, model: Model, who: Person) {
   }
 }
 
+fn compare_labels(real: RealGame, model: Model, who: Person) {
+  (user, game) = (backend.fake_user(who.name), real.seen_by(who))
+  for seat in game.seats { expect seat.name == model.label(person(seat.id)) }
+  for row in game.standings { expect row.name == model.label(person(row.id)) }
+  for id, name in game.names { expect name == model.label(person(id)) }
+  expect games.mine(user, real.db)[0].player_names == model.seated.map(other => model.label(other))
+  expect game.host_name == model.label(:ann)
+  expect players.invitation(user, real.db, game.code).host_name == model.label(:ann)
+
+  // Whatever the numbers are, no two people look the same.
+  expect Set.of(game.standings.map(row => unicode.lower(row.name))).size == game.standings.size
+}
+
 // All that the points and the awards are worked out from.
 fn results(real: RealGame) -> Map<Text, Tally> {
   rows = real.seen_by(:ann).standings.filter(row => row.tally.rounds > 0)
@@ -228,9 +279,9 @@ fn take_act(edit real: RealGame, edit model: Model, who: Person, act: Act) {
   for viewer in Person.all { compare(real, model, viewer) }
 }
 
-test "a game allows and shows what a plain model of its rules does" (steps: Steps) {
+test "a game allows and shows what a plain model of its rules does" (names: Names, steps: Steps) {
   set_time_limit(2m)
-  var real = RealGame(), model = Model {}
+  var real = RealGame(names), model = Model { names }
   for step in steps {
     match step {
       :act(who, act) => take_act(edit real, edit model, who, act)
