@@ -48,7 +48,8 @@ The brief leaves these open. Each says what the app does until the owner decides
 - A round that's over never changes.
 - A game has one round in play at a time, and a finished game has none.
 
-### The results
+### Labels and results
+- Each person has one label wherever a game names them, on everyone's screen, even once they've left. No two people in a game have the same one.
 - Nobody's leaving or removal changes anyone's points or awards.
 - The standings and awards count everyone who was in a scored round, and mark those who have left.
 - Those who have left see nothing of the game, aren't dealt in, and take none of its places.
@@ -67,5 +68,7 @@ The brief leaves these open. Each says what the app does until the owner decides
 - An invitation code has twelve symbols, or eight in an older game. Its capitals, spaces and hyphens don't matter.
 - Removing a player gives the game a new code, so that they can't come back uninvited.
 - Someone who leaves without having been in a scored round drops out of the standings. Someone who rejoins has one row, with their points and no mark. The list of players and points beside the round follows the standings.
+- Repeats of a name are numbered in the order that people first joined, as in "Bo" and "bo (2)", and someone whose own name is "Bo (2)" may become "Bo (2) (2)". Capitals, extra spaces and characters that aren't drawn don't make a different name.
+- Joining, leaving and rejoining change nobody's number, but a change of name can. The exception is someone who left before labels came in, who is numbered after everyone else.
 - A tied award is shared.
 - A rematch is a new game with the same name and pool, which the old game's players can join from its last screen. A game has one, unless that's deleted. Once someone is removed from it, those who aren't in it need its new code from the host.

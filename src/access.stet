@@ -90,6 +90,15 @@ pub fn seats(db: State, player: Player) -> List<(Text, Seat)> {
   rows.map((((_, id), seat)) => (id, seat)).sorted_by(((_, seat)) => seat.joined)
 }
 
+// Everyone who has had a seat: the host, and then the rest in the order that they first joined.
+pub fn arrivals(db: State, player: Player) -> List<Text> {
+  leavers = db.leavers.all().under(player.game_id).to_list()
+  stayers = seats(db, player).filter(((id, _)) => not db.leavers.has((player.game_id, id)))
+  joins = leavers.map((((_, id), leaver)) => (leaver.first_joined, id))
+    + stayers.map(((id, seat)) => (seat.joined, id))
+  joins.sorted_by(((joined, id)) => (id != player.game.host_id, joined, id[..])).map(((_, id)) => id)
+}
+
 // The players that a round can be dealt to.
 pub fn ready_ids(db: State, player: Player) -> List<Text> {
   claim every id in result { db.seats.row((player.game_id, id))?.is_sitting_out == false }

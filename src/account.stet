@@ -7,8 +7,6 @@ import ./state { database, State }
 
 pub type UserName = state.UserName
 
-pub fn name_of(db: State, user_id: Str) -> Text { db.names.get(user_id) else "" }
-
 export query my_name(user: User, db: State) -> UserName { own_name(db, user.id) }
 
 export mutation rename(edit db: State, edit tx: Tx, name: Edit<UserName>) -> UserName {

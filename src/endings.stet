@@ -47,5 +47,6 @@ export mutation delete(edit db: State, edit tx: Tx, id: Text) {
   db.games.remove(id)
   db.pools.remove(id)
   _ = db.seats.remove_range(:under(id))
+  _ = db.leavers.remove_range(:under(id))
   _ = db.rounds.remove_range(:under(id))
 }

@@ -2,7 +2,7 @@
 // agree.
 import server/backend { User }
 import ./access
-import ./account
+import ./labels { Labels }
 import ./rounds
 import ./scores { GroupScore, Tally }
 import ./sight { Sight }
@@ -61,30 +61,32 @@ export query show(user: User, db: State, id: Text) -> GameView {
 
   player = access.viewer(db, user, id)
   sights = access.sights(db, player)
+  dealt_ids = dealt_in(sights)
+  known = Labels(db, player, others: dealt_ids)
   GameView {
     id,
     name: player.game.name,
     code: player.game.code,
-    host_name: account.name_of(db, player.game.host_id),
+    host_name: labels.of_host(db, player.game),
     is_host: player.is_host(),
     is_finished: player.game.is_finished,
     has_rematch: access.rematch(db, player) is not none,
     rematch_code: access.rematch_code(db, player),
-    seats: seat_views(db, player),
-    standings: standings(db, player, sights),
+    seats: seat_views(db, player, known),
+    standings: standings(db, player, sights, known),
     pool_size: access.pool_size(db, player),
     rounds: sights,
     score: scores.group_score(sights),
     is_your_turn: sights.last()?.is_your_turn() == true,
     deal_refusal: rounds.deal_refusal(db, player),
-    names: names_in(db, sights),
+    names: Map.of(dealt_ids, who => (who, known.of(who))),
   }
 }
 
-fn seat_views(db: State, player: access.Player) -> List<SeatView> {
+fn seat_views(db: State, player: access.Player, known: Labels) -> List<SeatView> {
   access.seats(db, player).map(((id, seat)) => SeatView {
     id,
-    name: account.name_of(db, id),
+    name: known.of(id),
     is_host: id == player.game.host_id,
     is_you: id == player.id,
     is_sitting_out: seat.is_sitting_out,
@@ -92,14 +94,14 @@ fn seat_views(db: State, player: access.Player) -> List<SeatView> {
 }
 
 // Today's players, and then anyone else who was in a scored round.
-fn standings(db: State, player: access.Player, sights: [Sight]) -> List<Standing> {
+fn standings(db: State, player: access.Player, sights: [Sight], known: Labels) -> List<Standing> {
   claim lists_all_who_scored(result, sights)
 
   seated = access.seats(db, player).map(((id, _)) => id)
   ids = Set.of(seated + dealt_in(sights.filter(seen => seen.points is not none))).keys()
   rows = ids.map(id => Standing {
     id,
-    name: account.name_of(db, id),
+    name: known.of(id),
     has_left: not db.seats.has((player.game_id, id)),
     tally: scores.tally(sights, id),
   })
@@ -136,8 +138,4 @@ fn dealt_in(sights: [Sight]) -> List<Text> {
   }
 
   sights.flat_map(seen => [seen.giver_id, seen.head.guesser_id, seen.belly.guesser_id])
-}
-
-fn names_in(db: State, sights: [Sight]) -> Map<Text, Text> {
-  Map.of(dealt_in(sights), id => (id, account.name_of(db, id)))
 }

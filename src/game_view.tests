@@ -8,6 +8,7 @@ import ./main { play }
 import ./players
 import ./pool
 import ./sight { Role }
+import ./account
 
 with scenarios, test_tabs
 

@@ -3,8 +3,8 @@ import calls
 import server/backend { After, Tx, User }
 import ../share/limits { max_hosted_games }
 import ./access { Player }
-import ./account
 import ./invite_codes
+import ./labels { Labels }
 import ./state { Game, Seat, State }
 
 pub type GameName = state.GameName
@@ -21,9 +21,14 @@ export query mine(user: User, db: State) -> List<ListedGame> {
   access.own_games(db, user).map(player => ListedGame {
     id: player.game_id,
     name: player.game.name,
-    player_names: access.seats(db, player).map(((id, _)) => account.name_of(db, id)),
+    player_names: player_names(db, player),
     progress: progress(db, player),
   })
+}
+
+fn player_names(db: State, player: Player) -> List<Text> {
+  known = Labels(db, player)
+  access.seats(db, player).map(((id, _)) => known.of(id))
 }
 
 fn progress(db: State, player: Player) -> Progress {

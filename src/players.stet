@@ -3,9 +3,9 @@ import calls
 import server/backend { After, Tx, User }
 import ../share/limits { max_players }
 import ./access { Player }
-import ./account
 import ./invite_codes
-import ./state { Game, Seat, State }
+import ./labels
+import ./state { Game, Leaver, Seat, State }
 
 // `game_id` is only there for someone who is already in the game.
 pub data Invitation { game_name: Text, host_name: Text, player_count: Int, game_id: Text? }
@@ -16,7 +16,7 @@ export query invitation(user: User, db: State, code: Text) -> Invitation {
   (id, game) = access.invited_to(db, code)
   Invitation {
     game_name: game.name,
-    host_name: account.name_of(db, game.host_id),
+    host_name: labels.of_host(db, game),
     player_count: db.seats.count_under(id),
     game_id: if db.seats.has((id, user.id)) { some(id) } else { none },
   }
@@ -89,5 +89,10 @@ fn unseat(edit db: State, actor: Player, player_id: Str) {
     access.make_move(edit db, actor, access.round_count(db, actor), :call_off)
   }
 
-  db.seats.remove((actor.game_id, player_id))
+  key = (actor.game_id, Text(player_id))
+  if db.seats.get(key) is some(seat) and not db.leavers.has(key) {
+    db.leavers.insert(key, Leaver { first_joined: seat.joined })
+  }
+
+  db.seats.remove(key)
 }

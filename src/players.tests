@@ -6,6 +6,7 @@ import ./helpers { gather, Party, started }
 import ./main { play }
 import ./games
 import ./pool
+import ./endings
 
 with scenarios
 
@@ -156,5 +157,26 @@ test "people who share a name are told apart in the same way on every screen" wi
       tab.click("Pat and Rub")
       expect tab.is_visible("Bo, bo (2), and Bo (2) (2)")
     }
+  })
+}
+
+test "removing one of the namesakes changes nobody's label, in the round or the awards"
+    with test_tabs {
+  play(() => {
+    party = namesakes()
+    party.deal()
+    party.play_out(1, 1)
+    (giver, tab) = (party.name_of(:giver), party.open("Bo"))
+    tab.click("Players")
+    tab.click("Remove bo (2)")
+    tab.click("Remove them")
+    expect tab.texts(css(".seats b")) == ["Bo", "Bo (2) (2)"]
+
+    tab.click("Rounds")
+    expect tab.is_visible("Round 1, by {giver}")
+    party.host().send(Server.endings.finish(party.id))
+    tab.click("Play")
+    expect tab.texts(css(".award b"))[..2] == ["Bo, Bo (2) (2), and bo (2)", giver]
+    expect tab.is_visible("bo (2) has left")
   })
 }

@@ -9,7 +9,7 @@ pub State is saved_state.Stored {
   // This runs after every change, and nothing is saved if a rule is broken. Each `proved require`
   // has `stet prove` show that no mutation can break that rule.
   fn rules(before: State, after: State, edit tx: saved_state.Tx) {
-    State { names, games, seats, pools, rounds } = after
+    State { names, games, seats, leavers, pools, rounds } = after
     user_id = copy tx.user_id
 
     // ## Games
@@ -75,6 +75,18 @@ pub State is saved_state.Stored {
     // This one is only checked, since a random code could be the same as the old one.
     tx.guard_rule("removing a player changes the game's code", shuts_out)
 
+    // Labels go by these times, so a slip here could swap two namesakes.
+    keeps_place = seats.all_changes(before.seats, (key, old_seat, seat) => {
+      seat is not none or old_seat is none or not games.has(key.0) or leavers.has(key)
+    })
+      and leavers.all_changes(before.leavers, (key, old_leaver, leaver) => {
+        not games.has(key.0)
+          or (old_leaver is none and leaver?.first_joined == before.seats.get(key)?.joined)
+      })
+
+    kept_place = tx.keeps_rule("someone who leaves keeps the time they first joined", keeps_place)
+    proved require kept_place
+
     only_own_pool = pools.all_changes(before.pools, (game_id, _, _) => {
       before.is_host(game_id, user_id) or after.is_host(game_id, user_id)
     })
@@ -84,7 +96,8 @@ pub State is saved_state.Stored {
 
     nothing_left = games.all_changes(before.games, (id, _, game) => {
       game is not none
-        or (not pools.has(id) and seats.count_under(id) + rounds.count_under(id) == 0)
+        or (not pools.has(id)
+          and seats.count_under(id) + leavers.count_under(id) + rounds.count_under(id) == 0)
     })
 
     kept_clean = tx.keeps_rule("a deleted game leaves nothing behind", nothing_left)

@@ -46,6 +46,9 @@ pub SeatIndexes is store.Indexes<(Text, Text), Seat> {
   fn add_keys(edit self, key: (Text, Text), _seat: Seat) { @player.add(key.1) }
 }
 
+// Someone who has left a game, even if they've since come back. Their label goes by this time.
+pub data Leaver { first_joined: Moment }
+
 // The words that a game's lists are drawn from, oldest first.
 pub data Pool { words: List<Word> = [] }
 
@@ -67,12 +70,14 @@ data PoolV1 { words: List<Word> = [] }
 pub PoolV1 is store.Row
 
 pub type State {
-  // By user id. Show these to others, and not email addresses.
+  // By user id. Show others the label that labels.stet makes of one, and never an email address.
   pub names: store.Table<Text, UserName> = store.Table(),
   // By id.
   pub games: store.Table<Text, Game, store.InMemory, GameIndexes> = store.Table(),
   // By game id and user id.
   pub seats: store.Table<(Text, Text), Seat, store.InMemory, SeatIndexes> = store.Table(),
+  // By game id and user id.
+  pub leavers: store.Table<(Text, Text), Leaver> = store.Table(),
   // By game id.
   pub pools: store.Table<Text, Pool> = store.Table(),
   // By game id and number, counting from 1. Each row's owner is its game.

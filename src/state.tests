@@ -52,7 +52,7 @@ test "nobody is put in a game by someone else" {
 }
 
 test "only its player or the host changes a seat" {
-  expect is_allowed("bo", db => db.seats.remove(("g", "bo")))
+  expect is_allowed("bo", db => unseat(edit db, "bo"))
   expect is_allowed("ann", db => remove_player(edit db, "bo"))
   expect broken_rule("cy", sample_state(), db => db.seats.remove(("g", "bo")))
     == "only its player or the host changes a seat"
@@ -62,14 +62,31 @@ test "only its player or the host changes a seat" {
   }))
 }
 
-fn remove_player(edit db: State, id: Str) {
+fn unseat(edit db: State, id: Str) {
   db.seats.remove(("g", id))
+  db.leavers.put(("g", id), Leaver { first_joined: seat.joined })
+}
+
+fn remove_player(edit db: State, id: Str) {
+  unseat(edit db, id)
   db.games.put("g", Game { ..game_of("ann"), code: "another" })
 }
 
 test "removing a player changes the game's code" {
   expect broken_rule("ann", sample_state(), db => db.seats.remove(("g", "bo")))
     == "removing a player changes the game's code"
+}
+
+test "someone who leaves keeps the time they first joined" {
+  rule = "someone who leaves keeps the time they first joined"
+  later = Leaver { first_joined: seat.joined + 1s }
+  expect broken_rule("bo", sample_state(), db => db.seats.remove(("g", "bo"))) == rule
+  expect broken_rule("bo", sample_state(), db => db.leavers.put(("g", "bo"), later)) == rule
+
+  var left = sample_state()
+  unseat(edit left, "bo")
+  expect broken_rule("ann", left, db => db.leavers.put(("g", "bo"), later)) == rule
+  expect broken_rule("ann", left, db => db.leavers.remove(("g", "bo"))) == rule
 }
 
 fn finished_state() -> State {
@@ -229,14 +246,14 @@ test "a round doesn't stay in play once one of its trio has left" {
   expect broken_rule(id, with_round(playing), db => db.seats.remove(("g", id))) == rule
   expect broken_rule("ann", with_round(playing), db => remove_player(edit db, id)) == rule
   expect is_allowed(id, with_round(playing), db => {
-    db.seats.remove(("g", id))
+    unseat(edit db, id)
     db.rounds.put(("g", 1), Private("g", playing.called_off()))
   })
 }
 
 test "a watcher can leave in mid-round, and anyone but the host between rounds" {
-  expect is_allowed("di", with_round(clued()), db => db.seats.remove(("g", "di")))
-  expect is_allowed("bo", with_round(scored(1, 1)), db => db.seats.remove(("g", "bo")))
+  expect is_allowed("di", with_round(clued()), db => unseat(edit db, "di"))
+  expect is_allowed("bo", with_round(scored(1, 1)), db => unseat(edit db, "bo"))
 }
 
 test "a round is only dealt once the one before it is over" {
@@ -297,12 +314,15 @@ test "a finished game has no round in play" {
 }
 
 test "a deleted game leaves nothing behind" {
-  forgotten = each("nothing", "pool", "seat", "round")
-  is_saved = is_allowed("ann", with_round(dealt()), db => {
+  forgotten = each("nothing", "pool", "seat", "leaver", "round")
+  var before = with_round(dealt())
+  unseat(edit before, "ed")
+  is_saved = is_allowed("ann", before, db => {
     db.games.remove("g")
     for id in ["ann", "bo", "cy"] { db.seats.remove(("g", id)) }
     if forgotten != "pool" { db.pools.remove("g") }
     if forgotten != "seat" { db.seats.remove(("g", "di")) }
+    if forgotten != "leaver" { db.leavers.remove(("g", "ed")) }
     if forgotten != "round" { db.rounds.remove(("g", 1)) }
   })
 

@@ -1,0 +1,60 @@
+// What a game calls each of its people. Repeats of a name are numbered, as in "Bo" and "bo (2)".
+import unicode
+import ./access { Player }
+import ./state { Game, State }
+
+pub type Labels { by_id: Map<Text, Text> }
+
+// Those who have left keep their place in the order, so nobody's leaving changes a label. An
+// earlier release didn't note who left, so pass the people in the game's rounds as `others` to name
+// those.
+pub fn Labels.new(db: State, player: Player, others: [Text] = []) -> Labels {
+  ids = Set.of(access.arrivals(db, player) + others).keys()
+  labels = numbered(ids.map(id => name_of(db, id)))
+  Labels { by_id: Map.of_pairs(List.filled_by(ids.size, at => (ids[at], labels[at]))) }
+}
+
+pub fn Labels.of(self, id: Str) -> Text { @by_id.get(id) else panic("the game doesn't know them") }
+
+// The host comes first, and so never has a number.
+pub fn of_host(db: State, game: Game) -> Text { unicode.trim(name_of(db, game.host_id)) }
+
+fn name_of(db: State, user_id: Str) -> Text { db.names.get(user_id) else "" }
+
+// Each takes the lowest number that's still free, since someone's own name may be "Bo (2)".
+fn numbered(names: [Text]) -> List<Text> {
+  claim result.size == names.size
+  claim every i in 0..result.size {
+    every j in 0..i { key(result[i]) != key(result[j]) }
+  }
+
+  var labels = List<Text>(), taken = Set<Text>(), last_numbers = Map<Text, Int>()
+  for at, name in names {
+    invariant labels.size == at and every label in labels { taken.has(key(label)) }
+    invariant every i in 0..at {
+      every j in 0..i { key(labels[i]) != key(labels[j]) }
+    }
+
+    var label = Text(unicode.trim(name))
+    edit number = last_numbers.get_or_insert(key(name), 1)
+    while taken.has(key(label)) {
+      number += 1
+      label = "{unicode.trim(name)} ({number})"
+    }
+
+    taken.add(key(label))
+    labels.push(label)
+  }
+
+  labels
+}
+
+// Labels look alike if they differ only in capitals, or in what a page doesn't draw.
+fn key(label: Str) -> Text {
+  var drawn = ""
+  for c in label.chars {
+    if not unicode.is_default_ignorable(c) { drawn.push_char(c) }
+  }
+
+  unicode.name_key(unicode.words(drawn).join(" "))
+}
