@@ -96,3 +96,33 @@ test "with a door phrase set, a stranger makes no account, and can't tell who ha
         == "To create an account, you need the door phrase or an invitation to an open game."
   })
 }
+
+// ## Names that can't be seen
+
+const needs_visible = "A name needs at least one letter, digit or emoji."
+
+test "an invisible name is refused, for a new account and as a change of name"
+    with scenarios, test_tabs {
+  play(() => {
+    name = each("\u{3164}", "\u{2800}")
+    joining = Server.account.join(UserName(name), "mal@example.com", "a-password")
+    expect anonymous().send(joining) fails e and e.message == needs_visible
+
+    ann = joined("Ann")
+    tab = ann.open_tab("/account")
+    tab.type("The name that other players see", name)
+    tab.click("Change name")
+    expect tab.is_visible(needs_visible) and ann.send(Server.account.my_name()) == "Ann"
+  })
+}
+
+test "an emoji will do for a name, and so will a letter of any script" with scenarios, test_tabs {
+  play(() => {
+    (first, second) = each(("🦊", "李"), ("李", "🦊"))
+    ann = joined("ann", shown_as: first)
+    tab = ann.open_tab("/account")
+    tab.type("The name that other players see", second)
+    tab.click("Change name")
+    expect ann.send(Server.account.my_name()) == second
+  })
+}
