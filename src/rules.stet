@@ -18,6 +18,11 @@ pub State is saved_state.Stored {
     kept_names = tx.keeps_rule("only you can change your name", only_own_name)
     proved require kept_names
 
+    // This only looks at a name as it's chosen, so an account keeps one that it already has.
+    readable = names.all_new_values(before.names, name => name, name => visible.is_readable(name))
+    kept_readable = tx.keeps_rule("a new name can be seen", readable)
+    proved require kept_readable
+
     only_own_games = games.all_old_rows(before.games, game => game.host_id == user_id)
       and games.all_new_values(before.games, game => game.host_id, id => id == user_id)
     kept_games = tx.keeps_rule("only its host can change a game", only_own_games)

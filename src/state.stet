@@ -9,6 +9,7 @@ import server/store
 import ../share/limits { max_hosted_games, max_players, max_pool, max_rounds, min_pool }
 import ./invite_codes
 import ./round { Hand, Round }
+import ./visible
 import ./words { Word }
 
 // A form shows the message that follows each `where`.

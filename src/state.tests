@@ -35,6 +35,16 @@ test "only you can change your name" {
   expect not is_allowed("bo", db => db.names.put("ann", "Ann"))
 }
 
+test "a new name can be seen" {
+  expect broken_rule("ann", sample_state(), db => db.names.put("ann", "\u{3164}"))
+    == "a new name can be seen"
+
+  var earlier = sample_state()
+  earlier.names.put("ann", "\u{3164}")
+  expect is_allowed("ann", earlier, db => db.names.put("ann", each("\u{3164}", "Ann")))
+  expect not is_allowed("ann", earlier, db => db.names.put("ann", "\u{2800}"))
+}
+
 test "only its host can change a game" {
   expect is_allowed("bo", db => db.games.put("new", game_of("bo")))
   expect not is_allowed("bo", db => db.games.put("new", game_of("cy")))
