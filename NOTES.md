@@ -1,12 +1,7 @@
 # Notes
 
 ## Open questions
-The brief leaves these open. Each says what the app does until the owner decides otherwise.
-
-- **What do the other players see?** Only the clue, until both rankings are locked. That goes for the host too. Anyone who saw a list could pass it on, and a guesser could join a second time to look.
-- **How small may the pool be?** Twenty words. A round needs only ten, but then a host who is guessing would know the other list, as the five words that aren't on theirs.
-- **Who gets the points?** Each of the trio gets the round's score, and it counts once toward the group's total.
-- **Must players' names differ?** No. Two can be called Ann, and a name can be an invisible character. The alternative is to refuse such a name, or to number the repeats.
+None.
 
 ## Rules that always hold
 
@@ -15,7 +10,7 @@ The brief leaves these open. Each says what the app does until the owner decides
 - Only the host sees the pool. The others see how many words it has.
 - The giver sees both lists, and the target in each.
 - A guesser sees only their own list until both rankings are locked, and doesn't see its target.
-- Everyone else sees neither list until both rankings are locked.
+- Everyone else, even the host, sees the clue but neither list until both rankings are locked.
 - Until then, nobody sees another's ranking or the giver's explanation.
 - Once both rankings are locked, everyone in the game sees all of the round.
 - A round that's called off shows nothing more than it did before.
@@ -31,10 +26,11 @@ The brief leaves these open. Each says what the app does until the owner decides
 - Nobody is put in a game by someone else, and the host can't leave their own.
 - Only a player deals a round.
 - A finished game is never reopened, and nobody joins one.
-- Only you can change your name.
+- Only you can change your name. A new name has a visible letter, digit or emoji, but an account keeps one that it already has.
 
 ### A round
 - It has a giver and two guessers. They're three different players, and none is sitting out when it's dealt.
+- It's only dealt from a pool of at least twenty words. With ten, a host who was guessing would know the other list.
 - The head list and the belly list each have five words from the pool and one target. No two of the ten words match, and nor do two in the pool.
 - Its lists and targets are drawn at random, so nobody can work them out from the pool or from earlier rounds.
 - Its trio, lists and targets never change.
@@ -42,7 +38,7 @@ The brief leaves these open. Each says what the app does until the owner decides
 - A new clue is refused if it matches any of the ten listed words. It's also refused if it begins with one, or one begins with it, and the shorter of the two has at least three letters or digits. The refusal names the listed word, and the giver may try again. Any other single word is accepted.
 - A clue that has been given stands, even if today's rules would refuse it.
 - A guesser ranks all five of their words, after the clue has come. Only they can lock their ranking, and it never changes after that.
-- The round scores five points minus the worse of the two targets' ranks, so from 0 to 4.
+- The round scores five points minus the worse of the two targets' ranks, so from 0 to 4. Each of the trio gets those points, and they count once toward the group's total.
 - Only the host or one of the trio can call a round off. It then scores nothing.
 - It doesn't stay in play once one of its trio has left the game.
 - A round that's over never changes.

@@ -4,14 +4,24 @@ import settings { Given }
 import server/backend { Password, Session, Tx, User }
 import ./door { Door }
 import ./state { database, State }
+import ./visible
 
 pub type UserName = state.UserName
+
+// An older account may have a name that isn't one of these, and keeps it.
+type NewName = UserName where visible.is_readable(it)
+
+fn new_name(name: UserName) -> NewName {
+  NewName.of(name)
+    else fail calls.invalid("A name needs at least one letter, digit or emoji.", field: "name")
+}
 
 export query my_name(user: User, db: State) -> UserName { own_name(db, user.id) }
 
 export mutation rename(edit db: State, edit tx: Tx, name: Edit<UserName>) -> UserName {
-  chosen = name.over(own_name(db, tx.user_id))
-  db.names.put(tx.user_id, chosen)
+  current = own_name(db, tx.user_id)
+  chosen = name.over(current)
+  if chosen != current { db.names.put(tx.user_id, new_name(chosen)) }
   chosen
 }
 
@@ -40,13 +50,14 @@ export mutation join(
   // This comes first, or signing up would tell a stranger whether the address is taken.
   door = Given<Door>.get()
   door.check(database.state(), pass)
+  chosen = new_name(name)
 
   // The closure is in the transaction that adds the user, and the code may have lapsed by then.
   backend.sign_up(edit session, email, password, database, (draft, _) => {
     claim if succeeds { door.check((old draft).state, pass) succeeds }
 
     door.check(draft.state, pass)
-    draft.state.names.insert(draft.tx.user_id, name)
+    draft.state.names.insert(draft.tx.user_id, chosen)
   })
 }
 
