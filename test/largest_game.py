@@ -4,32 +4,17 @@
 That's twelve players, 500 words of the greatest length, and 100 rounds. The points are worked out
 here too, and compared with the server's.
 """
-import json
-import os
 import random
-import subprocess
 import time
-import urllib.request
-import uuid
 
-URL = os.environ["URL"]
+from support.server import Client, running
 
 
-class Player:
+class Player(Client):
     def __init__(self, name):
-        self.name, self.cookie, self.points = name, "", 0
+        super().__init__()
+        self.name, self.points = name, 0
         self.call("account/join", name=name, email=f"{name}@example.com", password="a-long-password")
-
-    def call(self, path, **arguments):
-        headers = {
-            "Content-Type": "application/json",
-            "Cookie": self.cookie,
-            "Idempotency-Key": str(uuid.uuid4()),
-        }
-        request = urllib.request.Request(f"{URL}/_calls/{path}", json.dumps(arguments).encode(), headers)
-        with urllib.request.urlopen(request, timeout=30) as reply:
-            self.cookie = reply.headers.get("Set-Cookie", self.cookie).split(";")[0]
-            return json.loads(reply.read() or "null")
 
 
 def play_round(game, number, players, rng):
@@ -77,19 +62,5 @@ def play_game():
     assert everyone[-1].call("games/mine") == []
 
 
-def wait_for_server():
-    for _ in range(300):
-        try:
-            return urllib.request.urlopen(f"{URL}/healthz", timeout=5).close()
-        except OSError:
-            time.sleep(0.1)
-    raise SystemExit("The server didn't start.")
-
-
-server = subprocess.Popen([os.environ["PROGRAM"]], stderr=subprocess.DEVNULL)
-try:
-    wait_for_server()
+with running():
     play_game()
-finally:
-    server.terminate()
-    server.wait()

@@ -1,0 +1,58 @@
+#!/usr/bin/env python3
+"""Starts the built server, with a door phrase, on data that the build of commit d1c31d2 saved.
+
+That data has what today's rules would refuse, so no scene can make it:
+- Four accounts, whose names are "Ann", "Bo", "bo" and U+3164. Ann hosts 51 games.
+- "Finished", where Ann, Bo and bo scored 3 points, and bo then left.
+- "Unfinished", with "tent" listed, the clue "tents", and the head list locked with its target 2nd.
+"""
+import os
+import pathlib
+import tarfile
+import urllib.error
+
+from support.server import Client, running
+
+
+def signed_in(login):
+    client = Client()
+    client.call("account/sign_in", email=f"{login}@example.com", password="a-long-password")
+    return client
+
+
+def check_the_leaver_is_back_in_the_standings(ann, game):
+    rows = ann.call("game_view/show", id=game)["standings"]
+    shown = [(row["name"], row["tally"]["points"], row["has_left"]) for row in rows]
+    assert shown == [("Ann", 3, False), ("Bo", 3, False), ("bo (2)", 3, True)], shown
+
+
+def check_the_round_plays_on(trio, game):
+    sights = [(client, client.call("game_view/show", id=game)["rounds"][0]) for client in trio]
+    roles = {seen["role"]: (client, seen) for client, seen in sights}
+    guesser, hand = roles["belly"][0], roles["giver"][1]["belly"]
+    ranking = sorted(hand["words"], key=lambda word: word != hand["target"])
+    guesser.call("rounds/lock", id=game, number=1, ranking=ranking)
+    seen = guesser.call("game_view/show", id=game)["rounds"][0]
+    assert (seen["clue"], seen["points"]) == ("tents", 3), seen
+
+
+def check_the_host_keeps_their_games(ann):
+    try:
+        ann.call("games/host", name="One more")
+    except urllib.error.HTTPError as refusal:
+        assert b"Delete one" in refusal.read()
+    assert len(ann.call("games/mine")) == 51
+
+
+os.mkdir("data", 0o700)
+with tarfile.open(pathlib.Path(__file__).parent / "support/earlier_data.tar.gz") as saved:
+    saved.extractall()
+
+os.environ["DOOR_PHRASE"] = "purple walrus at noon"
+with running():
+    ann, bo, di = signed_in("ann"), signed_in("bo"), signed_in("di")
+    ids = {game["name"]: game["id"] for game in ann.call("games/mine")}
+    check_the_leaver_is_back_in_the_standings(ann, ids["Finished"])
+    check_the_round_plays_on([ann, bo, di], ids["Unfinished"])
+    check_the_host_keeps_their_games(ann)
+    assert di.call("account/my_name") == "\u3164"
