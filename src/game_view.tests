@@ -356,6 +356,7 @@ test "each screen fits a phone, with the widest names and words that there can b
     wait(2s)
     expect fits(guest)
     party.host().send(Server.endings.finish(party.id))
+    party.clients[2].send(Server.players.leave(party.id))
     wait(2s)
     for link in ["Rounds", "Scores", "Players", "Play", "Pat and Rub"] {
       guest.click(link)

@@ -152,6 +152,7 @@ test "people who share a name are told apart in the same way on every screen" wi
       expect tab.texts(css(".panel header p")) == [party.name_of(:head), party.name_of(:belly)]
       tab.click("Players")
       expect tab.texts(css(".seats b")) == party.names
+      expect tab.texts(css(".seats .avatar")) == ["B", "b2", "B2"]
       tab.click("Scores")
       expect tab.texts(css("tbody tr > :first-child")) == party.names
       tab.click("Pat and Rub")

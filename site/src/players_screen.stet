@@ -1,5 +1,4 @@
 // Who is in a game, and the buttons for sitting out, leaving and removing someone.
-import avatar { Avatar }
 import icons { Icon }
 import router
 import widgets/dialog
@@ -8,6 +7,7 @@ import ../../src/players
 import ./finale { DeleteButton }
 import ./game_layout { GameLayout }
 import ./invite_card { InviteCard }
+import ./names { PlayerAvatar }
 
 view PlayersScreen(id: Text) at "/games/{id}/players" in GameLayout {
   live game = await Server.game_view.show(id)
@@ -29,7 +29,7 @@ view PlayersScreen(id: Text) at "/games/{id}/players" in GameLayout {
 
 view SeatRow(game: GameView, seat: SeatView) {
   <li>
-    <Avatar name={seat.name}/>
+    <PlayerAvatar label={seat.name}/>
     <div>
       <b>{seat.name}</b>
       <small>{describe(seat)}</small>

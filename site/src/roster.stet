@@ -1,7 +1,7 @@
 // The players and their points, beside the round.
-import avatar { Avatar }
 import ../../src/game_view { GameView }
 import ../../src/sight { Sight }
+import ./names { PlayerAvatar }
 
 pub view Roster(game: GameView) {
   <section class="card stack">
@@ -9,7 +9,7 @@ pub view Roster(game: GameView) {
     <ul class="roster">
       for row in game.standings.sorted_by(row => -row.tally.points) {
         <li>
-          <Avatar name={row.name}/>
+          <PlayerAvatar label={row.name}/>
           <div>
             <b>{row.name}</b>
             if game.rounds.last() is some(round) { <Part id={row.id} round={round}/> }

@@ -5,3 +5,4 @@
 .stats { grid-template-columns: repeat(3, auto); gap: 1rem }
 .stats > div { padding: 0; border: 0 }
 .stats dd { color: var(--primary-text); font-size: clamp(1.3rem, 5vw, 2.25rem) }
+.badge.left { margin-inline-start: 0.25rem }

@@ -70,7 +70,7 @@ pub view StandingsTable(game: GameView) {
     <data_table.Table table={@table} label="Standings">
       view cell(row, field) {
         "{@table.cell_text(row, field)}"
-        if field == "name" and row.has_left { " " <span class="badge">"Left"</span> }
+        if field == "name" and row.has_left { " " <span class="badge left">"Left"</span> }
       }
     </data_table.Table>
 
