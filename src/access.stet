@@ -96,7 +96,9 @@ pub fn arrivals(db: State, player: Player) -> List<Text> {
   stayers = seats(db, player).filter(((id, _)) => not db.leavers.has((player.game_id, id)))
   joins = leavers.map((((_, id), leaver)) => (leaver.first_joined, id))
     + stayers.map(((id, seat)) => (seat.joined, id))
-  joins.sorted_by(((joined, id)) => (id != player.game.host_id, joined, id[..])).map(((_, id)) => id)
+  joins
+    .sorted_by(((joined, id)) => (id != player.game.host_id, joined, id[..]))
+    .map(((_, id)) => id)
 }
 
 // The players that a round can be dealt to.

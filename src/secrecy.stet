@@ -4,6 +4,7 @@
 import server/backend { Change, Tx, User }
 import server/private_rows { Private }
 import ./access { Move, Player, refusal_of, saved_round, saved_sight }
+import ./door { Door }
 import ./endings
 import ./game_view
 import ./games
@@ -283,6 +284,16 @@ pub fn joining_tells_no_secret(
   prove if is_alike and from_a is :refused(_) { from_b is :refused(_) }
   prove if is_alike and from_a is :refused(x) and from_b is :refused(y) { identical(x, y) }
   proof_only(if look_alike(old a, old b, old tx.user_id) { identical(from_a, from_b) })
+}
+
+// Making an account can take a game's code too, and this is all that it reads of the games.
+pub fn the_door_tells_no_secret(a: State, b: State, door: Door, pass: Text) -> ProofOnly<Bool>
+    fails nothing {
+  claim result
+
+  from_a = outcome(() => door.check(a, pass))
+  from_b = outcome(() => door.check(b, pass))
+  proof_only(if look_alike(a, b, "") { identical(from_a, from_b) })
 }
 
 pub fn sitting_out_tells_no_secret(
