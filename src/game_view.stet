@@ -28,7 +28,7 @@ pub data GameView {
   score: GroupScore,
   is_your_turn: Bool,
   deal_refusal: Text?,
-  names: Map<Text, Text>,  // by user id, for everyone in `rounds`
+  names: Map<Text, Text>,  // labels by user id, for everyone in `rounds`
 }
 
 export query show(user: User, db: State, id: Text) -> GameView {
