@@ -14,6 +14,7 @@ None.
 - Until then, nobody sees another's ranking or the giver's explanation.
 - Once both rankings are locked, everyone in the game sees all of the round.
 - A round that's called off shows nothing more than it did before.
+- In a lap, all of that goes by a person's role in each round. Their other roles show them nothing more of it.
 - A refusal tells nobody more than they may see.
 - Nobody sees another's email address.
 - The door phrase is never shown to anyone.
@@ -24,7 +25,7 @@ None.
 - Someone who hosts 50 games, counting finished ones and rematches, can't start another until they delete one. A host who already has more keeps them all.
 - Only the host changes the pool, finishes the game, deletes it or removes a player.
 - Nobody is put in a game by someone else, and the host can't leave their own.
-- Only a player deals a round.
+- Only a player deals a round or a lap.
 - A finished game is never reopened, and nobody joins one.
 - Only you can change your name. A new name has a visible letter, digit or emoji, but an account keeps one that it already has.
 
@@ -42,7 +43,14 @@ None.
 - Only the host or one of the trio can call a round off. It then scores nothing.
 - It doesn't stay in play once one of its trio has left the game.
 - A round that's over never changes.
-- A game has one round in play at a time, and a finished game has none.
+- Rounds are only in play together if they're of one lap. Nothing is dealt while any round is in play, and a finished game has none in play.
+
+### A lap
+- It's one round for each ready player, and is dealt whole or not at all. Its rounds take the next numbers, and never pass round 100.
+- Each ready player gives once, has a head list once, and has a belly list once. With four or more, no two of its rounds have the same three people.
+- No word is listed twice in it. It's only dealt from a pool that has ten words for each of its rounds, and ten more.
+- Each of its rounds follows the rules for a round, at its own pace. A clue is only checked against its own round's ten words.
+- Only the host calls off the rest of a lap in one step. Its scored rounds keep their points.
 
 ### Labels and results
 - Each person has one label wherever a game names them, on everyone's screen, even once they've left. No two people in a game have the same one.
@@ -56,11 +64,14 @@ None.
 - A word has up to 24 letters or digits. One in the pool may have hyphens or apostrophes, but a clue may not. Phrases are split into their words, and repeats are left out.
 - Two words match if they differ only in capitals, accents, hyphens or apostrophes. The marks that a script spells with, such as Hindi's vowels or the one on й, do make a difference. A pool can hold both "cat" and "cats".
 - Toward the three letters that make a clue too close, a mark counts as none, and ß, æ and œ count as two, since they match ss, ae and oe.
-- The host deals the first round, and any player can deal the later ones. A round has no time limit.
-- The giver is whoever has waited longest to give, and chance picks among those who never have. The guessers are whoever has been dealt in least, so a latecomer plays until they've caught up. A round that's called off counts as a turn.
-- The lists are drawn from the twenty words that have gone longest without being revealed.
-- A guesser's order is kept in their browser until they sign out, so a reload doesn't lose it. It doesn't follow them to another device until it's locked.
-- Sitting out, or a change to the pool, doesn't touch the round that's in play. Leaving or being removed calls that round off, if they're in it.
+- The host deals first, and after that any player can, whether it's a lap or a single round. If two deal at once, the first deal stands, and neither sees an error. A round has no time limit.
+- For a lap, chance puts the ready players in a circle, and each gives to the next two. Its rounds count toward later turns and words in the order of their numbers, whichever ends first.
+- A single round's giver is whoever has waited longest to give, and chance picks among those who never have. The guessers are whoever has been dealt in least, so a latecomer plays until they've caught up. A round that's called off counts as a turn.
+- The lists are drawn from the words that have gone longest without being revealed: twenty for a single round, and for a lap as many as it needs.
+- In a lap, Play opens on your clue, then your head list, then your belly list, skipping any that isn't waiting for you. It only moves by itself when your tasks change and the round that's shown isn't one of them. With no task left, it stays where it is.
+- A lap's total is out of four for each round that was scored. Laps are numbered from 1 in each game.
+- A guesser's order for each list is kept in their browser until they sign out, so a reload doesn't lose it. It doesn't follow them to another device until it's locked.
+- Sitting out, or a change to the pool, doesn't touch a round that's in play, and someone who wasn't dealt in watches until the next deal. Leaving or being removed calls off each round in play that they're in, and the others go on.
 - An invitation code has twelve symbols, or eight in an older game. Its capitals, spaces and hyphens don't matter.
 - Removing a player gives the game a new code, so that they can't come back uninvited.
 - Someone who leaves without having been in a scored round drops out of the standings. Someone who rejoins has one row, with their points and no mark. The list of players and points beside the round follows the standings.
