@@ -180,6 +180,14 @@ pub fn make_move(edit db: State, player: Player, number: Int, move: Move) {
   db.rounds.put((player.game_id, number), Private(player.game_id, next))
 }
 
+// Calls off each round that's in play, if it passes the test.
+pub fn call_off_each(edit db: State, player: Player, is_chosen: fn(Sight) -> Bool) {
+  history = sights(db, player)
+  for index, seen in history {
+    if seen.is_in_play() and is_chosen(seen) { make_move(edit db, player, index + 1, :call_off) }
+  }
+}
+
 fn after_move(current: Round, player: Player, move: Move) -> Round {
   claim never panics
   claim if succeeds { is_move(current, result, player, move) }

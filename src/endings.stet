@@ -9,7 +9,7 @@ import ./state { Game, State }
 export mutation finish(edit db: State, edit tx: Tx, id: Text) {
   player = access.actor(db, tx, id)
   host = player.as_host()
-  if access.round_in_play(db, player) is not none {
+  if access.sights(db, player).any(seen => seen.is_in_play()) {
     fail calls.invalid("A round is being played. Let it end, or call it off.")
   }
 

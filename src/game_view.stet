@@ -77,8 +77,8 @@ export query show(user: User, db: State, id: Text) -> GameView {
     pool_size: access.pool_size(db, player),
     rounds: sights,
     score: scores.group_score(sights),
-    is_your_turn: sights.last()?.is_your_turn() == true,
-    deal_refusal: rounds.deal_refusal(db, player),
+    is_your_turn: sights.any(seen => seen.is_your_turn()),
+    deal_refusal: rounds.deal_refusal(db, player, sights),
     names: Map.of(dealt_ids, who => (who, known.of(who))),
   }
 }

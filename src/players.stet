@@ -85,9 +85,7 @@ pub Removal is backend.Change {
 // A round can't be finished without one of its trio, so it's called off.
 fn unseat(edit db: State, actor: Player, player_id: Str) {
   if player_id == actor.game.host_id { fail calls.invalid("A host can't leave their own game.") }
-  if access.round_in_play(db, actor)?.has_player(player_id) == true {
-    access.make_move(edit db, actor, access.round_count(db, actor), :call_off)
-  }
+  access.call_off_each(edit db, actor, seen => seen.has_player(player_id))
 
   key = (actor.game_id, Text(player_id))
   if db.seats.get(key) is some(seat) and not db.leavers.has(key) {

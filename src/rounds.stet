@@ -9,6 +9,7 @@ import ../share/limits { max_rounds, min_players, min_pool }
 import ./access { Player }
 import ./dealer
 import ./round { Clue }
+import ./sight { Sight }
 import ./state { State }
 import ./words { SingleWord }
 
@@ -42,21 +43,24 @@ pub Deal is backend.Change {
     // If two people press at once, they both get the round that they asked for.
     if 1 <= @number <= count { return }
     if @number != count + 1 { fail calls.invalid("That isn't the next round.") }
-    if deal_refusal(db, player) is some(reason) { fail calls.invalid(reason) }
+    history = access.sights(db, player)
+    if deal_refusal(db, player, history) is some(reason) { fail calls.invalid(reason) }
 
     var rng = random.new(@seed)
     (ready, pool) = (access.ready_ids(db, player), access.words_to_deal(db, player))
-    dealt = dealer.deal(ready, pool, access.sights(db, player), edit rng)
+    dealt = dealer.deal(ready, pool, history, edit rng)
     db.rounds.insert((player.game_id, @number), Private(player.game_id, dealt))
   }
 }
 
 // Returns why this player can't deal the next round, or none if they can. The page shows this too.
-pub fn deal_refusal(db: State, player: Player) -> Text? {
+pub fn deal_refusal(db: State, player: Player, history: [Sight]) -> Text? {
   if player.game.is_finished { return "This game has finished." }
-  count = access.round_count(db, player)
-  if access.round_in_play(db, player) is not none { return "Round {count} is still being played." }
+  if history.find_where(seen => seen.is_in_play()) is some(index) {
+    return "Round {index + 1} is still being played."
+  }
 
+  count = history.size
   if count >= max_rounds { return "A game has at most {max_rounds} rounds." }
   if access.ready_ids(db, player).size < min_players {
     return "A round needs {min_players} players who are ready."

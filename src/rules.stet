@@ -264,16 +264,20 @@ fn State.is_host(self, game_id: Str, user_id: Str) -> Bool {
   @games.get(game_id)?.host_id == user_id
 }
 
-// Whether the game's latest round, if it has one, is over.
+// Whether all of the game's rounds are over.
 fn State.is_quiet(self, game_id: Str) -> Bool {
-  count = @rounds.count_under(game_id)
-  count == 0 or opened(@rounds.get((game_id, count)))?.is_over() == true
+  every index in 0..@rounds.count_under(game_id) {
+    opened(@rounds.get((game_id, index + 1)))?.is_over() == true
+  }
 }
 
-// Whether the game's latest round is still in play, with this player in its trio.
+// Whether any of the game's rounds is still in play, with this player in its trio.
 fn State.is_playing(self, game_id: Str, user_id: Str) -> Bool {
-  latest = opened(@rounds.get((game_id, @rounds.count_under(game_id)))) else return false
-  not latest.is_over() and latest.has_player(user_id)
+  any index in 0..@rounds.count_under(game_id) {
+    opened(@rounds.get((game_id, index + 1))) is some(dealt)
+      and not dealt.is_over()
+      and dealt.has_player(user_id)
+  }
 }
 
 fn State.could_deal(self, game_id: Str, dealt: Round) -> Bool {

@@ -323,6 +323,17 @@ test "a finished game has no round in play" {
   expect not may_deal(finished_state(), 1, dealt())
 }
 
+test "an earlier round that's in play holds up a leaver and the finish, as the latest does" {
+  var sample = with_round(clued())
+  sample.rounds.insert(("g", 2), Private("g", scored(1, 1)))
+  expect broken_rule("bo", sample, db => unseat(edit db, "bo"))
+    == "a round doesn't stay in play once one of its trio has left"
+
+  finished = Game { ..game_of("ann"), is_finished: true }
+  expect broken_rule("ann", sample, db => db.games.put("g", finished))
+    == "a finished game has no round in play"
+}
+
 test "a deleted game leaves nothing behind" {
   forgotten = each("nothing", "pool", "seat", "leaver", "round")
   var before = with_round(dealt())
