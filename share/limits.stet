@@ -8,6 +8,9 @@ pub const max_players = 12
 pub const min_pool = 20
 pub const max_pool = 500
 
+// A lap has ten words to spare too, or its last round's lists could be worked out.
+pub fn min_lap_pool(round_count: Int) -> Int { 10 * round_count + 10 }
+
 pub const max_rounds = 100
 
 // Finished games and rematches count too, since they take as much memory.

@@ -1,7 +1,7 @@
 // Picks each round's trio and its words. It goes only by what everyone has seen of the earlier
 // rounds, so a deal can't give away a list that was never revealed.
 import random { Rng }
-import ../share/limits { min_players, min_pool }
+import ../share/limits { min_lap_pool, min_players, min_pool }
 import ./round { Hand, list_size, Round }
 import ./sight { Sight }
 import ./words { Word }
@@ -20,7 +20,7 @@ pub fn deal(player_ids: [Text], pool: [Word], history: [Sight], edit rng: Rng) -
   claim never uses random.new
 
   (giver_id, head_id, belly_id) = pick_trio(player_ids, history, edit rng)
-  drawn = rested_words(pool, history, edit rng)
+  drawn = rested_words(pool, history, min_pool, edit rng)
 
   // allow(slow-guard): it only compares ten words.
   Round {
@@ -28,6 +28,32 @@ pub fn deal(player_ids: [Text], pool: [Word], history: [Sight], edit rng: Rng) -
     head: deal_hand(head_id, drawn[..list_size], edit rng),
     belly: deal_hand(belly_id, drawn[list_size..2 * list_size], edit rng),
   }
+}
+
+// One round for each player. Chance puts them in a circle, and each gives to the next two.
+pub fn deal_lap(player_ids: [Text], pool: [Word], history: [Sight], edit rng: Rng) -> List<Round> {
+  require player_ids.size >= min_players and pool.size >= min_lap_pool(player_ids.size)
+  claim never uses random.new
+
+  var givers: List<Text> = copy player_ids
+  rng.shuffle(edit givers)
+  (heads, bellies) = (givers[1..] + givers[..1], givers[2..] + givers[..2])
+  drawn = rested_words(pool, history, min_lap_pool(givers.size), edit rng)
+
+  var lap = List<Round>()
+  for at, giver_id in givers {
+    listed = drawn[2 * list_size * at..2 * list_size * (at + 1)]
+
+    // allow(slow-guard): it only compares ten words.
+    lap.push(Round {
+      giver_id,
+      head: deal_hand(heads[at], listed[..list_size], edit rng),
+      belly: deal_hand(bellies[at], listed[list_size..], edit rng),
+      lap_start: history.size + 1,
+    })
+  }
+
+  lap
 }
 
 // The giver is whoever has waited longest to give. The guessers are whoever has played least, and
@@ -53,18 +79,18 @@ fn pick_trio(player_ids: [Text], history: [Sight], edit rng: Rng) -> (Text, Text
   (giver_id, waiting[head], waiting[1 - head])
 }
 
-// The twenty words that have been out of sight for longest, in a random order. A deal takes half of
-// them, so that nobody can work out a list from the pool.
-fn rested_words(pool: [Word], history: [Sight], edit rng: Rng) -> List<Word> {
-  require pool.size >= min_pool
-  claim result.size == min_pool and every word in result { pool.has(word) }
+// The words that have been out of sight for longest, in a random order. A deal leaves ten of them,
+// so that nobody can work out a list from the pool.
+fn rested_words(pool: [Word], history: [Sight], count: Int, edit rng: Rng) -> List<Word> {
+  require 0 <= count <= pool.size
+  claim result.size == count and every word in result { pool.has(word) }
   claim every k: Text { words.count_of(result, k) <= words.count_of(pool, k) }
 
   last_seen = last_reveals(history)
   var rested: List<Word> = copy pool
   rng.shuffle(edit rested)
   rested.sort_by(word => last_seen.get(word) else -1)
-  rested.truncate(min_pool)
+  rested.truncate(count)
   rng.shuffle(edit rested)
   rested
 }

@@ -10,14 +10,17 @@ fn pool_of(size: Int) -> List<Word> { List.filled_by(size, i => Word("word{i}"))
 fn played(player_ids: [Text], pool: [Word], count: Int, seed: Int) -> List<Sight> {
   var history = List<Sight>(), rng = random.new(seed)
   for _ in 0..count {
-    dealt = deal(player_ids, pool, history, edit rng)
-    finished = dealt.with_clue(dealt.giver_id, Clue { word: "hint" })
-      .with_ranking(dealt.head.guesser_id, with_target_at(dealt.head, 1))
-      .with_ranking(dealt.belly.guesser_id, with_target_at(dealt.belly, 1))
-    history.push(Sight(finished, ""))
+    history.push(revealed(deal(player_ids, pool, history, edit rng)))
   }
 
   history
+}
+
+fn revealed(dealt: Round) -> Sight {
+  finished = dealt.with_clue(dealt.giver_id, Clue { word: "hint" })
+    .with_ranking(dealt.head.guesser_id, with_target_at(dealt.head, 1))
+    .with_ranking(dealt.belly.guesser_id, with_target_at(dealt.belly, 1))
+  Sight(finished, "")
 }
 
 fn words_in(seen: Sight) -> List<Text> { (seen.head.words else []) + (seen.belly.words else []) }
@@ -120,4 +123,52 @@ test "a word that was just revealed is as likely as any other of the twenty" {
   })
 
   expect is_spread_evenly(listed.flat_map(drawn => copy drawn), kinds: 20)
+}
+
+// ## Laps
+
+fn lap_of(count: Int, pool_size: Int, seed: Int, history: [Sight] = []) -> List<Sight> {
+  var rng = random.new(seed)
+  deal_lap(players(count), pool_of(pool_size), history, edit rng).map(revealed)
+}
+
+fn trio_of(seen: Sight) -> List<Text> {
+  [seen.giver_id, seen.head.guesser_id, seen.belly.guesser_id]
+}
+
+test "a lap gives everyone each role once, and repeats no word or trio" (seed: Int) {
+  for count in 3..=12 {
+    lap = lap_of(count, 10 * count + 10, seed)
+    for role in 0..3 {
+      expect lap.map(seen => trio_of(seen)[role]).sorted() == players(count).sorted()
+    }
+
+    expect Set.of(lap.flat_map(words_in)).size == 10 * count
+    expect Set.of(lap.map(seen => trio_of(seen).sorted())).size
+      == (if count == 3 { 1 } else { count })
+  }
+}
+
+test "a lap of three draws from the forty words that have rested longest" {
+  history = lap_of(5, 60, seed: 1)
+  recent = history[3..].flat_map(words_in)
+  laps = List.filled_by(100, seed => lap_of(3, 60, seed, history))
+  listed = laps.flat_map(lap => lap.flat_map(words_in))
+  expect is_spread_evenly(listed, kinds: 40) and not listed.any(word => recent.has(word))
+}
+
+test "after a lap, single rounds go to its givers in order" (count: PlayerCount, seed: Int) {
+  var history = lap_of(count, 130, seed), rng = random.new(seed)
+  for at in 0..count {
+    history.push(revealed(deal(players(count), pool_of(130), history, edit rng)))
+    expect history.last()?.giver_id == history[at].giver_id
+  }
+}
+
+test "any trio, and any target, is as likely as another in each round of a lap" {
+  laps = List.filled_by(2000, seed => lap_of(4, 50, seed))
+  for at in 0..4 {
+    expect is_spread_evenly(laps.map(lap => trio_of(lap[at]).join(" ")), kinds: 24)
+    expect is_spread_evenly(laps.map(lap => lap[at].belly.target else ""), kinds: 50)
+  }
 }

@@ -24,6 +24,8 @@ pub data Round {
   belly: Hand,
   clue: Clue? = none,
   is_called_off: Bool = false,
+  // The number of its lap's first round, or none if it was dealt by itself.
+  lap_start: Int? = none,
 }
   where are_three(giver_id, head.guesser_id, belly.guesser_id)
     and are_different(head.words + belly.words)

@@ -22,6 +22,7 @@ pub data Sight {
   clue: Text?,
   explanation: Text?,
   points: Int?,
+  lap_start: Int?,
 }
 
 pub fn Sight.new(round: Round, viewer_id: Str) -> Sight {
@@ -34,6 +35,7 @@ pub fn Sight.new(round: Round, viewer_id: Str) -> Sight {
   // Everyone sees these.
   claim result.giver_id == round.giver_id and result.clue == round.clue?.word
   claim result.stage == round.stage() and result.points == round.points()
+  claim result.lap_start == round.lap_start
 
   claim (result.role is :giver) == is_giver
   claim (result.role is :head) == (viewer_id == round.head.guesser_id)
@@ -50,6 +52,7 @@ pub fn Sight.new(round: Round, viewer_id: Str) -> Sight {
     clue: round.clue?.word,
     explanation: if may_see_explanation { round.clue?.explanation } else { none },
     points: round.points(),
+    lap_start: round.lap_start,
   }
 }
 
@@ -176,6 +179,7 @@ spec fn look_alike(a: Round, b: Round) -> Bool {
     and (a.belly.ranking is none) == (b.belly.ranking is none)
     and a.clue?.word == b.clue?.word
     and a.is_called_off == b.is_called_off
+    and a.lap_start == b.lap_start
 }
 
 // The hands agree on what their guesser knows.
