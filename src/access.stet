@@ -153,12 +153,14 @@ pub fn sight(db: State, player: Player, number: Int) -> Sight {
   Sight(dealt, player.id)
 }
 
-// The latest round, unless that's over.
-pub fn round_in_play(db: State, player: Player) -> Sight? {
+// The latest round, and any others of its lap. Only these can be in play, so this saves reading
+// the rest.
+pub fn latest_deal(db: State, player: Player) -> List<Sight> {
   count = round_count(db, player)
-  if count == 0 { return none }
+  if count == 0 { return [] }
   latest = sight(db, player, count)
-  if latest.is_in_play() { latest } else { none }
+  first = latest.lap_start else return [latest]
+  List.filled_by(count - first + 1, index => sight(db, player, first + index))
 }
 
 pub type Move = give_clue(Clue) | lock(List<Text>) | call_off

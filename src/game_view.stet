@@ -28,6 +28,7 @@ pub data GameView {
   score: GroupScore,
   is_your_turn: Bool,
   deal_refusal: Text?,
+  lap_refusal: Text?,
   names: Map<Text, Text>,  // labels by user id, for everyone in `rounds`
 }
 
@@ -78,7 +79,8 @@ export query show(user: User, db: State, id: Text) -> GameView {
     rounds: sights,
     score: scores.group_score(sights),
     is_your_turn: sights.any(seen => seen.is_your_turn()),
-    deal_refusal: rounds.deal_refusal(db, player, sights),
+    deal_refusal: rounds.deal_refusal(db, player, sights, :single),
+    lap_refusal: rounds.deal_refusal(db, player, sights, :lap),
     names: Map.of(dealt_ids, who => (who, known.of(who))),
   }
 }

@@ -33,7 +33,7 @@ fn player_names(db: State, player: Player) -> List<Text> {
 
 fn progress(db: State, player: Player) -> Progress {
   if player.game.is_finished { return :finished }
-  if access.round_in_play(db, player)?.is_your_turn() == true { return :your_turn }
+  if access.latest_deal(db, player).any(seen => seen.is_your_turn()) { return :your_turn }
   count = access.round_count(db, player)
   if count == 0 { :gathering } else { :playing(count) }
 }

@@ -60,8 +60,9 @@ pub fn Party.who_is(self, role: Role) -> TestClient { @client(@name_of(role)) }
 // One of the latest round's lists, as its giver sees it.
 pub data Answer { words: List<Text>, target: Text }
 
-pub fn Party.answer(self, side: Role) -> Answer {
-  seen = @sight(@who_is(:giver))
+pub fn Party.answer(self, side: Role) -> Answer { answer_in(@sight(@who_is(:giver)), side) }
+
+fn answer_in(seen: Sight, side: Role) -> Answer {
   hand = if side is :head { seen.head } else { seen.belly }
   Answer { words: hand.words else [], target: hand.target else "" }
 }
@@ -94,4 +95,51 @@ pub fn Party.tab_of(self, role: Role) -> BrowserTab { @open(@name_of(role)) }
 pub fn Party.id_of(self, name: Str) -> Text {
   @seen_by(@host()).seats.first_where(seat => seat.name == name)?.id
     else panic("{name} has no seat")
+}
+
+// ## Laps
+
+// A game that's ready to deal, with this many words in its pool.
+pub fn stocked(names: List<Text>, word_count: Int) -> Party {
+  party = gather(names)
+  typed = List.filled_by(word_count, i => "w{i.zero_pad(3)}x").join(" ")
+  _ = party.host().send(Server.pool.add(party.id, typed))
+  party
+}
+
+// A new game with a lap in play.
+pub fn lapping(names: List<Text> = ["Ann", "Bo", "Cy", "Di"]) -> Party {
+  party = stocked(names, 10 * names.size + 10)
+  party.deal_lap()
+  party
+}
+
+pub fn Party.deal_lap(self) { @host().send(Server.rounds.deal(@id, @number() + 1, :lap)) }
+
+pub fn Party.rounds_of(self, name: Str) -> List<Sight> { @seen_by(@client(name)).rounds }
+
+// The number of the last round in which this player has this role.
+pub fn Party.number_for(self, name: Str, role: Role) -> Int {
+  1 + (@rounds_of(name).find_last_where(seen => seen.role == role) else panic("they never have it"))
+}
+
+// Whoever has this role in the round, and what they see of it.
+fn Party.member(self, number: Int, role: Role) -> (TestClient, Sight) {
+  views = @clients.map(client => (client, @seen_by(client).rounds[number - 1]))
+  views.first_where(((_, seen)) => seen.role == role) else panic("nobody has that role")
+}
+
+pub fn Party.give_clue_in(self, number: Int, word: Str = "hint") {
+  @member(number, :giver).0.send(Server.rounds.give_clue(@id, number, word))
+}
+
+pub fn Party.lock_in(self, number: Int, side: Role, rank: Int) {
+  order = answer_in(@member(number, :giver).1, side).with_target_at(rank)
+  @member(number, side).0.send(Server.rounds.lock(@id, number, order))
+}
+
+pub fn Party.play_round(self, number: Int, head_rank: Int, belly_rank: Int) {
+  @give_clue_in(number)
+  @lock_in(number, :head, head_rank)
+  @lock_in(number, :belly, belly_rank)
 }

@@ -27,6 +27,7 @@ claim never uses private_rows.read_as except [access.sight, access.make_move, st
 
 // That's where it's proved that the dealer gets a fresh seed.
 claim never uses dealer.deal except [rounds.Deal.save]
+claim never uses dealer.deal_lap except [rounds.Deal.save]
 
 // That's where it's proved that a newcomer has to get past the door.
 claim never uses backend.sign_up except [account.join]

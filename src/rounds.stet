@@ -1,41 +1,55 @@
-// Dealing a round, and the moves in it. Each call names its round by number, so one from a screen
-// that's behind can't land in a later round.
+// Dealing a round or a lap, and the moves in them. Each call names its round by number, so one from
+// a screen that's behind can't land in a later round.
 import calls
 import random
 import unicode
 import server/backend { After, Tx, User }
 import server/private_rows { Private }
-import ../share/limits { max_rounds, min_players, min_pool }
+import ../share/limits { max_rounds, min_lap_pool, min_players, min_pool }
 import ./access { Player }
 import ./dealer
-import ./round { Clue }
+import ./round { Clue, Round }
 import ./sight { Sight }
 import ./state { State }
 import ./words { SingleWord }
 
 pub type Explanation = round.Explanation
 
-// Each deal has a seed of its own, which isn't saved, so one round says nothing about the next.
-export mutation deal(_user: User, id: Text, number: Int) -> After<Deal, ()> {
+pub type Kind = single | lap
+
+// `number` is that of the first round to deal. Each deal has a seed of its own, which isn't saved,
+// so one says nothing about the next.
+export mutation deal(_user: User, id: Text, number: Int, kind: Kind = :single) -> After<Deal, ()> {
   // All 64 bits of it come from the system, and none from the clock or the caller.
   claim if succeeds {
     any Random.bytes(size) returned drawn { size == 8 and result.value.seed == drawn.load_le64(0) }
   }
 
-  After(Deal { game_id: id, number, seed: Random.bytes(8).load_le64(0) })
+  After(Deal { game_id: id, number, kind, seed: Random.bytes(8).load_le64(0) })
 }
 
-pub type Deal { pub readonly game_id: Text, number: Int, seed: u64 }
+pub type Deal { pub readonly game_id: Text, number: Int, kind: Kind, seed: u64 }
 
 pub Deal is backend.Change {
   fn save(self, _user: User, edit db: State, edit tx: Tx) {
-    // The dealer gets the whole seed and one try, and the round that it makes is the one that's
-    // saved.
+    // The dealer gets the whole seed and one try, and what it makes is what's saved.
     claim before dealer.deal(_, _, _, rng) { identical(rng, random.new(@seed)) }
-    claim dealer.deal.calls.size <= 1
+    claim before dealer.deal_lap(_, _, _, rng) { identical(rng, random.new(@seed)) }
+    claim dealer.deal.calls.size + dealer.deal_lap.calls.size <= 1
     claim every dealer.deal returned dealt { access.saved_round(db, @game_id, @number) == dealt }
-    claim dealer.deal called or identical(db, old db)
-    claim changes_only_round(old db, db, @game_id, @number)
+    claim every dealer.deal_lap returned lap {
+      every at, dealt in lap { access.saved_round(db, @game_id, @number + at) == dealt }
+    }
+
+    claim dealer.deal called or dealer.deal_lap called or identical(db, old db)
+
+    // Nothing else is saved.
+    claim identical(db, State { ..old db, rounds: db.rounds })
+    claim every key: (Text, Int) {
+      identical(db.rounds.row(key), (old db).rounds.row(key))
+        or any dealer.deal returned _ { key == (@game_id, @number) }
+        or any dealer.deal_lap returned lap { key.0 == @game_id and @number <= key.1 < @number + lap.size }
+    }
 
     player = access.actor(db, tx, @game_id)
     count = access.round_count(db, player)
@@ -44,26 +58,37 @@ pub Deal is backend.Change {
     if 1 <= @number <= count { return }
     if @number != count + 1 { fail calls.invalid("That isn't the next round.") }
     history = access.sights(db, player)
-    if deal_refusal(db, player, history) is some(reason) { fail calls.invalid(reason) }
+    if deal_refusal(db, player, history, @kind) is some(reason) { fail calls.invalid(reason) }
 
     var rng = random.new(@seed)
     (ready, pool) = (access.ready_ids(db, player), access.words_to_deal(db, player))
-    dealt = dealer.deal(ready, pool, history, edit rng)
-    db.rounds.insert((player.game_id, @number), Private(player.game_id, dealt))
+    dealt: List<Round> = match @kind {
+      :single => [dealer.deal(ready, pool, history, edit rng)]
+      :lap => dealer.deal_lap(ready, pool, history, edit rng)
+    }
+
+    for at, next in dealt {
+      db.rounds.insert((player.game_id, @number + at), Private(player.game_id, next))
+    }
   }
 }
 
-// Returns why this player can't deal the next round, or none if they can. The page shows this too.
-pub fn deal_refusal(db: State, player: Player, history: [Sight]) -> Text? {
+// Returns why this player can't make this deal, or none if they can. The page shows this too.
+pub fn deal_refusal(db: State, player: Player, history: [Sight], kind: Kind) -> Text? {
   if player.game.is_finished { return "This game has finished." }
   if history.find_where(seen => seen.is_in_play()) is some(index) {
     return "Round {index + 1} is still being played."
   }
 
-  count = history.size
+  (count, ready) = (history.size, access.ready_ids(db, player).size)
   if count >= max_rounds { return "A game has at most {max_rounds} rounds." }
-  if access.ready_ids(db, player).size < min_players {
-    return "A round needs {min_players} players who are ready."
+  if ready < min_players { return "A round needs {min_players} players who are ready." }
+  if kind is :lap and count + ready > max_rounds {
+    return "A lap of {ready} rounds would go past round {max_rounds}, which is a game's last."
+  }
+
+  if kind is :lap and access.pool_size(db, player) < min_lap_pool(ready) {
+    return "A lap of {ready} rounds needs {min_lap_pool(ready)} words in the pool."
   }
 
   if access.pool_size(db, player) < min_pool { return "The pool needs at least {min_pool} words." }

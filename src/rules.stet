@@ -137,12 +137,34 @@ pub State is saved_state.Stored {
     kept_dealer = tx.keeps_rule("only a player deals, and the host deals first", own_deals)
     proved require kept_dealer
 
-    in_turn = all_deals(before, after, (game_id, number, _) => {
-      number == 1 or opened(before.rounds.get((game_id, number - 1)))?.is_over() == true
+    in_turn = all_deals(before, after, (game_id, number, dealt) => {
+      first = before.rounds.count_under(game_id) + 1
+      (dealt.lap_start else number) == first
+        and if number == first {
+          before.is_quiet(game_id)
+        } else {
+          number > first and opened(rounds.get((game_id, number - 1)))?.lap_start == first
+        }
     })
 
-    kept_turns = tx.keeps_rule("a round is only dealt once the one before it is over", in_turn)
+    kept_turns = tx.keeps_rule("a deal is the next round or lap, once the rest are over", in_turn)
     proved require kept_turns
+
+    fair_laps = all_laps(before, after, (game_id, lap) => before.is_fair_lap(game_id, lap))
+    tx.guard_rule("a lap gives each ready player each role once", fair_laps)
+
+    new_trios = all_laps(before, after, (_, lap) => {
+      lap.size < 4 or Set.of(lap.map(dealt => trio_of(dealt).sorted())).size == lap.size
+    })
+
+    tx.guard_rule("a lap of four or more repeats no trio", new_trios)
+
+    new_words = all_laps(before, after, (game_id, lap) => {
+      words.are_all_different(lap.flat_map(dealt => dealt.head.words + dealt.belly.words))
+        and (before.pools.get(game_id)?.words.size else 0) >= min_lap_pool(lap.size)
+    })
+
+    tx.guard_rule("a lap lists no word twice, and has ten to spare", new_words)
 
     ends_quietly = games.all_changes(before.games, (game_id, old_game, game) => {
       game?.is_finished != true or old_game?.is_finished == true or after.is_quiet(game_id)
@@ -153,11 +175,12 @@ pub State is saved_state.Stored {
 
     fixed_deals = all_moves(before, after, (_, was, now) => {
       was.giver_id == now.giver_id
+        and was.lap_start == now.lap_start
         and same_deal(was.head, now.head)
         and same_deal(was.belly, now.belly)
     })
 
-    kept_fixed = tx.keeps_rule("a round's trio, lists and targets never change", fixed_deals)
+    kept_fixed = tx.keeps_rule("a round's lap, trio, lists and targets never change", fixed_deals)
     proved require kept_fixed
 
     one_clue = all_moves(before, after, (_, was, now) => {
@@ -244,6 +267,17 @@ fn all_deals(before: State, after: State, holds: fn(Str, Int, Round) -> Bool) ->
   })
 }
 
+// Tests the rounds of each lap that the change has added, with its game's id.
+fn all_laps(before: State, after: State, holds: fn(Str, [Round]) -> Bool) -> Bool {
+  all_deals(before, after, (game_id, number, dealt) => {
+    dealt.lap_start != number or holds(game_id, after.rounds_from(game_id, number))
+  })
+}
+
+fn State.rounds_from(self, game_id: Str, first: Int) -> List<Round> {
+  @rounds.all().under(game_id).from((game_id, first)).values().filter_map(row => opened(row))
+}
+
 // Tests each round that the change has edited, with its game's id, as it was and as it is now.
 fn all_moves(before: State, after: State, holds: fn(Str, Round, Round) -> Bool) -> Bool {
   after.rounds.all_changes(before.rounds, (key, old_row, new_row) => {
@@ -293,6 +327,16 @@ fn State.could_deal(self, game_id: Str, dealt: Round) -> Bool {
 
 fn State.can_play(self, game_id: Str, user_id: Str) -> Bool {
   @seats.get((game_id, user_id))?.is_sitting_out == false
+}
+
+fn State.is_fair_lap(self, game_id: Str, lap: [Round]) -> Bool {
+  seated = @seats.all().under(game_id).keys().map(((_, id)) => id)
+  ready = seated.filter(id => @can_play(game_id, id)).sorted()
+  every role in 0..3 { lap.map(dealt => trio_of(dealt)[role]).sorted() == ready }
+}
+
+fn trio_of(dealt: Round) -> List<Text> {
+  [dealt.giver_id, dealt.head.guesser_id, dealt.belly.guesser_id]
 }
 
 fn same_deal(was: Hand, now: Hand) -> Bool {

@@ -6,7 +6,9 @@ import server/members
 import server/private_rows { Private }
 import server/saved_state
 import server/store
-import ../share/limits { max_hosted_games, max_players, max_pool, max_rounds, min_pool }
+import ../share/limits {
+  max_hosted_games, max_players, max_pool, max_rounds, min_lap_pool, min_pool,
+}
 import ./invite_codes
 import ./round { Hand, Round }
 import ./visible

@@ -272,8 +272,9 @@ test "a round is only dealt once the one before it is over" {
   expect not may_deal(with_round(scored(1, 1)), 3, dealt())
 }
 
-test "a round's trio, lists and targets never change" {
+test "a round's lap, trio, lists and targets never change" {
   changed = each(
+    Round { ..dealt(), lap_start: 1 },
     Round { ..dealt(), giver_id: "di" },
     Round { ..dealt(), head: Hand { ..dealt().head, target: "owl" } },
     Round { ..dealt(), belly: Hand { ..dealt().belly, guesser_id: "di" } },
@@ -348,4 +349,71 @@ test "a deleted game leaves nothing behind" {
   })
 
   expect is_saved == (forgotten == "nothing")
+}
+
+// ## Laps
+
+// Each has a giver, a head guesser and a belly guesser.
+const circle: List<Text> = ["ann bo cy", "bo cy di", "cy di ann", "di ann bo"]
+
+fn lap_of(trios: [Text] = circle, start: Int = 1) -> List<Round> {
+  List.filled_by(trios.size, at => {
+    (ids, listed) = (trios[at].words().list(), copy spares(70)[10 * at..])
+    Round {
+      giver_id: ids[0],
+      head: Hand { guesser_id: ids[1], words: copy listed[..5], target: listed[0] },
+      belly: Hand { guesser_id: ids[2], words: copy listed[5..10], target: listed[5] },
+      lap_start: start,
+    }
+  })
+}
+
+fn broken_by_lap(lap: [Round], take before: State = sample_state(), pool_size: Int = 50) -> Text? {
+  before.pools.put("g", Pool { words: spares(pool_size) })
+  broken_rule("ann", before, db => {
+    for next in lap {
+      db.rounds.insert(("g", db.rounds.size() + 1), Private("g", next))
+    }
+  })
+}
+
+test "rounds are only in play together if they're of one lap" {
+  rule = "a deal is the next round or lap, once the rest are over"
+  expect broken_by_lap(lap_of(start: 2), with_round(scored(1, 1))) is none
+  expect broken_by_lap(lap_of(start: 2), with_round(clued())) == rule
+  expect broken_by_lap(lap_of(start: 1), with_round(scored(1, 1))) == rule
+
+  var mixed = lap_of()
+  mixed[each(0..4)].lap_start = each(none, some(4))
+  expect broken_by_lap(mixed) == rule
+
+  var half_over = with_round(clued())
+  half_over.rounds.insert(("g", 2), Private("g", scored(1, 1)))
+  expect broken_by_deal("ann", half_over, 3) == rule
+}
+
+test "a lap gives each ready player each role once" {
+  expect broken_by_lap(lap_of()) is none
+  last: List<Text> =
+    each([], ["cy ann bo"], ["di cy bo"], ["di ann cy"], ["di ann bo", "di bo ann"])
+  expect broken_by_lap(lap_of(circle[..3] + last)) == "a lap gives each ready player each role once"
+}
+
+test "a lap of four or more repeats no trio" {
+  expect broken_by_lap(lap_of(["ann bo cy", "cy di ann", "bo ann di", "di cy bo"])) is none
+
+  var six = sample_state()
+  for id in ["ed", "flo"] { six.seats.insert(("g", id), seat) }
+  two_circles =
+    lap_of(["ann bo cy", "bo cy ann", "cy ann bo", "di ed flo", "ed flo di", "flo di ed"])
+  expect broken_by_lap(two_circles, six, pool_size: 70) == "a lap of four or more repeats no trio"
+}
+
+test "a lap lists no word twice, and has ten to spare" {
+  rule = "a lap lists no word twice, and has ten to spare"
+  expect broken_by_lap(lap_of(), pool_size: 49) == rule
+
+  var lap = lap_of()
+  lap[3] = Round { ..lap[3], belly: Hand { ..lap[0].head, guesser_id: "bo" } }
+  expect broken_by_lap(lap) == rule
 }
