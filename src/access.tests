@@ -4,7 +4,7 @@ import server/request_search
 import server/scenarios { TestClient, anonymous }
 import server/two_worlds
 import ./account { joined }
-import ./helpers { gather, started }
+import ./helpers { gather, Party, started }
 import ./main { play }
 import ./rounds
 import ./sight { Role }
@@ -41,6 +41,7 @@ fn set_up_users(name: Str) -> Customer {
   party.host().send(Server.rounds.call_off(party.id, 2))
   party.deal()
   play_a_short_game(party.host(), party.clients[1])
+  start_a_lap(party)
 
   signed_out = joined("old-{name}")
   expect signed_out.post("/_calls/sign_out", "").status() == 204
@@ -58,12 +59,23 @@ fn play_a_short_game(host: TestClient, guest: TestClient) {
   _ = host.send(Server.endings.rematch(id))
 }
 
+// The call to stop comes before the deal, so that it has a lap to call off when it's replayed.
+fn start_a_lap(party: Party) {
+  other = Party { ..party, id: party.host().send(Server.games.host("Laps")) }
+  code = other.seen_by(other.host()).code
+  for guest in other.clients[1..] { _ = guest.send(Server.players.join(code)) }
+  _ = other.host().send(Server.pool.add_pack(other.id, :kitchen))
+  other.host().send(Server.rounds.call_off_lap(other.id, 1))
+  other.deal_lap()
+}
+
 // ## Secrets within a game
 // `two_worlds` plays a scene twice, changing only a secret, and fails if any route then sends an
 // outsider something different.
 
 test "a watcher can't tell what's in the pool or on the lists" {
   set_time_limit(5m)
+  kind = each(rounds.Kind.all)
   two_worlds.run(play, worlds => {
     party = gather(["Ann", "Bo", "Cy", "Di"])
     (ann, di) = (party.host(), party.client("Di"))
@@ -75,7 +87,7 @@ test "a watcher can't tell what's in the pool or on the lists" {
       () => ann.post_call(Server.pool.add_pack(party.id, :outdoors)),
     )
 
-    party.deal()
+    ann.send(Server.rounds.deal(party.id, 1, kind))
     party.give_clue()
     party.lock(:head, 1)
   })

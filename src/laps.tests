@@ -88,6 +88,34 @@ test "leaving or being removed calls off just that person's rounds in play" {
   })
 }
 
+test "nothing is dealt or finished until the host calls off the rest of a lap" {
+  play(() => {
+    party = lapping()
+    party.play_round(4, 3, 1)
+    (ann, stopping) = (party.host(), Server.rounds.call_off_lap(party.id, 1))
+    expect party.deal() fails e and e.message == "Round 1 is still being played."
+    expect party.deal_lap() fails e and e.message == "Round 1 is still being played."
+    expect ann.send(Server.endings.finish(party.id)) fails e and e.message.contains("being played")
+    expect party.client("Bo").send(stopping) fails e and e.kind is :forbidden
+
+    ann.send(stopping)
+    game = party.seen_by(ann)
+    expect game.rounds.map(seen => seen.stage) == [:called_off, :called_off, :called_off, :scored]
+    expect (game.score.points, game.score.possible) == (2, 4)
+    ann.send(Server.endings.finish(party.id))
+  })
+}
+
+test "a late call to stop a lap doesn't touch the next deal" {
+  play(() => {
+    party = lapping()
+    party.host().send(Server.rounds.call_off_lap(party.id, 1))
+    party.host().send(Server.rounds.deal(party.id, 5, each(Kind.all)))
+    party.host().send(Server.rounds.call_off_lap(party.id, 1))
+    expect party.rounds_of("Ann")[4..].all(seen => seen.is_in_play())
+  })
+}
+
 test "sitting out, a change to the pool and a latecomer don't touch a lap" {
   play(() => {
     party = lapping()

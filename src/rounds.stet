@@ -149,6 +149,13 @@ export mutation call_off(edit db: State, edit tx: Tx, id: Text, number: Int) {
   access.make_move(edit db, player, number, :call_off)
 }
 
+// `lap_start` is the number of the lap's first round. Its scored rounds keep their points.
+export mutation call_off_lap(edit db: State, edit tx: Tx, id: Text, lap_start: Int) {
+  player = access.actor(db, tx, id)
+  _ = player.as_host()
+  access.call_off_each(edit db, player, seen => seen.lap_start == lap_start)
+}
+
 // Anything else that was saved could carry a list or a target to where others can read it.
 spec fn changes_only_round(before: State, after: State, game_id: Str, number: Int) -> Bool {
   identical(after, State { ..before, rounds: after.rounds })

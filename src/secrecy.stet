@@ -160,6 +160,20 @@ pub fn calling_off_tells_no_secret(
   proof_only(if look_alike(old a, old b, old tx.user_id) { identical(from_a, from_b) })
 }
 
+pub fn calling_off_a_lap_tells_no_secret(
+  edit a: State,
+  edit b: State,
+  edit tx: Tx,
+  id: Text,
+  lap_start: Int,
+) -> ProofOnly<Bool> fails nothing {
+  claim result
+
+  from_a = outcome(() => rounds.call_off_lap(edit a, edit tx, id, lap_start))
+  from_b = outcome(() => rounds.call_off_lap(edit b, edit tx, id, lap_start))
+  proof_only(if look_alike(old a, old b, old tx.user_id) { identical(from_a, from_b) })
+}
+
 pub fn a_deal_tells_no_secret(
   edit a: State,
   edit b: State,

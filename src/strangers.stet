@@ -25,6 +25,7 @@ pub type Call =
   | give_clue(number: Int, word: Text, explanation: rounds.Explanation)
   | lock(number: Int, ranking: List<Text>)
   | call_off(number: Int)
+  | call_off_lap(lap_start: Int)
   | finish
   | rematch(endings.Rematch)
   | delete
@@ -70,6 +71,7 @@ fn send(edit db: State, edit tx: Tx, user: User, id: Text, call: Call) {
     :give_clue(number, word, why) => rounds.give_clue(edit db, edit tx, id, number, word, why)
     :lock(number, ranking) => rounds.lock(edit db, edit tx, id, number, ranking)
     :call_off(number) => rounds.call_off(edit db, edit tx, id, number)
+    :call_off_lap(start) => rounds.call_off_lap(edit db, edit tx, id, start)
     :finish => endings.finish(edit db, edit tx, id)
     :rematch(change) => _ = change.save(user, edit db, edit tx)
     :delete => endings.delete(edit db, edit tx, id)
