@@ -9,8 +9,9 @@ import ./game_view { GameView }
 import ./games
 import ./players
 import ./pool
-import ./rounds
+import ./rounds { Kind }
 import ./scores { Tally }
+import ./sight { Sight }
 import ./state { State }
 
 // Ann hosts. Bo, Cy and Di have joined, and Ed hasn't.
@@ -21,14 +22,18 @@ type Act =
   | leave
   | remove(Person)
   | set_sitting_out(Person, Bool)
-  | deal
-  | give_clue
-  | lock
-  | call_off
+  | deal(Kind)
+  | give_clue(Back)
+  | lock(Back)
+  | call_off(Back)
+  | call_off_lap(Back)
   | finish
 
+// Picks a round by how far it is before the latest.
+type Back = Int where 0 <= it <= 3
+
 // Few acts by chance are the ones that a round is waiting for, so `play_on` makes up to four.
-type Step = act(Person, Act) | play_on(Moves)
+type Step = act(Person, Act) | play_on(Moves, Kind, Back)
 type Moves = Int where 1 <= it <= 4
 type Steps = List<Step> where it.size <= 40
 
@@ -44,11 +49,15 @@ table Name | typed: Str | plain: Str {
 // One for each Person.
 type Names = [Name; 5]
 
+// That's enough for a lap of four, but not of five.
+const pool_size = 50
+
 // ## The model
 
 data ModelRound {
   giver: Person,
   guessers: List<Person>,
+  lap_start: Int?,
   has_clue: Bool = false,
   locked: List<Person> = [],
   is_called_off: Bool = false,
@@ -57,6 +66,13 @@ data ModelRound {
 fn ModelRound.has(self, who: Person) -> Bool { who == @giver or @guessers.has(who) }
 
 fn ModelRound.is_revealed(self) -> Bool { @locked.size == 2 }
+
+fn ModelRound.is_in_play(self) -> Bool { not @is_called_off and not @is_revealed() }
+
+fn ModelRound.awaited(self) -> List<Person> {
+  if @is_called_off { return [] }
+  if @has_clue { @guessers.filter(who => not @locked.has(who)) } else { [@giver] }
+}
 
 data Model {
   names: Names,
@@ -67,10 +83,9 @@ data Model {
   is_finished: Bool = false,
 }
 
-fn Model.in_play(self) -> ModelRound? {
-  latest = try @played.last()
-  if latest.is_called_off or latest.is_revealed() { none } else { latest }
-}
+fn Model.is_quiet(self) -> Bool { not @played.any(round => round.is_in_play()) }
+
+fn Model.round(self, back: Back) -> ModelRound? { @played.get(@played.size - 1 - back) }
 
 fn Model.ready(self) -> List<Person> { @seated.filter(who => not @resting.has(who)) }
 
@@ -94,25 +109,25 @@ fn Model.label(self, who: Person) -> Text {
 
 fn Model.allows(self, who: Person, act: Act) -> Bool {
   if not @seated.has(who) { return act is :join and not @is_finished }
-  (current, is_host) = (@in_play(), who is :ann)
+  is_host = who is :ann
   match act {
     :join => true
     :leave => not is_host
     :remove(other) => is_host and other is not :ann
     :set_sitting_out(other, _) => @seated.has(other) and (is_host or other == who)
-    :deal => current is none
+    :deal(kind) => @is_quiet()
       and not @is_finished
       and @ready().size >= 3
       and (is_host or not @played.is_empty())
-    :give_clue => current is some(round) and round.giver == who and not round.has_clue
-    :lock => current is some(round)
-      and round.has_clue
-      and round.guessers.has(who)
-      and not round.locked.has(who)
+      and (kind is :single or pool_size >= 10 * @ready().size + 10)
+    :give_clue(back) =>
+      @round(back) is some(round) and not round.has_clue and round.awaited().has(who)
+    :lock(back) => @round(back) is some(round) and round.has_clue and round.awaited().has(who)
     // Calling a round off a second time does no harm.
-    :call_off =>
-      @played.last() is some(round) and not round.is_revealed() and (is_host or round.has(who))
-    :finish => is_host and current is none
+    :call_off(back) =>
+      @round(back) is some(round) and not round.is_revealed() and (is_host or round.has(who))
+    :call_off_lap(_) => is_host
+    :finish => is_host and @is_quiet()
   }
 }
 
@@ -130,31 +145,55 @@ fn Model.apply(edit self, who: Person, act: Act, shown: GameView) {
       @resting.retain(resting => resting != other)
       if is_out { @resting.push(other) }
     }
-    :deal => {
-      dealt = shown.rounds.last() else panic("a round was dealt")
-      trio = [copy dealt.giver_id, copy dealt.head.guesser_id, copy dealt.belly.guesser_id].map(
-        id => person(id)
-      )
-      expect trio.all(member => @ready().has(member))
-      @played.push(ModelRound { giver: trio[0], guessers: copy trio[1..] })
+    :deal(kind) => @deal(kind, shown.rounds[@played.size..].map(trio_of))
+    :give_clue(back) => @played[last - back].has_clue = true
+    :lock(back) => @played[last - back].locked.push(who)
+    :call_off(back) => @played[last - back].is_called_off = true
+    :call_off_lap(back) => for edit round in @played {
+      if round.is_in_play() and round.lap_start == last + 1 - back { round.is_called_off = true }
     }
-    :give_clue => @played[last].has_clue = true
-    :lock => @played[last].locked.push(who)
-    :call_off => @played[last].is_called_off = true
     :finish => @is_finished = true
   }
 }
 
+fn trio_of(dealt: Sight) -> List<Person> {
+  [person(dealt.giver_id), person(dealt.head.guesser_id), person(dealt.belly.guesser_id)]
+}
+
+fn Model.deal(edit self, kind: Kind, trios: [List<Person>]) {
+  expect trios.all(trio => trio.all(member => @ready().has(member)))
+  if kind is :single {
+    expect trios.size == 1
+  } else {
+    for role in 0..3 {
+      expect @ready().all(who => trios.count(trio => trio[role] == who) == 1)
+    }
+  }
+
+  lap_start = if kind is :lap { some(@played.size + 1) } else { none }
+  for trio in trios {
+    @played.push(ModelRound { giver: trio[0], guessers: copy trio[1..], lap_start })
+  }
+}
+
 fn Model.unseat(edit self, who: Person) {
-  if @in_play()?.has(who) == true { @played[@played.size - 1].is_called_off = true }
+  for edit round in @played {
+    if round.is_in_play() and round.has(who) { round.is_called_off = true }
+  }
+
   @seated.retain(other => other != who)
   @resting.retain(other => other != who)
 }
 
-fn Model.next_move(self) -> (Person, Act) {
-  round = @in_play() else return (:ann, :deal)
-  if not round.has_clue { return (round.giver, :give_clue) }
-  (round.guessers.first_where(who => not round.locked.has(who)) else never, :lock)
+// A move in the chosen round, or else in another that's in play, or else a deal.
+fn Model.next_move(self, kind: Kind, chosen: Back) -> (Person, Act) {
+  for back in [chosen, 0, 1, 2, 3] {
+    round = @round(back) else continue
+    who = round.awaited().first() else continue
+    return (who, if round.has_clue { :lock(back) } else { :give_clue(back) })
+  }
+
+  (:ann, :deal(kind))
 }
 
 fn person(id: Str) -> Person { Person.from_name(id) else panic("{id} isn't a person") }
@@ -171,6 +210,7 @@ fn RealGame.new(names: Names = [Name.bo; 5]) -> RealGame {
 
   id = games.create(edit db, edit tx, "Friday", "CODE")
   _ = pool.add_pack(edit db, edit tx, id, :kitchen)
+  _ = pool.add(edit db, edit tx, id, List.filled_by(pool_size - 40, i => "w{i}").join(" "))
   var real = RealGame { db, id }
   for guest in [Person.bo, :cy, :di] { expect real.accepts(guest, :join) }
   real
@@ -201,16 +241,18 @@ fn RealGame.send(self, edit db: State, edit tx: Tx, act: Act) {
     :set_sitting_out(other, is_out) => {
       players.set_sitting_out(edit db, edit tx, @id, other.name, is_out)
     }
-    :deal => rounds.deal(user, @id, number + 1).value.save(user, edit db, edit tx)
-    :give_clue => rounds.give_clue(edit db, edit tx, @id, number, "hint")
-    :lock => rounds.lock(edit db, edit tx, @id, number, @own_list(person(user.id)))
-    :call_off => rounds.call_off(edit db, edit tx, @id, number)
+    :deal(kind) => rounds.deal(user, @id, number + 1, kind).value.save(user, edit db, edit tx)
+    :give_clue(back) => rounds.give_clue(edit db, edit tx, @id, number - back, "hint")
+    :lock(back) =>
+      rounds.lock(edit db, edit tx, @id, number - back, @own_list(person(user.id), back))
+    :call_off(back) => rounds.call_off(edit db, edit tx, @id, number - back)
+    :call_off_lap(back) => rounds.call_off_lap(edit db, edit tx, @id, number - back)
     :finish => endings.finish(edit db, edit tx, @id)
   }
 }
 
-fn RealGame.own_list(self, who: Person) -> List<Text> {
-  seen = @seen_by(who).rounds.last() else return []
+fn RealGame.own_list(self, who: Person, back: Back) -> List<Text> {
+  seen = @seen_by(who).rounds.reversed().get(back) else return []
   (if seen.role is :belly { seen.belly.words } else { seen.head.words }) else []
 }
 
@@ -233,20 +275,24 @@ fn compare(real: RealGame, model: Model, who: Person) {
     expect rows.all(row => row.has_left == has_left and row.tally.rounds == scored)
   }
 
-  expect (game.deal_refusal is none) == model.allows(who, :deal)
-  expect game.is_your_turn == (model.allows(who, :give_clue) or model.allows(who, :lock))
+  expect (game.deal_refusal is none) == model.allows(who, :deal(:single))
+  expect (game.lap_refusal is none) == model.allows(who, :deal(:lap))
+  expect game.is_your_turn == model.played.any(round => round.awaited().has(who))
+  expect game.is_your_turn
+    == (games.mine(backend.fake_user(who.name), real.db)[0].progress is :your_turn)
   for index, seen in game.rounds {
     round = model.played[index]
     sees_all = round.is_revealed() or who == round.giver
-    expect (seen.stage is :called_off) == round.is_called_off
+    expect (seen.stage is :called_off) == round.is_called_off and seen.lap_start == round.lap_start
     for hand in [copy seen.head, copy seen.belly] {
       expect (hand.words is not none) == (sees_all or hand.guesser_id == who.name)
       expect (hand.target is not none) == sees_all
     }
 
-    // The rules only look at a game's latest round, and count on the earlier ones being over.
+    // The list of games only looks at the latest deal, and counts on the earlier ones being over.
     if seen.is_in_play() {
-      expect index == game.rounds.size - 1 and not game.is_finished
+      expect index + 1 >= (game.rounds.last()?.lap_start else game.rounds.size)
+        and not game.is_finished
       expect game.seats.count(seat => seen.has_player(seat.id)) == 3
     }
   }
@@ -274,7 +320,7 @@ fn results(real: RealGame) -> Map<Text, Tally> {
 fn take_act(edit real: RealGame, edit model: Model, who: Person, act: Act) {
   (is_allowed, before) = (model.allows(who, act), results(real))
   expect real.accepts(who, act) == is_allowed
-  if act is not :lock { expect results(real) == before }
+  if act is not :lock(..) { expect results(real) == before }
   if is_allowed { model.apply(who, act, real.seen_by(:ann)) }
   for viewer in Person.all { compare(real, model, viewer) }
 }
@@ -285,8 +331,8 @@ test "a game allows and shows what a plain model of its rules does" (names: Name
   for step in steps {
     match step {
       :act(who, act) => take_act(edit real, edit model, who, act)
-      :play_on(count) => for _ in 0..count {
-        (who, act) = model.next_move()
+      :play_on(count, kind, back) => for _ in 0..count {
+        (who, act) = model.next_move(kind, back)
         take_act(edit real, edit model, who, act)
       }
     }
