@@ -3,6 +3,7 @@
 import server/backend { User }
 import ./access
 import ./labels { Labels }
+import ./laps { Lap }
 import ./rounds
 import ./scores { GroupScore, Tally }
 import ./sight { Sight }
@@ -25,6 +26,7 @@ pub data GameView {
   standings: List<Standing>,
   pool_size: Int,
   rounds: List<Sight>,  // oldest first
+  laps: List<Lap>,  // oldest first
   score: GroupScore,
   is_your_turn: Bool,
   deal_refusal: Text?,
@@ -45,6 +47,10 @@ export query show(user: User, db: State, id: Text) -> GameView {
   claim if succeeds { result.score == scores.group_score(result.rounds) }
   claim if succeeds {
     every row in result.standings { row.tally == scores.tally(result.rounds, row.id) }
+  }
+
+  claim if succeeds {
+    every lap in result.laps { lap.adds_up(result.rounds) }
   }
 
   // Everyone who was in a scored round is in the standings, and is marked just if they've left.
@@ -77,6 +83,7 @@ export query show(user: User, db: State, id: Text) -> GameView {
     standings: standings(db, player, sights, known),
     pool_size: access.pool_size(db, player),
     rounds: sights,
+    laps: laps.in_game(sights),
     score: scores.group_score(sights),
     is_your_turn: sights.any(seen => seen.is_your_turn()),
     deal_refusal: rounds.deal_refusal(db, player, sights, :single),

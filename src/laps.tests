@@ -62,6 +62,27 @@ test "each round of a lap has its own secrets, its own clue rule and its own rev
   })
 }
 
+test "a lap adds up in whatever order its rounds end, and its first giver gives next" {
+  play(() => {
+    party = lapping()
+    for (number, head, belly) in [(3, 5, 1), (1, 1, 1), (4, 2, 2), (2, 2, 3)] {
+      party.play_round(number, head, belly)
+    }
+
+    party.deal()
+    party.play_out(1, 1)
+    game = party.seen_by(party.host())
+    expect game.rounds.filter_map(seen => seen.points) == [4, 2, 0, 3, 4]
+    expect game.rounds[4].giver_id == game.rounds[0].giver_id
+
+    [lap] = game.laps else panic("there's one lap")
+    expect (lap.first, lap.last, lap.score.points, lap.score.possible) == (1, 4, 9, 16)
+    left_out =
+      game.rounds[..4].flat_map(seen => lap.shares.filter(it => not seen.has_player(it.id)))
+    expect left_out.map(share => share.points) == [5, 7, 9, 6]
+  })
+}
+
 test "leaving or being removed calls off just that person's rounds in play" {
   is_removed = each(false, true)
   play(() => {
