@@ -26,7 +26,7 @@ pub data GameView {
   standings: List<Standing>,
   pool_size: Int,
   rounds: List<Sight>,  // oldest first
-  laps: List<Lap>,  // oldest first
+  laps: List<Lap>,      // oldest first
   score: GroupScore,
   is_your_turn: Bool,
   deal_refusal: Text?,

@@ -3,7 +3,6 @@ import tasks
 import server/scenarios { kill, start }
 import ./account
 import ./endings
-import ./games
 import ./helpers { lapping, Party, stocked }
 import ./main { play }
 import ./players

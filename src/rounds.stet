@@ -48,7 +48,9 @@ pub Deal is backend.Change {
     claim every key: (Text, Int) {
       identical(db.rounds.row(key), (old db).rounds.row(key))
         or any dealer.deal returned _ { key == (@game_id, @number) }
-        or any dealer.deal_lap returned lap { key.0 == @game_id and @number <= key.1 < @number + lap.size }
+        or any dealer.deal_lap returned lap {
+          key.0 == @game_id and @number <= key.1 < @number + lap.size
+        }
     }
 
     player = access.actor(db, tx, @game_id)

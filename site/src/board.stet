@@ -27,7 +27,10 @@ pub view Board(game: GameView, number: Int, round: Sight) {
       <ClueForm game={game} number={number} round={round}/>
     }
     if game.is_host or round.role is not :audience {
-      <CallOffButton id={game.id} number={number}/>
+      <p class="muted call-off">
+        "Has someone wandered off? "
+        <CallOffButton id={game.id} number={number}>"Call off this round"</CallOffButton>
+      </p>
     }
   </section>
 }
@@ -68,7 +71,9 @@ view Half(game: GameView, number: Int, round: Sight, side: Side, hand: SeenHand)
 
   <Panel side={side} guesser={@guesser} status={@status} is_mine={@is_mine}>
     if @is_mine and round.stage is :ranking and not hand.is_locked and hand.words is some(words) {
-      <Ranker id={game.id} number={number} words={words}/>
+      // In a lap, you have two lists to order at once.
+      slot = if round.lap_start is none { "ranking" } else { "{side.name} ranking" }
+      <Ranker id={game.id} number={number} words={words} slot={slot}/>
     } else {
       <WordList hand={hand}/>
     }
@@ -101,24 +106,22 @@ view ClueForm(game: GameView, number: Int, round: Sight) {
   </form>
 }
 
-view CallOffButton(id: Str, number: Int) {
-  <p class="muted call-off">
-    "Has someone wandered off? "
-    <button
-      class="link"
-      on.click={
-        detail = "It scores nothing, and its lists stay hidden."
-        if await dialog.confirm(
-          "Call off round {number}?",
-          detail,
-          accept: "Call it off",
-          decline: "Play on",
-        ) {
-          await Server.rounds.call_off(id, number)
-        }
+pub view CallOffButton(id: Str, number: Int, children: view(), ...button) {
+  <button
+    class="link"
+    on.click={
+      detail = "It scores nothing, and its lists stay hidden."
+      if await dialog.confirm(
+        "Call off round {number}?",
+        detail,
+        accept: "Call it off",
+        decline: "Play on",
+      ) {
+        await Server.rounds.call_off(id, number)
       }
-    >
-      "Call off this round"
-    </button>
-  </p>
+    }
+    ...
+  >
+    children()
+  </button>
 }

@@ -1,4 +1,4 @@
-// What's shown before the first round, and the button that deals each one.
+// What's shown before the first round, and the buttons that deal a lap or a round.
 import icons { Icon }
 import ../../share/limits { min_players, min_pool }
 import ../../src/game_view { GameView }
@@ -32,7 +32,7 @@ pub view Lobby(game: GameView) {
         }
       </Step>
     </ul>
-    <DealButton game={game}/>
+    <DealButtons game={game}/>
   </section>
 }
 
@@ -43,15 +43,35 @@ view Step(is_done: Bool, children: view()) {
   </li>
 }
 
-pub view DealButton(game: GameView) {
+pub view DealButtons(game: GameView) {
   live number = game.rounds.size + 1
 
-  if game.deal_refusal is some(reason) {
-    <p class="muted">{reason}</p>
-  } else {
-    <button class="primary big" on.click={await Server.rounds.deal(game.id, @number)}>
-      <Icon name={icons.shuffle}/>
-      "Deal round {@number}"
-    </button>
-  }
+  <div class="deals">
+    // If one reason rules out both, it's only given once.
+    if game.lap_refusal is none or game.lap_refusal != game.deal_refusal {
+      <button
+        class="big"
+        class.primary={game.lap_refusal is none}
+        disabled={game.lap_refusal is not none}
+        aria-describedby="lap-note"
+        on.click={await Server.rounds.deal(game.id, @number, :lap)}
+      >
+        <Icon name={icons.refresh_cw}/>
+        "Deal a lap"
+      </button>
+      <p id="lap-note" class="muted">{game.lap_refusal else "Everyone plays at once."}</p>
+    }
+    if game.deal_refusal is some(reason) {
+      <p class="muted">{reason}</p>
+    } else {
+      <button
+        class="big"
+        class.primary={game.lap_refusal is not none}
+        on.click={await Server.rounds.deal(game.id, @number)}
+      >
+        <Icon name={icons.shuffle}/>
+        "Deal round {@number}"
+      </button>
+    }
+  </div>
 }

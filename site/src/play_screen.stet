@@ -4,13 +4,16 @@ import ./board { Board }
 import ./finale { Finale, FinishButton }
 import ./game_layout { GameLayout }
 import ./invite_card { InviteCard }
-import ./lobby { DealButton, Lobby }
+import ./lap_board { LapBoard }
+import ./lobby { DealButtons, Lobby }
 import ./reveal { Reveal, Verdict }
 import ./roster { Roster }
 import ./rounds_screen { PastRound }
 
 view PlayScreen(id: Text) at "/games/{id}" in GameLayout {
   live game = await Server.game_view.show(id)
+  live is_quiet = @game.rounds.all(round => round.stage is :scored | :called_off)
+  live latest_lap = @game.laps.first_where(lap => lap.last == @game.rounds.size)
 
   <div class="with-aside">
     <div class="stack">
@@ -18,6 +21,8 @@ view PlayScreen(id: Text) at "/games/{id}" in GameLayout {
         <Finale game={@game}/>
       } else if @game.rounds.is_empty() {
         <Lobby game={@game}/>
+      } else if @latest_lap is some(lap) and not @is_quiet {
+        <LapBoard key={lap.number} game={@game} lap={lap}/>
       } else {
         <LatestRound game={@game}/>
       }
@@ -26,7 +31,7 @@ view PlayScreen(id: Text) at "/games/{id}" in GameLayout {
       <Roster game={@game}/>
       if not @game.is_finished {
         <InviteCard code={@game.code}/>
-        if @game.is_host and @game.rounds.last()?.stage is some(:scored | :called_off) {
+        if @game.is_host and @is_quiet and not @game.rounds.is_empty() {
           <FinishButton id={id}/>
         }
       }
@@ -47,13 +52,13 @@ view LatestRound(game: GameView) {
       <PastRound key={@number} game={game} number={@number - 1}/>
     }
     :scored => {
-      <Verdict number={@number} round={round}><DealButton game={game}/></Verdict>
+      <Verdict number={@number} round={round}><DealButtons game={game}/></Verdict>
       <Reveal game={game} round={round}/>
     }
     :called_off => {
       <section class="card stack centered">
         <h2>"Round {@number} was called off"</h2>
-        <DealButton game={game}/>
+        <DealButtons game={game}/>
       </section>
     }
   }

@@ -60,7 +60,7 @@ view LeaveButton(id: Str) {
   <button
     class="ghost"
     on.click={
-      detail = "If you're in the round that's being played, it's called off."
+      detail = "Any round that you're playing is called off."
       if await dialog.confirm(
         "Leave this game?",
         detail,
@@ -82,7 +82,7 @@ view RemoveButton(id: Str, seat: SeatView) {
     aria-label="Remove {seat.name}"
     on.click={
       detail =
-        "A round that they're playing is called off, and the game gets a new invitation code."
+        "Any round that they're playing is called off, and the game gets a new invitation code."
       if await dialog.confirm(
         "Remove {seat.name}?",
         detail,

@@ -9,9 +9,10 @@ import ./hand_panel { Tile }
 data Draft { order: List<Text> = [] }
 Draft is Json
 
-pub view Ranker(id: Str, number: Int, words: List<Text>) {
-  // This outlasts a reload. A game has one draft, which may be left from an earlier round.
-  live draft = storage.slot("ranking {id}", Draft {})
+pub view Ranker(id: Str, number: Int, words: List<Text>, slot: Str) {
+  // This outlasts a reload. A game has one draft in each slot, which may be left from an earlier
+  // round.
+  live draft = storage.slot("{slot} {id}", Draft {})
   live is_current = @draft.value.order.sorted() == words.sorted()
   live order = if @is_current { @draft.value.order } else { words }
 

@@ -30,9 +30,9 @@ pub view Roster(game: GameView) {
   </section>
 }
 
-// What this player is doing in the round that's in play.
+// What this player is doing in the single round that's in play. In a lap, they do all three.
 view Part(id: Str, round: Sight) {
-  if round.stage is :scored | :called_off { return }
+  if round.lap_start is not none or round.stage is :scored | :called_off { return }
   if id == round.giver_id {
     <small class="gives">"Giver"</small>
   } else if id == round.head.guesser_id {

@@ -1,0 +1,166 @@
+// A lap that's being played: your own three rounds, and then how far each round has got.
+import icons { Icon }
+import locale
+import widgets/dialog
+import widgets/tabs
+import ../../src/game_view { GameView }
+import ../../src/laps { Lap }
+import ../../src/rounds
+import ../../src/sight { Role, Sight }
+import ./board { Board, CallOffButton }
+import ./names { name_in }
+import ./reveal { Reveal, Verdict }
+import ./rounds_screen { PastRound }
+
+pub view LapBoard(game: GameView, lap: Lap) {
+  live dealt = copy game.rounds[lap.first - 1..lap.last]
+  live own = [Role.giver, :head, :belly]
+    .filter_map(role => @dealt.find_where(round => round.role == role))
+    .map(index => lap.first + index)
+  live over_count = @dealt.count(round => round.stage is :scored | :called_off)
+
+  if @own.is_empty() {
+    <h2>"You're watching until the next deal."</h2>
+  } else {
+    <OwnRounds game={game} own={@own}/>
+  }
+  <section class="stack lap-rounds" aria-label="Lap {lap.number}">
+    <h2 class="eyebrow">"Lap {lap.number}: {@over_count} of {@dealt.size} rounds over"</h2>
+    for number in lap.first..=lap.last {
+      if game.rounds[number - 1].stage is :scored | :called_off {
+        <PastRound game={game} number={number}/>
+      } else {
+        <Progress game={game} number={number} round={game.rounds[number - 1]}/>
+      }
+    }
+    if game.is_host { <CallOffLapButton id={game.id} lap={lap}/> }
+  </section>
+}
+
+// `own` has the numbers of your rounds: the one that you give in, and then those of your lists.
+view OwnRounds(game: GameView, own: List<Int>) {
+  live due = own.filter(number => status(game.rounds[number - 1]) is :your_turn)
+  var shown = @due.first() else own[0]
+
+  task follow_tasks {
+    restart on @due
+
+    if not @due.has(@shown) { @shown = @due.first() else @shown }
+  }
+
+  <div class="stack own-rounds">
+    <tabs.Tabs
+      id="own"
+      aria-label="Your rounds"
+      items={own}
+      selected={@shown}
+      on.select={@shown = value}
+    >
+      view label(number) { <TabLabel round={game.rounds[number - 1]}/> }
+    </tabs.Tabs>
+    <tabs.Panel id="own">
+      // The other two are only hidden, so that a half-typed clue is kept.
+      for number in own {
+        <div class="stack" hidden={number != @shown}><OwnRound game={game} number={number}/></div>
+      }
+    </tabs.Panel>
+  </div>
+}
+
+// Where you've got to in one of your rounds.
+table Status | text: Str {
+  waiting    | "No clue yet"
+  your_turn  | "Your turn"
+  done       | "Done"
+  called_off | "Called off"
+}
+
+fn status(round: Sight) -> Status {
+  match (round.stage, round.role) {
+    (:called_off, _) => :called_off
+    (:awaiting_clue, :giver) => :your_turn
+    (:awaiting_clue, _) => :waiting
+    (:ranking, :head) if not round.head.is_locked => :your_turn
+    (:ranking, :belly) if not round.belly.is_locked => :your_turn
+    else => :done
+  }
+}
+
+view TabLabel(round: Sight) {
+  live now = status(round)
+
+  <span class="tab-label">
+    <b>
+      match round.role {
+        :head => "Head "
+        :belly => "Belly "
+        else => "Clue "
+      }
+    </b>
+    <small class={@now.name}>
+      if @now is :done { <Icon name={icons.check}/> }
+      {@now.text}
+    </small>
+  </span>
+}
+
+view OwnRound(game: GameView, number: Int) {
+  round = game.rounds[number - 1]
+
+  match round.stage {
+    :awaiting_clue | :ranking => <Board game={game} number={number} round={round}/>
+    :scored => {
+      <Verdict number={number} round={round}></Verdict>
+      <Reveal game={game} round={round}/>
+    }
+    :called_off => <h2 class="card centered">"Round {number} was called off"</h2>
+  }
+}
+
+view Progress(game: GameView, number: Int, round: Sight) {
+  live giver = name_in(game, round.giver_id)
+  live hands = [copy round.head, copy round.belly]
+  live guessers = @hands.map(hand => name_in(game, hand.guesser_id))
+  live awaited =
+    @hands.filter(hand => not hand.is_locked).map(hand => name_in(game, hand.guesser_id))
+
+  <div class="in-play">
+    <div>
+      <b>
+        if round.clue is some(clue) {
+          "Waiting for {locale.list(@awaited)} to rank for “{clue}”"
+        } else {
+          "Waiting for {@giver}'s clue"
+        }
+      </b>
+      <small class="muted">"Round {number}, by {@giver} for {locale.list(@guessers)}"</small>
+    </div>
+
+    // Its trio has this button under the lists.
+    if game.is_host and round.role is :audience {
+      <CallOffButton id={game.id} number={number} aria-label="Call off round {number}">
+        "Call off"
+      </CallOffButton>
+    }
+  </div>
+}
+
+view CallOffLapButton(id: Str, lap: Lap) {
+  <button
+    class="link"
+    on.click={
+      detail =
+        "Scored rounds keep their points. The rest score nothing, and their lists stay hidden."
+      if await dialog.confirm(
+        "Call off the rest of lap {lap.number}?",
+        detail,
+        accept: "Call it off",
+        decline: "Play on",
+      ) {
+        await Server.rounds.call_off_lap(id, lap.first)
+      }
+    }
+  >
+    "Call off the rest of the lap"
+  </button>
+}

@@ -1,0 +1,178 @@
+// A lap through the page, as each person sees it.
+import test_tabs { BrowserTab, css }
+import server/scenarios { wait }
+import ./account
+import ./helpers { lapping, Party, stocked }
+import ./main { play }
+import ./players
+import ./pool
+import ./rounds
+import ./sight { Role }
+
+with scenarios, test_tabs
+
+fn tab_labels(tab: BrowserTab) -> List<Text> { tab.texts(css("[role=tab]")) }
+
+fn open_label(tab: BrowserTab) -> Text { tab.texts(css("[role=tab][aria-selected=true]"))[0] }
+
+fn own_words(tab: BrowserTab) -> List<Text> { tab.texts(css(".mine .word")) }
+
+// Moves a word of the open list up, and returns the new order.
+fn reorder(tab: BrowserTab, index: Int) -> List<Text> {
+  var order = own_words(tab)
+  tab.click("Move {order[index]} up")
+  order.swap(index - 1, index)
+  order
+}
+
+test "a lap is offered before a single round, with the reason if it's refused" {
+  play(() => {
+    party = stocked(["Ann", "Bo", "Cy", "Di", "Ed"], 59)
+    ann = party.open("Ann")
+    expect ann.texts(css(".deals > *"))
+      == ["Deal a lap", "A lap of 5 rounds needs 60 words in the pool.", "Deal round 1"]
+    expect ann.is_disabled("Deal a lap") and ann.is_enabled("Deal round 1")
+
+    _ = party.host().send(Server.pool.add(party.id, "owl"))
+    expect party.open("Bo").texts(css(".deals > *")) == ["The host deals the first round."]
+    wait(2s)
+    ann.click("Deal a lap")
+    expect tab_labels(ann) == ["Clue Your turn", "Head No clue yet", "Belly No clue yet"]
+    expect ann.texts(css(".word")).size == 10 and ann.texts(css(".target")).size == 2
+  })
+}
+
+test "someone whose deal comes second is shown the first, with no error" {
+  play(() => {
+    party = stocked(["Ann", "Bo", "Cy"], 40)
+    ann = party.open("Ann")
+    ann.set_network(:late_request(5s), only: "/_calls/rounds/deal")
+    ann.click("Deal round 1")
+    party.deal_lap()
+    wait(30s)
+    expect tab_labels(ann).size == 3 and ann.texts(css("[role=alert]")).all(text => text.is_empty())
+  })
+}
+
+test "Bo keeps his typing, his focus and both orders, and is marked until he's done" {
+  set_time_limit(3m)  // It needs a real browser.
+  play(() => {
+    party = lapping(["Ann", "Bo", "Cy", "Di", "Ed"])
+    (bo, home) = (party.open("Bo"), party.client("Bo").open_tab("/"))
+    bo.type("Your clue", "cra")
+    party.give_clue_in(party.number_for("Bo", :head), "north")
+    party.play_round(party.number_for("Bo", :audience), 1, 1)
+    wait(2s)
+    expect bo.value("Your clue") == "cra" and bo.is_focused("Your clue")
+
+    bo.click("Head Your turn")
+    bo.click("Clue Your turn")
+    expect bo.value("Your clue") == "cra"
+    bo.click("Give the clue")
+    expect open_label(bo) == "Head Your turn" and bo.is_visible("north")
+
+    party.give_clue_in(party.number_for("Bo", :belly), "south")
+    wait(2s)
+    head = reorder(bo, 1)
+    bo.click("Belly Your turn")
+    belly = reorder(bo, 4)
+    bo.reload()
+    expect own_words(bo) == head
+    bo.click("Lock my ranking")
+    wait(2s)
+    expect own_words(bo) == belly
+      and tab_labels(bo) == ["Clue Done", "Head Done", "Belly Your turn"]
+    expect marks(bo, home) == [true, true, true]
+
+    bo.click("Lock my ranking")
+    wait(2s)
+    expect marks(bo, home) == [false, false, false]
+    expect party.rounds_of("Bo")[party.number_for("Bo", :belly) - 1].belly.ranking == belly
+  })
+}
+
+fn marks(game: BrowserTab, home: BrowserTab) -> List<Bool> {
+  [
+    game.title().starts_with("Your turn!"),
+    game.count(css(".dot")) == 1,
+    home.is_visible("Your turn"),
+  ]
+}
+
+test "the marks show for someone who isn't in the lap's last round" {
+  play(() => {
+    party = lapping()
+    name = party.name_of(:audience)
+    party.play_round(4, 1, 1)
+    expect marks(party.open(name), party.client(name).open_tab("/")) == [true, true, true]
+  })
+}
+
+test "a clue brings its list up, but never in place of one that's being ranked" {
+  set_time_limit(2m)  // It needs a real browser.
+  play(() => {
+    party = lapping()
+    party.give_clue_in(party.number_for("Bo", :giver))
+    bo = party.open("Bo")
+    party.give_clue_in(party.number_for("Bo", :belly))
+    wait(2s)
+    order = reorder(bo, 2)
+    party.give_clue_in(party.number_for("Bo", :head))
+    wait(2s)
+    expect open_label(bo) == "Belly Your turn" and own_words(bo) == order
+
+    party.host().send(Server.rounds.call_off(party.id, party.number_for("Bo", :belly)))
+    wait(2s)
+    expect open_label(bo) == "Head Your turn" and tab_labels(bo)[2] == "Belly Called off"
+  })
+}
+
+// The names of the round's giver, head guesser and belly guesser.
+fn trio_of(party: Party, number: Int) -> List<Text> {
+  [Role.giver, :head, :belly].flat_map(
+    role => party.names.filter(name => party.number_for(name, role) == number)
+  )
+}
+
+test "a watcher sees whom each round waits for, and can open one that's revealed" {
+  play(() => {
+    party = lapping()
+    party.give_clue_in(2, "north")
+    party.give_clue_in(3, "south")
+    party.lock_in(3, :head, 1)
+    party.play_round(4, 2, 3)
+    ed = account.joined("Ed")
+    tab = ed.open_tab("/games/{ed.send(Server.players.join(party.code))}")
+    expect tab.is_visible("You're watching until the next deal.")
+    expect tab.texts(css(".in-play b")) == [
+      "Waiting for {trio_of(party, 1)[0]}'s clue",
+      "Waiting for {trio_of(party, 2)[1..].join(" and ")} to rank for “north”",
+      "Waiting for {trio_of(party, 3)[2]} to rank for “south”",
+    ]
+    expect tab.texts(css(".word")).is_empty() and not tab.screen().contains("Call off")
+
+    tab.click(css("summary"))
+    expect tab.texts(css(".word")).size == 10 and tab.texts(css(".target .rank")) == ["2", "3"]
+    received = tab.received_text()
+    expect party.host().send(Server.pool.list(party.id)).count(word => received.contains(word))
+      == 10
+  })
+}
+
+test "the host calls off a round that they aren't in, and then the rest, after being asked" {
+  play(() => {
+    party = lapping()
+    party.play_round(party.number_for("Ann", :giver), 3, 1)
+    (ann, number) = (party.open("Ann"), party.number_for("Ann", :audience))
+    expect not party.open("Bo").is_visible("Call off the rest of the lap")
+    ann.click("Call off round {number}")
+    ann.click("Call it off")
+    ann.click("Call off the rest of the lap")
+    ann.click("Play on")
+    expect ann.count(css(".in-play")) == 2 and not ann.is_visible("Finish the game")
+
+    ann.click("Call off the rest of the lap")
+    ann.click("Call it off")
+    expect ann.is_visible("Finish the game") and ann.texts(css(".together b")) == ["2 of 4"]
+  })
+}
