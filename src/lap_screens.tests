@@ -176,3 +176,46 @@ test "the host calls off a round that they aren't in, and then the rest, after b
     expect ann.is_visible("Finish the game") and ann.texts(css(".together b")) == ["2 of 4"]
   })
 }
+
+test "once a lap is over, Play shows its total and each player's points, and steps through it" {
+  play(() => {
+    party = stocked(["Ann", "Bo", "Cy", "Di"], 50)
+    party.deal()
+    party.play_out(1, 1)
+    party.deal_lap()
+    tab = party.open("Bo")
+    for (number, head, belly) in [(4, 5, 1), (2, 1, 1), (5, 2, 2), (3, 2, 3)] {
+      party.play_round(number, head, belly)
+    }
+
+    wait(2s)
+    left_out = [4, 3, 5, 2].flat_map(
+      number => party.names.filter(name => party.number_for(name, :audience) == number)
+    )
+    expect tab.is_visible("The lap scored 9 of 16")
+    expect tab.texts(css(".shares li"))
+      == ["{left_out[0]} 9", "{left_out[1]} 7", "{left_out[2]} 6", "{left_out[3]} 5"]
+
+    expect tab.is_disabled("Previous")
+    for points in ["4", "2", "0"] {
+      expect tab.texts(css(".points b")) == [points]
+      tab.click("Next")
+    }
+
+    expect tab.texts(css(".target .rank")) == ["2", "2"] and tab.is_disabled("Next")
+    tab.click("Previous")
+    expect tab.texts(css(".target .rank")) == ["5", "1"]
+    tab.click("Deal a lap")
+    expect open_label(tab) == "Clue Your turn" and tab.is_visible("Lap 2: 0 of 4 rounds over")
+  })
+}
+
+test "a lap that's all called off has no reveals, and marks whoever has left" {
+  play(() => {
+    party = lapping(["Ann", "Bo", "Cy"])
+    party.client("Cy").send(Server.players.leave(party.id))
+    tab = party.open("Bo")
+    expect tab.is_visible("The lap scored 0 of 0") and not tab.is_visible("Next")
+    expect tab.texts(css(".shares li")).sorted() == ["Ann 0", "Bo 0", "Cy Left 0"]
+  })
+}

@@ -5,6 +5,7 @@ import ./finale { Finale, FinishButton }
 import ./game_layout { GameLayout }
 import ./invite_card { InviteCard }
 import ./lap_board { LapBoard }
+import ./lap_summary { LapSummary }
 import ./lobby { DealButtons, Lobby }
 import ./reveal { Reveal, Verdict }
 import ./roster { Roster }
@@ -21,7 +22,9 @@ view PlayScreen(id: Text) at "/games/{id}" in GameLayout {
         <Finale game={@game}/>
       } else if @game.rounds.is_empty() {
         <Lobby game={@game}/>
-      } else if @latest_lap is some(lap) and not @is_quiet {
+      } else if @latest_lap is some(lap) and @is_quiet {
+        <LapSummary key={lap.number} game={@game} lap={lap}/>
+      } else if @latest_lap is some(lap) {
         <LapBoard key={lap.number} game={@game} lap={lap}/>
       } else {
         <LatestRound game={@game}/>
