@@ -219,3 +219,34 @@ test "a lap that's all called off has no reveals, and marks whoever has left" {
     expect tab.texts(css(".shares li")).sorted() == ["Ann 0", "Bo 0", "Cy Left 0"]
   })
 }
+
+test "the history groups rounds by lap, among the single ones" {
+  play(() => {
+    party = lapping(["Ann", "Bo", "Cy"])
+    party.play_round(1, 1, 1)
+    party.play_round(3, 4, 1)
+    party.host().send(Server.rounds.call_off_lap(party.id, 1))
+    party.deal()
+    tab = party.open("Bo")
+    expect tab.texts(css(".past-lap .badge")) == ["1 point", "4 points"]
+
+    party.play_out(3, 3)
+    party.deal_lap()
+    tab.click("Rounds")
+    expect tab.texts(css(".past-lap h2")) == ["Lap 1"]
+    party.play_round(6, 2, 1)
+    wait(2s)
+    expect tab.texts(css(".past-lap h2, summary .badge, .called-off")) == [
+      "Lap 2",
+      "3 points",
+      "2 points",
+      "Lap 1",
+      "1 point",
+      "Round 2 was called off.",
+      "4 points",
+    ]
+    expect tab.texts(css(".history > details summary .badge")) == ["2 points"]
+    expect tab.texts(css(".past-lap hgroup p"))
+      == ["Rounds 5 to 7 scored 3 of 4 so far", "Rounds 1 to 3 scored 5 of 8"]
+  })
+}

@@ -9,7 +9,7 @@ import ./lap_summary { LapSummary }
 import ./lobby { DealButtons, Lobby }
 import ./reveal { Reveal, Verdict }
 import ./roster { Roster }
-import ./rounds_screen { PastRound }
+import ./rounds_screen { PastDeal }
 
 view PlayScreen(id: Text) at "/games/{id}" in GameLayout {
   live game = await Server.game_view.show(id)
@@ -28,6 +28,12 @@ view PlayScreen(id: Text) at "/games/{id}" in GameLayout {
         <LapBoard key={lap.number} game={@game} lap={lap}/>
       } else {
         <LatestRound game={@game}/>
+      }
+
+      // Someone may have dealt while the others were still reading this.
+      if not @is_quiet {
+        first = @latest_lap?.first else @game.rounds.size
+        <PastDeal key={first} game={@game} last={first - 1}/>
       }
     </div>
     <aside class="stack">
@@ -48,12 +54,7 @@ view LatestRound(game: GameView) {
   round = game.rounds.last() else return
 
   match round.stage {
-    :awaiting_clue | :ranking => {
-      <Board key={@number} game={game} number={@number} round={round}/>
-
-      // Someone may have dealt while the others were still reading this.
-      <PastRound key={@number} game={game} number={@number - 1}/>
-    }
+    :awaiting_clue | :ranking => <Board key={@number} game={game} number={@number} round={round}/>
     :scored => {
       <Verdict number={@number} round={round}><DealButtons game={game}/></Verdict>
       <Reveal game={game} round={round}/>

@@ -1,4 +1,6 @@
-.history { --gap: 0.6rem }
+.history, .past-lap { --gap: 0.6rem }
+.past-lap { padding: 0.4rem; border-radius: 1.6rem; background: var(--selected) }
+.past-lap hgroup { padding: 0.5rem 1rem 0 }
 
 details {
   padding: 0.5rem 1rem;

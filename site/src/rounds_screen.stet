@@ -1,4 +1,4 @@
-// The rounds that are over, newest first.
+// The rounds that are over, newest first, and grouped by lap.
 import ../../src/game_view { GameView }
 import ../../src/sight { Sight }
 import ./game_layout { GameLayout }
@@ -12,8 +12,33 @@ view RoundsScreen(id: Text) at "/games/{id}/rounds" in GameLayout {
     <p class="empty">"Each round will be kept here, once it's over."</p>
   }
   <div class="stack history">
-    for number in reverse 1..=@game.rounds.size { <PastRound game={@game} number={number}/> }
+    for last in reverse 1..=@game.rounds.size {
+      if not @game.laps.any(lap => lap.first <= last < lap.last) {
+        <PastDeal game={@game} last={last}/>
+      }
+    }
   </div>
+}
+
+// The lap, or the single round, that ends with round `last`.
+pub view PastDeal(game: GameView, last: Int) {
+  if game.laps.first_where(lap => lap.last == last) is some(lap) {
+    over_count =
+      game.rounds[lap.first - 1..last].count(round => round.stage is :scored | :called_off)
+    if over_count == 0 { return }
+    <section class="stack past-lap" aria-label="Lap {lap.number}">
+      <hgroup>
+        <h2>"Lap {lap.number}"</h2>
+        <p>
+          "Rounds {lap.first} to {last} scored {lap.score.points} of {lap.score.possible}"
+          if over_count <= last - lap.first { " so far" }
+        </p>
+      </hgroup>
+      for number in reverse lap.first..=last { <PastRound game={game} number={number}/> }
+    </section>
+  } else {
+    <PastRound game={game} number={last}/>
+  }
 }
 
 // One line about a round, which opens to show all of it. It's empty for a round that's in play.
