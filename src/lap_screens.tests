@@ -250,3 +250,51 @@ test "the history groups rounds by lap, among the single ones" {
       == ["Rounds 5 to 7 scored 3 of 4 so far", "Rounds 1 to 3 scored 5 of 8"]
   })
 }
+
+// ## On a phone
+
+// How many of these are wholly between the top bar and the foot of an 800-pixel screen.
+fn count_on_screen(tab: BrowserTab, target: Str) -> Int {
+  tab.bounding_boxes(target).count(box => box.y >= 50.0 and box.y + box.height <= 800.0)
+}
+
+test "a phone shows the clue's field and the lock button with their words, without scrolling" {
+  set_time_limit(3m)  // It needs a real browser.
+  kind = each(rounds.Kind.all)
+  play(() => {
+    party = lapping(["Ann", "Bo", "Cy"])
+    for number in 1..=3 { party.play_round(number, 1, 1) }
+    tabs = party.names.map(name => party.open(name))
+    for tab in tabs {
+      tab.resize(390, 800)
+      tab.scroll_by(css("html"), 0.0, 500.0)
+    }
+
+    party.host().send(Server.rounds.deal(party.id, 4, kind))
+    wait(2s)
+    trio = trio_of(party, 4).map(name => tabs[party.names.find(name) else never])
+    (giver, guesser) = (trio[0], trio[1])
+    expect count_on_screen(giver, "Your clue") == 1 and count_on_screen(giver, css(".word")) == 10
+
+    for number in 4..=party.number() { party.give_clue_in(number) }
+    wait(2s)
+    expect count_on_screen(guesser, "Lock my ranking") == 1
+    expect count_on_screen(guesser, css(".mine .word, .clue strong")) == 6
+  })
+}
+
+test "a lap fits across a phone, with the widest names and clue that there can be" {
+  set_time_limit(3m)  // It needs a real browser.
+  play(() => {
+    party = lapping(["W", "M", "Q", "O"].map(letter => letter.repeat(24)))
+    tab = party.open(party.names[0])
+    tab.resize(360, 800)
+    party.give_clue_in(party.number_for(party.names[0], :audience), "M".repeat(24))
+    party.play_round(party.number_for(party.names[0], :head), 1, 1)
+    wait(2s)
+    for link in ["Call off the rest of the lap", "Call it off", "Rounds"] {
+      tab.click(link)
+      expect not tab.overflows_horizontally(css("html"))
+    }
+  })
+}

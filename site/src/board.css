@@ -30,8 +30,17 @@ form { max-width: none; margin: 0 }
 .clue q { font-style: italic }
 .clue strong { font: 800 clamp(2rem, 7vw, 3rem) / 1.15 var(--font-heading) }
 
-/* On a phone, a guesser's own list comes first and gets the whole width. */
+/* On a phone, the clue's field and the lock button have to fit on the screen with their words. */
 @media (width < 36rem) {
+  .board { --gap: 0.5rem }
+  .instruction { font-size: 1rem }
+  .board .clue { gap: 0; padding: 0.4rem 1rem }
+  form.card { gap: 0.4rem; padding: 0.65rem }
+  .brief { font-size: 0.95rem; line-height: 1.3 }
+  .fields { gap: 0.4rem }
+  .fields :global(input) { min-height: 2.5rem }
+
+  /* A guesser's own list comes first and gets the whole width. */
   .guessing { grid-template-columns: 1fr }
   .guessing :global(.mine) { order: -1 }
 }

@@ -70,8 +70,10 @@ header p { font-size: 0.9rem; overflow-wrap: anywhere }
 }
 
 @media (width < 36rem) {
-  .panel { padding: 0.65rem }
-  .panel :global(.tiles > li) { gap: 0.4rem; padding-inline: 0.5rem }
+  .panel { gap: 0.5rem; padding: 0.65rem }
+  .panel :global(.tiles) { gap: 0.35rem }
+  .panel :global(.tiles > li) { gap: 0.4rem; min-height: 1.9rem; padding: 0.1rem 0.5rem }
+  .panel.mine :global(.tiles > li) { min-height: 2.9rem }
   .word { font-size: 0.95rem }
   .mine .word { font-size: 1.15rem }
   .rank { width: 1.25rem; height: 1.25rem; font-size: 0.8rem }

@@ -15,6 +15,15 @@ view PlayScreen(id: Text) at "/games/{id}" in GameLayout {
   live game = await Server.game_view.show(id)
   live is_quiet = @game.rounds.all(round => round.stage is :scored | :called_off)
   live latest_lap = @game.laps.first_where(lap => lap.last == @game.rounds.size)
+  var known_rounds = @game.rounds.size
+
+  // A new deal starts at the top, even if they had scrolled down to read the last one.
+  task show_new_deal {
+    restart on @game.rounds.size
+
+    if @known_rounds != @game.rounds.size { Window.scroll("html", 0, 0) }
+    @known_rounds = @game.rounds.size
+  }
 
   <div class="with-aside">
     <div class="stack">

@@ -1,5 +1,5 @@
 .history, .past-lap { --gap: 0.6rem }
-.past-lap { padding: 0.4rem; border-radius: 1.6rem; background: var(--selected) }
+.past-lap { padding: 0.4rem; border: 0; border-radius: 1.6rem; background: var(--selected) }
 .past-lap hgroup { padding: 0.5rem 1rem 0 }
 
 details {
