@@ -251,6 +251,13 @@ test "the history groups rounds by lap, among the single ones" {
   })
 }
 
+test "How to play explains laps" {
+  play(() => {
+    tab = account.joined("Ann").open_tab("/how-to-play")
+    expect tab.screen().contains("A lap has one round for each ready player.")
+  })
+}
+
 // ## On a phone
 
 // How many of these are wholly between the top bar and the foot of an 800-pixel screen.

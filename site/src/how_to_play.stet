@@ -56,6 +56,12 @@ view Rules() {
         <b>"The trio scores as well as its weaker half. "</b>
         "That's five points minus the worse of the two targets' ranks. Here the moon came 1st and the cheese 2nd, so it's 5 − 2 = 3."
       </li>
+      <li>
+        <b>"Deal a lap, and everyone plays at once. "</b>
+        "A lap has one round for each ready player. You give a clue in one, rank the head list in another, and rank the belly list in a third. "
+        "Write your clue first, and then rank each list as its clue comes. Each round is revealed and scored once its own two rankings are locked. "
+        "A lap needs ten words for each player, and ten more. A game can mix laps and single rounds."
+      </li>
     </ol>
     <Example/>
   </div>
