@@ -170,12 +170,7 @@ pub fn make_move(edit db: State, player: Player, number: Int, move: Move) {
   claim if fails refusal { expected == refusal } else { expected is none }
   claim identical(db, State { ..old db, rounds: db.rounds })
   claim db.rounds.differs_only_at(old db.rounds, (player.game_id, number))
-  claim if succeeds {
-    saved_round(old db, player.game_id, number) is some(was)
-      and db.rounds.row((player.game_id, number))?.owner == player.game_id
-      and saved_round(db, player.game_id, number) is some(now)
-      and is_move(was, now, player, move)
-  }
+  claim if succeeds { has_moved(old db, db, player, number, move) }
 
   current = opened(db, player, number) else fail not_dealt()
   next = after_move(current, player, move)
@@ -184,8 +179,40 @@ pub fn make_move(edit db: State, player: Player, number: Int, move: Move) {
 
 // Calls off each round that's in play, if it passes the test.
 pub fn call_off_each(edit db: State, player: Player, is_chosen: fn(Sight) -> Bool) {
+  claim if fails {
+    player.id != player.game.host_id
+      and any seen: Sight { is_chosen(seen) and not seen.has_player(player.id) }
+  }
+
   history = sights(db, player)
   for index, seen in history {
+    invariant identical(db, State { ..old db, rounds: db.rounds })
+    invariant db.rounds.count_in(:under(player.game_id)) == history.size
+    invariant every key: (Text, Int) {
+      if key.0 == player.game_id
+          and 1 <= key.1 <= index
+          and history[key.1 - 1].is_in_play()
+          and is_chosen(history[key.1 - 1]) {
+        has_moved(old db, db, player, key.1, :call_off)
+      } else {
+        identical(db.rounds.row(key), (old db).rounds.row(key))
+      }
+    }
+
+    prove identical(
+      db.rounds.row((player.game_id, index + 1)),
+      (old db).rounds.row((player.game_id, index + 1)),
+    )
+    prove saved_sight(old db, player.game_id, index + 1, player.id) == seen
+    prove identical(
+      saved_round(db, player.game_id, index + 1),
+      saved_round(old db, player.game_id, index + 1),
+    )
+    prove saved_sight(db, player.game_id, index + 1, player.id) == seen
+    prove if seen.is_in_play() and (player.is_host() or seen.has_player(player.id)) {
+      refusal_of(saved_round(db, player.game_id, index + 1), player, :call_off) is none
+    }
+
     if seen.is_in_play() and is_chosen(seen) { make_move(edit db, player, index + 1, :call_off) }
   }
 }
@@ -230,6 +257,19 @@ pub spec fn saved_round(db: State, game_id: Str, number: Int) -> Round? {
 
 pub spec fn saved_sight(db: State, game_id: Str, number: Int, user_id: Str) -> Sight? {
   Sight(try saved_round(db, game_id, number), user_id)
+}
+
+pub spec fn has_moved(
+  before: State,
+  after: State,
+  player: Player,
+  number: Int,
+  move: Move,
+) -> Bool {
+  saved_round(before, player.game_id, number) is some(was)
+    and after.rounds.row((player.game_id, number))?.owner == player.game_id
+    and saved_round(after, player.game_id, number) is some(now)
+    and is_move(was, now, player, move)
 }
 
 // Whether the player may make this move, and `now` has that move and no other change.

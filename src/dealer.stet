@@ -13,7 +13,7 @@ pub fn deal(player_ids: [Text], pool: [Word], history: [Sight], edit rng: Rng) -
   claim player_ids.has(result.head.guesser_id) and player_ids.has(result.belly.guesser_id)
   claim every word in result.head.words { pool.has(word) }
   claim every word in result.belly.words { pool.has(word) }
-  claim result.stage() is :awaiting_clue
+  claim result.stage() is :awaiting_clue and result.lap_start is none
   claim if words.has_no_repeat(pool) { words.has_no_repeat(result.head.words + result.belly.words) }
 
   // A generator of its own could have fewer seeds than `rng` has.
@@ -33,6 +33,20 @@ pub fn deal(player_ids: [Text], pool: [Word], history: [Sight], edit rng: Rng) -
 // One round for each player. Chance puts them in a circle, and each gives to the next two.
 pub fn deal_lap(player_ids: [Text], pool: [Word], history: [Sight], edit rng: Rng) -> List<Round> {
   require player_ids.size >= min_players and pool.size >= min_lap_pool(player_ids.size)
+  claim result.size == player_ids.size
+  claim every dealt in result {
+    is_dealt_from(dealt, player_ids, pool) and dealt.lap_start == history.size + 1
+  }
+
+  // Each player has each role once.
+  claim is_permutation(result.map(dealt => dealt.giver_id), player_ids)
+  claim is_permutation(result.map(dealt => dealt.head.guesser_id), player_ids)
+  claim is_permutation(result.map(dealt => dealt.belly.guesser_id), player_ids)
+
+  claim if words.has_no_repeat(pool) {
+    words.has_no_repeat(result.flat_map(dealt => dealt.head.words + dealt.belly.words))
+  }
+
   claim never uses random.new
 
   var givers: List<Text> = copy player_ids
@@ -42,7 +56,20 @@ pub fn deal_lap(player_ids: [Text], pool: [Word], history: [Sight], edit rng: Rn
 
   var lap = List<Round>()
   for at, giver_id in givers {
+    invariant lap.size == at
+    invariant every dealt in lap {
+      is_dealt_from(dealt, player_ids, pool) and dealt.lap_start == history.size + 1
+    }
+
+    invariant lap.map(dealt => dealt.giver_id) == givers[..at]
+    invariant lap.map(dealt => dealt.head.guesser_id) == heads[..at]
+    invariant lap.map(dealt => dealt.belly.guesser_id) == bellies[..at]
+    invariant lap.flat_map(dealt => dealt.head.words + dealt.belly.words)
+      == drawn[..2 * list_size * at]
+
     listed = drawn[2 * list_size * at..2 * list_size * (at + 1)]
+    prove every k: Text { words.count_of(listed, k) <= words.count_of(drawn, k) }
+    prove listed[..list_size] + listed[list_size..] == listed
 
     // allow(slow-guard): it only compares ten words.
     lap.push(Round {
@@ -54,6 +81,16 @@ pub fn deal_lap(player_ids: [Text], pool: [Word], history: [Sight], edit rng: Rn
   }
 
   lap
+}
+
+spec fn is_dealt_from(dealt: Round, player_ids: [Text], pool: [Word]) -> Bool {
+  player_ids.has(dealt.giver_id)
+    and player_ids.has(dealt.head.guesser_id)
+    and player_ids.has(dealt.belly.guesser_id)
+    and (every word in dealt.head.words { pool.has(word) })
+    and (every word in dealt.belly.words { pool.has(word) })
+    and dealt.stage() is :awaiting_clue
+    and (if words.has_no_repeat(pool) { words.has_no_repeat(dealt.head.words + dealt.belly.words) })
 }
 
 // The giver is whoever has waited longest to give. The guessers are whoever has played least, and

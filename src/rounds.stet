@@ -53,6 +53,28 @@ pub Deal is backend.Change {
         }
     }
 
+    // The proofs in rules.stet rest on these.
+    claim every key: (Text, Int) {
+      if (old db).rounds.row(key) is none and db.rounds.row(key) is not none {
+        (old db).is_quiet(key.0)
+      }
+    }
+
+    claim every dealer.deal_lap returned lap {
+      every number in @number..@number + lap.size {
+        db.rounds.row((@game_id, number))?.owner == @game_id
+          and access.saved_round(db, @game_id, number)?.lap_start == @number
+      }
+    }
+
+    claim every number: Int {
+      if (old db).rounds.row((@game_id, number)) is none
+          and access.saved_round(db, @game_id, number) is some(dealt)
+          and words.has_no_repeat((old db).pools.row(@game_id)?.words else []) {
+        words.has_no_repeat(dealt.head.words + dealt.belly.words)
+      }
+    }
+
     player = access.actor(db, tx, @game_id)
     count = access.round_count(db, player)
 
@@ -62,6 +84,14 @@ pub Deal is backend.Change {
     history = access.sights(db, player)
     if deal_refusal(db, player, history, @kind) is some(reason) { fail calls.invalid(reason) }
 
+    prove every index in 0..count {
+      access.saved_sight(db, @game_id, index + 1, player.id) == history[index]
+        and not history[index].is_in_play()
+        and access.saved_round(db, @game_id, index + 1)?.is_over() == true
+    }
+
+    prove db.is_quiet(@game_id)
+
     var rng = random.new(@seed)
     (ready, pool) = (access.ready_ids(db, player), access.words_to_deal(db, player))
     dealt: List<Round> = match @kind {
@@ -69,8 +99,34 @@ pub Deal is backend.Change {
       :lap => dealer.deal_lap(ready, pool, history, edit rng)
     }
 
-    for at, next in dealt {
-      db.rounds.insert((player.game_id, @number + at), Private(player.game_id, next))
+    prove every next in dealt {
+      if words.has_no_repeat(pool) { words.has_no_repeat(next.head.words + next.belly.words) }
+    }
+
+    add_rounds(edit db, player.game_id, @number, dealt)
+  }
+}
+
+fn add_rounds(edit db: State, game_id: Str, first: Int, dealt: [Round]) {
+  require 1 <= first <= max_rounds
+  claim only_adds(old db, db, game_id, first, dealt)
+  claim every at, next in dealt { access.saved_round(db, game_id, first + at) == next }
+
+  for at, next in dealt {
+    invariant only_adds(old db, db, game_id, first, dealt[..at])
+
+    db.rounds.insert((game_id, first + at), Private(game_id, next))
+  }
+}
+
+spec fn only_adds(before: State, after: State, game_id: Str, first: Int, dealt: [Round]) -> Bool {
+  identical(after, State { ..before, rounds: after.rounds }) and every key: (Text, Int) {
+    if key.0 == game_id and first <= key.1 < first + dealt.size {
+      before.rounds.row(key) is none
+        and after.rounds.row(key)?.owner == game_id
+        and access.saved_round(after, game_id, key.1) == dealt[key.1 - first]
+    } else {
+      identical(after.rounds.row(key), before.rounds.row(key))
     }
   }
 }
@@ -153,6 +209,10 @@ export mutation call_off(edit db: State, edit tx: Tx, id: Text, number: Int) {
 
 // `lap_start` is the number of the lap's first round. Its scored rounds keep their points.
 export mutation call_off_lap(edit db: State, edit tx: Tx, id: Text, lap_start: Int) {
+  claim succeeds
+    == (access.is_in_game(old db, id, old tx.user_id)
+      and (old db).games.row(id)?.host_id == old tx.user_id)
+
   player = access.actor(db, tx, id)
   _ = player.as_host()
   access.call_off_each(edit db, player, seen => seen.lap_start == lap_start)

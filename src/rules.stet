@@ -137,17 +137,20 @@ pub State is saved_state.Stored {
     kept_dealer = tx.keeps_rule("only a player deals, and the host deals first", own_deals)
     proved require kept_dealer
 
+    waits = all_deals(before, after, (game_id, number, _) => {
+      number != before.rounds.count_under(game_id) + 1 or before.is_quiet(game_id)
+    })
+
+    kept_waiting = tx.keeps_rule("nothing is dealt while a round is in play", waits)
+    proved require kept_waiting
+
     in_turn = all_deals(before, after, (game_id, number, dealt) => {
       first = before.rounds.count_under(game_id) + 1
       (dealt.lap_start else number) == first
-        and if number == first {
-          before.is_quiet(game_id)
-        } else {
-          number > first and opened(rounds.get((game_id, number - 1)))?.lap_start == first
-        }
+        and (number == first or opened(rounds.get((game_id, number - 1)))?.lap_start == first)
     })
 
-    kept_turns = tx.keeps_rule("a deal is the next round or lap, once the rest are over", in_turn)
+    kept_turns = tx.keeps_rule("a deal is one round or one lap, with the next numbers", in_turn)
     proved require kept_turns
 
     fair_laps = all_laps(before, after, (game_id, lap) => before.is_fair_lap(game_id, lap))
@@ -299,7 +302,7 @@ fn State.is_host(self, game_id: Str, user_id: Str) -> Bool {
 }
 
 // Whether all of the game's rounds are over.
-fn State.is_quiet(self, game_id: Str) -> Bool {
+pub fn State.is_quiet(self, game_id: Str) -> Bool {
   every index in 0..@rounds.count_under(game_id) {
     opened(@rounds.get((game_id, index + 1)))?.is_over() == true
   }

@@ -378,9 +378,10 @@ fn broken_by_lap(lap: [Round], take before: State = sample_state(), pool_size: I
 }
 
 test "rounds are only in play together if they're of one lap" {
-  rule = "a deal is the next round or lap, once the rest are over"
+  rule = "a deal is one round or one lap, with the next numbers"
+  waiting = "nothing is dealt while a round is in play"
   expect broken_by_lap(lap_of(start: 2), with_round(scored(1, 1))) is none
-  expect broken_by_lap(lap_of(start: 2), with_round(clued())) == rule
+  expect broken_by_lap(lap_of(start: 2), with_round(clued())) == waiting
   expect broken_by_lap(lap_of(start: 1), with_round(scored(1, 1))) == rule
 
   var mixed = lap_of()
@@ -389,7 +390,7 @@ test "rounds are only in play together if they're of one lap" {
 
   var half_over = with_round(clued())
   half_over.rounds.insert(("g", 2), Private("g", scored(1, 1)))
-  expect broken_by_deal("ann", half_over, 3) == rule
+  expect broken_by_deal("ann", half_over, 3) == waiting
 }
 
 test "a lap gives each ready player each role once" {
