@@ -11,13 +11,7 @@ import pathlib
 import tarfile
 import urllib.error
 
-from support.server import Client, running
-
-
-def signed_in(login):
-    client = Client()
-    client.call("account/sign_in", email=f"{login}@example.com", password="a-long-password")
-    return client
+from support.server import running, signed_in
 
 
 def check_the_leaver_is_back_in_the_standings(ann, game):

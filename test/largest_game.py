@@ -1,8 +1,8 @@
 #!/usr/bin/env python3
 """Plays the largest game there can be against the built server, started with no settings or data.
 
-That's twelve players, 500 words of the greatest length, and 100 rounds. The points are worked out
-here too, and compared with the server's.
+That's twelve players, 500 words of the greatest length, and 100 rounds, dealt first singly and then
+in laps. The points are worked out here too, and compared with the server's.
 """
 import random
 import time
@@ -17,12 +17,12 @@ class Player(Client):
         self.call("account/join", name=name, email=f"{name}@example.com", password="a-long-password")
 
 
-def play_round(game, number, players, rng):
+def play_round(game, number, kind, players, rng):
     """Returns what the round should have scored."""
     host = next(iter(players.values()))
-    host.call("rounds/deal", id=game, number=number)
-    giver = players[host.call("game_view/show", id=game)["rounds"][-1]["giver_id"]]
-    dealt = giver.call("game_view/show", id=game)["rounds"][-1]
+    host.call("rounds/deal", id=game, number=number, kind=kind)  # In mid-lap, this does nothing.
+    giver = players[host.call("game_view/show", id=game)["rounds"][number - 1]["giver_id"]]
+    dealt = giver.call("game_view/show", id=game)["rounds"][number - 1]
     giver.call("rounds/give_clue", id=game, number=number, word="hint", explanation="é" * 200)
 
     trio, ranks = [giver], []
@@ -37,8 +37,7 @@ def play_round(game, number, players, rng):
     return 5 - max(ranks)
 
 
-def play_game():
-    everyone = [Player(f"player{i}") for i in range(12)]
+def play_game(everyone, kinds):
     host = everyone[0]
     game = host.call("games/host", name="The long one")
     code = host.call("game_view/show", id=game)["code"]
@@ -46,10 +45,12 @@ def play_game():
         player.call("players/join", code=code)
     host.call("pool/add", id=game, typed=" ".join(f"{'é' * 21}{i:03}" for i in range(500)))
 
+    for player in everyone:
+        player.points = 0
     by_name = {player.name: player for player in everyone}
     seats = host.call("game_view/show", id=game)["seats"]
     players, rng = {seat["id"]: by_name[seat["name"]] for seat in seats}, random.Random(1)
-    total = sum(play_round(game, number, players, rng) for number in range(1, 101))
+    total = sum(play_round(game, number, kind, players, rng) for number, kind in enumerate(kinds, 1))
 
     started = time.monotonic()
     shown = host.call("game_view/show", id=game)
@@ -57,10 +58,13 @@ def play_game():
     assert (shown["score"]["points"], shown["score"]["possible"]) == (total, 400), shown["score"]
     points = {row["id"]: row["tally"]["points"] for row in shown["standings"]}
     assert points == {id: player.points for id, player in players.items()}, points
+    assert len(shown["laps"]) == kinds.count("lap") // 12
 
     host.call("endings/delete", id=game)
     assert everyone[-1].call("games/mine") == []
 
 
 with running():
-    play_game()
+    twelve = [Player(f"player{i}") for i in range(12)]
+    play_game(twelve, ["single"] * 100)
+    play_game(twelve, ["single"] * 4 + ["lap"] * 96)

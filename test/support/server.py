@@ -26,6 +26,12 @@ class Client:
             return json.loads(reply.read() or "null")
 
 
+def signed_in(login):
+    client = Client()
+    client.call("account/sign_in", email=f"{login}@example.com", password="a-long-password")
+    return client
+
+
 def wait_for_server():
     for _ in range(300):
         try:
