@@ -69,6 +69,7 @@ None.
 - A single round's giver is whoever has waited longest to give, and chance picks among those who never have. The guessers are whoever has been dealt in least, so a latecomer plays until they've caught up. A round that's called off counts as a turn.
 - The lists are drawn from the words that have gone longest without being revealed: twenty for a single round, and for a lap as many as it needs.
 - In a lap, Play opens on your clue, then your head list, then your belly list, skipping any that isn't waiting for you. It only moves by itself when your tasks change and the round that's shown isn't one of them. With no task left, it stays where it is.
+- A new deal scrolls Play to its top, and the deal before it is kept below until the new one is over.
 - A lap's total is out of four for each round that was scored. Laps are numbered from 1 in each game.
 - A guesser's order for each list is kept in their browser until they sign out, so a reload doesn't lose it. It doesn't follow them to another device until it's locked.
 - Sitting out, or a change to the pool, doesn't touch a round that's in play, and someone who wasn't dealt in watches until the next deal. Leaving or being removed calls off each round in play that they're in, and the others go on.
