@@ -1,13 +1,13 @@
 # Notes
 
 ## Open questions
-None.
+- **Is it all right that a word's count leaves out rounds that are in play or were called off?** The ticket counts each round that a word "has been dealt in". But the host also plays, and a count that rose at the deal would show them the words of lists that they mustn't see. So a round only counts once it's scored. That goes even for a list that the host can see, since removing its words would change the pool's size, which everyone sees. The cost is that a called-off round's words stay unused.
 
 ## Rules that always hold
 
 ### Who sees what
 - Someone who isn't in a game sees nothing of it. With its invitation code they see its name, its host and how many are playing.
-- Only the host sees the pool. The others see how many words it has.
+- Only the host sees the pool, and its words' counts. The others see how many words it has.
 - The giver sees both lists, and the target in each.
 - A guesser sees only their own list until both rankings are locked, and doesn't see its target.
 - Everyone else, even the host, sees the clue but neither list until both rankings are locked.
@@ -52,6 +52,12 @@ None.
 - Each of its rounds follows the rules for a round, at its own pace. A clue is only checked against its own round's ten words.
 - Only the host calls off the rest of a lap in one step. Its scored rounds keep their points.
 
+### Used words
+- A word's count is how many of this game's scored rounds have it on either list, in a lap or alone. A round that's in play or was called off counts for nothing, whatever the host's role in it.
+- Counts go by when two words match, so a word that's removed and added again keeps its count. A rematch starts from none.
+- A word with no count is unused. The counts, the number of unused words and the button that removes the used ones always agree.
+- Removing the used words takes them all in one step, keeps every unused word in its order, and changes no round or score. It may leave too few to deal.
+
 ### Labels and results
 - Each person has one label wherever a game names them, on everyone's screen, even once they've left. No two people in a game have the same one.
 - Nobody's leaving or removal changes anyone's points or awards.
@@ -68,6 +74,8 @@ None.
 - For a lap, chance puts the ready players in a circle, and each gives to the next two. Its rounds count toward later turns and words in the order of their numbers, whichever ends first.
 - A single round's giver is whoever has waited longest to give, and chance picks among those who never have. The guessers are whoever has been dealt in least, so a latecomer plays until they've caught up. A round that's called off counts as a turn.
 - The lists are drawn from the words that have gone longest without being revealed: twenty for a single round, and for a lap as many as it needs.
+- Removing the used words asks first, and says how many will go. If the used words change before the host confirms, as when a round is scored, nothing is removed and they're told to try again.
+- With three or more players ready, and too few words for a lap of them, Words says how many more a lap needs.
 - In a lap, Play opens on your clue, then your head list, then your belly list, skipping any that isn't waiting for you. It only moves by itself when your tasks change and the round that's shown isn't one of them. With no task left, it stays where it is.
 - A new deal scrolls Play to its top, and the deal before it is kept below until the new one is over.
 - A lap's total is out of four for each round that was scored. Laps are numbered from 1 in each game.
