@@ -154,8 +154,8 @@ test "a watcher sees whom each round waits for, and can open one that's revealed
     tab.click(css("summary"))
     expect tab.texts(css(".word")).size == 10 and tab.texts(css(".target .rank")) == ["2", "3"]
     received = tab.received_text()
-    expect party.host().send(Server.pool.list(party.id)).count(word => received.contains(word))
-      == 10
+    listed = party.host().send(Server.pool.list(party.id))
+    expect listed.count(entry => received.contains(entry.word)) == 10
   })
 }
 

@@ -4,6 +4,7 @@ import server/backend { Tx, User }
 import ../share/limits { max_pool }
 import ./access { Host }
 import ./state { Pool, State }
+import ./usage { Counted }
 import ./word_packs { Pack }
 import ./words { Word }
 
@@ -11,11 +12,12 @@ import ./words { Word }
 pub data Added { new_count: Int, repeat_count: Int }
 
 // The newest words come first.
-export query list(user: User, db: State, id: Text) -> List<Text> {
+export query list(user: User, db: State, id: Text) -> List<Counted> {
   claim succeeds == (access.is_in_game(db, id, user.id) and db.games.row(id)?.host_id == user.id)
 
-  host = access.viewer(db, user, id).as_host()
-  access.pool(db, host).words.reversed().map(word => Text(word))
+  player = access.viewer(db, user, id)
+  host = player.as_host()
+  usage.counted(access.pool(db, host).words, access.sights(db, player)).reversed()
 }
 
 export mutation add(edit db: State, edit tx: Tx, id: Text, typed: Text) -> Added {

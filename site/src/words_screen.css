@@ -10,6 +10,18 @@
   font-weight: 600;
 }
 
+.count {
+  flex: none;
+  min-width: 1.4rem;
+  margin-inline-start: 0.4rem;
+  padding-inline: 0.35rem;
+  border-radius: 1rem;
+  background: var(--card);
+  color: var(--primary-text);
+  font-size: 0.85rem;
+  text-align: center;
+}
+
 .pool button { border-radius: 50% }
 .card { --gap: 0.75rem; gap: 0.75rem }
 aside button { justify-content: start; width: 100%; margin: 0 }

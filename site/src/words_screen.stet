@@ -3,6 +3,7 @@ import icons { Icon }
 import widgets/toasts
 import ../../share/limits { min_pool }
 import ../../src/pool { Added }
+import ../../src/usage { Counted }
 import ../../src/word_packs { Pack }
 import ./game_layout { GameLayout }
 
@@ -57,7 +58,7 @@ view AddWordsForm(id: Str) {
   </form>
 }
 
-view PoolCard(id: Str, listed: [Text]) {
+view PoolCard(id: Str, listed: [Counted]) {
   <section class="card stack">
     <div class="row">
       <h2>"{listed.size.with_noun("word", "words")} in the pool"</h2>
@@ -70,14 +71,20 @@ view PoolCard(id: Str, listed: [Text]) {
     <p class="muted">
       "Only you can see these. The more there are, the less often they come back."
     </p>
+    if not listed.is_empty() { <UsedWords listed={listed}/> }
     <ul class="pool" tabindex="-1">
-      for word in listed {
+      for entry in listed {
         <li>
-          <span>{word}</span>
+          <span>{entry.word}</span>
+          if entry.count > 0 {
+            <b class="count" title="Used in {entry.count.with_noun("round", "rounds")}">
+              "{entry.count}"
+            </b>
+          }
           <button
             class="ghost icon small"
-            aria-label="Remove {word}"
-            on.click={await Server.pool.remove(id, word)}
+            aria-label="Remove {entry.word}"
+            on.click={await Server.pool.remove(id, entry.word)}
           >
             <Icon name={icons.x}/>
           </button>
@@ -85,6 +92,17 @@ view PoolCard(id: Str, listed: [Text]) {
       }
     </ul>
   </section>
+}
+
+view UsedWords(listed: [Counted]) {
+  live used = listed.filter(entry => entry.count > 0).map(entry => entry.word)
+
+  <div class="row usage">
+    <div>
+      <b>"{listed.size - @used.size} of {listed.size} unused"</b>
+      <p class="muted">"A number is how many scored rounds have used that word."</p>
+    </div>
+  </div>
 }
 
 fn announce(added: Added) {

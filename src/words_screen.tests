@@ -1,0 +1,104 @@
+// The used words through the page, as the host sees them.
+import test_tabs { BrowserTab, css }
+import server/scenarios { wait }
+import ./endings
+import ./helpers { gather, Party, stocked }
+import ./main { play }
+import ./pool
+import ./rounds
+
+with scenarios, test_tabs
+
+fn open_words(party: Party) -> BrowserTab { party.host().open_tab("/games/{party.id}/words") }
+
+fn pool_words(tab: BrowserTab) -> List<Text> { tab.texts(css(".pool span")) }
+
+fn used_words(tab: BrowserTab) -> List<Text> { tab.texts(css(".pool li:has(.count) span")) }
+
+fn counts(tab: BrowserTab) -> List<Text> { tab.texts(css(".pool .count")) }
+
+fn ones(size: Int) -> List<Text> { List.filled(size, "1") }
+
+// The ten words of a round that has been scored.
+fn words_of(party: Party, number: Int) -> List<Text> {
+  seen = party.rounds_of("Ann")[number - 1]
+  (seen.head.words else []) + (seen.belly.words else [])
+}
+
+test "the counts keep up with the game, and a rematch starts from none" {
+  play(() => {
+    party = stocked(["Ann", "Bo", "Cy"], 40)
+    tab = open_words(party)
+    order = pool_words(tab)
+    expect counts(tab).is_empty() and tab.is_visible("40 of 40 unused")
+
+    party.deal()
+    party.play_out(1, 2)
+    wait(2s)
+    expect used_words(tab).sorted() == words_of(party, 1).sorted() and counts(tab) == ones(10)
+    expect tab.is_visible("30 of 40 unused")
+
+    party.deal()
+    party.play_out(5, 5)
+    wait(2s)
+    expect counts(tab) == ones(20) and tab.is_visible("20 of 40 unused")
+    expect pool_words(tab) == order
+
+    party.host().send(Server.endings.finish(party.id))
+    tab.visit("/games/{party.host().send(Server.endings.rematch(party.id))}/words")
+    expect counts(tab).is_empty() and tab.is_visible("40 of 40 unused")
+  })
+}
+
+test "a word that comes back shows how many rounds have listed it" {
+  play(() => {
+    party = stocked(["Ann", "Bo", "Cy"], 20)
+    for _ in 0..3 {
+      party.deal()
+      party.play_out(1, 1)
+    }
+
+    tab = open_words(party)
+    history = words_of(party, 1) + words_of(party, 2) + words_of(party, 3)
+    expect used_words(tab) == pool_words(tab).filter(word => history.has(word))
+    expect counts(tab) == used_words(tab).map(word => "{history.count(past => past == word)}")
+    expect counts(tab).sum(count => count.to_int() else never) == 30
+  })
+}
+
+test "a word that's removed and added again keeps its count, however it's spelled" {
+  play(() => {
+    // Chance picks the lists, so each word is a café.
+    party = gather(["Ann", "Bo", "Cy"])
+    _ = party.host().send(Server.pool.add(party.id, List.filled_by(20, i => "{i}café").join(" ")))
+    party.deal()
+    party.play_out(1, 1)
+    word = words_of(party, 1)[0]
+    (same, longer) = (word.replace("café", "CAFE"), word.replace("café", "cafes"))
+
+    tab = open_words(party)
+    tab.click("Remove {word}")
+    tab.type("Words to add", "{same} {longer}")
+    tab.click("Add to the pool")
+    expect pool_words(tab)[..2] == [longer, same] and used_words(tab)[0] == same
+    expect counts(tab) == ones(10) and tab.is_visible("11 of 21 unused")
+  })
+}
+
+test "a lap's rounds count as each is scored, and never if they're called off" {
+  play(() => {
+    party = stocked(["Ann", "Bo", "Cy", "Di"], 60)
+    tab = open_words(party)
+    party.deal_lap()
+    wait(2s)
+    expect counts(tab).is_empty() and tab.is_visible("60 of 60 unused")
+
+    party.play_round(3, 1, 1)
+    wait(2s)
+    expect used_words(tab).sorted() == words_of(party, 3).sorted()
+
+    party.host().send(Server.rounds.call_off_lap(party.id, 1))
+    wait(2s)
+    expect counts(tab) == ones(10) and tab.is_visible("50 of 60 unused")
+  })
+}
