@@ -36,6 +36,7 @@ test "no request breaks a rule" (seed: request_search.Seed) {
 // This is called for each of two users, on one server.
 fn set_up_users(name: Str) -> Customer {
   party = started([name, "second-{name}", "third-{name}"])
+  party.host().send(Server.pool.remove_used(party.id, party.used_words()))
   party.play_out(1, 2, clue: name)
   party.deal()
   party.host().send(Server.rounds.call_off(party.id, 2))

@@ -1,4 +1,5 @@
 // What the scenes share.
+import calls { Seen }
 import test_tabs { BrowserTab }
 import server/scenarios { TestClient }
 import ./account { joined }
@@ -95,6 +96,12 @@ pub fn Party.tab_of(self, role: Role) -> BrowserTab { @open(@name_of(role)) }
 pub fn Party.id_of(self, name: Str) -> Text {
   @seen_by(@host()).seats.first_where(seat => seat.name == name)?.id
     else panic("{name} has no seat")
+}
+
+// What the host's page would send to remove the used words.
+pub fn Party.used_words(self) -> Seen<List<Text>> {
+  listed = @host().send(Server.pool.list(@id))
+  Seen.of(listed.filter(entry => entry.count > 0).map(entry => entry.word))
 }
 
 // ## Laps

@@ -1,5 +1,5 @@
 // The host's pool of words. Changing it never touches a round that has been dealt.
-import calls
+import calls { Seen }
 import server/backend { Tx, User }
 import ../share/limits { max_pool }
 import ./access { Host }
@@ -34,6 +34,21 @@ export mutation remove(edit db: State, edit tx: Tx, id: Text, word: Text) {
   host = access.actor(db, tx, id).as_host()
   kept = access.pool(db, host).words.filter(other => other != word)
   db.pools.put(id, Pool { words: kept })
+}
+
+// `shown` has the used words as the host was asked about them, in the order of `list`. If a round
+// has been scored since then, more would go than they agreed to.
+export mutation remove_used(edit db: State, edit tx: Tx, id: Text, shown: Seen<List<Text>>) {
+  player = access.actor(db, tx, id)
+  before = access.pool(db, player.as_host())
+  listed = usage.counted(before.words, access.sights(db, player))
+  used = listed.filter(entry => entry.count > 0).map(entry => entry.word)
+  shown.check_unchanged(
+    used.reversed(),
+    message: "The used words have changed, so nothing was removed. Check them, and try again.",
+  )
+
+  db.pools.put(id, Pool { words: before.words.filter(word => not used.has(word)) })
 }
 
 fn add_words(edit db: State, host: Host, typed: Str) -> Added {

@@ -1,7 +1,9 @@
+import tasks
 import test_tabs { css }
 import server/scenarios
-import ./helpers { gather }
+import ./helpers { gather, stocked }
 import ./main { play }
+import ./rounds
 
 test "each pack has forty words, and no two packs share one" {
   expect Pack.all.all(pack => read_words(pack.words()).size == 40)
@@ -60,5 +62,31 @@ test "a guest is told how many words there are, but can't see or change them" wi
     expect bo.send(Server.pool.add(party.id, "owl")) fails e and e.kind is :forbidden
     expect bo.send(Server.pool.add_pack(party.id, :kitchen)) fails e and e.kind is :forbidden
     expect bo.send(Server.pool.remove(party.id, "owl")) fails e and e.kind is :forbidden
+  })
+}
+
+test "if a round is scored as the used words are removed, just those that were shown go, or none"
+    with scenarios {
+  play(() => {
+    party = stocked(["Ann", "Bo", "Cy"], 40)
+    party.deal()
+    party.play_out(1, 1)
+    party.deal()
+    party.give_clue()
+    party.lock(:head, 1)
+    (shown, guesser) = (party.used_words(), party.who_is(:belly))
+    locking = Server.rounds.lock(party.id, 2, party.answer(:belly).words)
+    removing = Server.pool.remove_used(party.id, shown)
+    statuses = simulate(only: [], () => tasks.map_index(2, i => {
+      if i == 0 {
+        party.host().post_call(removing).status()
+      } else {
+        guesser.post_call(locking).status()
+      }
+    }))
+
+    listed = party.host().send(Server.pool.list(party.id))
+    expect (statuses[0], listed.size, listed.count(entry => entry.count > 0)) is (200, 30, 10)
+      | (400, 40, 20)
   })
 }

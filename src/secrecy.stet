@@ -1,6 +1,7 @@
 // Proves that no reply, and no refusal, gives away a round's secrets or the pool. Each proof calls
 // the real exports on two stores that differ only in what the caller mustn't know, and compares how
 // the calls end. Nothing calls this code.
+import calls { Seen }
 import server/backend { Change, Tx, User }
 import server/private_rows { Private }
 import ./access { Move, Player, refusal_of, saved_round, saved_sight }
@@ -271,6 +272,20 @@ pub fn removing_a_word_tells_no_secret(
 
   from_a = outcome(() => pool.remove(edit a, edit tx, id, word))
   from_b = outcome(() => pool.remove(edit b, edit tx, id, word))
+  proof_only(if look_alike(old a, old b, old tx.user_id) { identical(from_a, from_b) })
+}
+
+pub fn removing_used_words_tells_no_secret(
+  edit a: State,
+  edit b: State,
+  edit tx: Tx,
+  id: Text,
+  shown: Seen<List<Text>>,
+) -> ProofOnly<Bool> fails nothing {
+  claim result
+
+  from_a = outcome(() => pool.remove_used(edit a, edit tx, id, shown))
+  from_b = outcome(() => pool.remove_used(edit b, edit tx, id, shown))
   proof_only(if look_alike(old a, old b, old tx.user_id) { identical(from_a, from_b) })
 }
 

@@ -1,5 +1,6 @@
 // secrecy.stet names the exports that it proves. `two_worlds` finds them by itself, so these tests
 // also cover one that's added later.
+import calls
 import server/rules
 import server/saved_state
 import server/scenarios { kill, main_host, Reply, start, TestClient }
@@ -70,6 +71,8 @@ fn pry(spy: TestClient, party: Party, guesses: [List<Word>]) {
     }
   }
 
+  _ = spy.post_call(Server.pool.list(party.id))
+  _ = spy.post_call(Server.pool.remove_used(party.id, calls.Seen.of(List<Text>())))
   _ = spy.post_call(Server.rounds.deal(party.id, 2))
   _ = spy.post_call(Server.endings.finish(party.id))
   _ = spy.post_call(Server.game_view.show(party.id))

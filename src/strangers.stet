@@ -1,6 +1,6 @@
 // Proves that someone who isn't in a game can't see it, change it, or tell that it exists. Nothing
 // calls this code.
-import calls { CallError }
+import calls { CallError, Seen }
 import server/backend { Change, Tx, User }
 import ./access
 import ./endings
@@ -18,6 +18,7 @@ pub type Call =
   | add_words(typed: Text)
   | add_pack(Pack)
   | remove_word(Text)
+  | remove_used_words(Seen<List<Text>>)
   | set_sitting_out(player_id: Text, is_sitting_out: Bool)
   | leave
   | remove_player(players.Removal)
@@ -64,6 +65,7 @@ fn send(edit db: State, edit tx: Tx, user: User, id: Text, call: Call) {
     :add_words(typed) => _ = pool.add(edit db, edit tx, id, typed)
     :add_pack(pack) => _ = pool.add_pack(edit db, edit tx, id, pack)
     :remove_word(word) => pool.remove(edit db, edit tx, id, word)
+    :remove_used_words(shown) => pool.remove_used(edit db, edit tx, id, shown)
     :set_sitting_out(who, is_out) => players.set_sitting_out(edit db, edit tx, id, who, is_out)
     :leave => players.leave(edit db, edit tx, id)
     :remove_player(change) => change.save(user, edit db, edit tx)

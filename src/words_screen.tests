@@ -1,6 +1,7 @@
 // The used words through the page, as the host sees them.
 import test_tabs { BrowserTab, css }
 import server/scenarios { wait }
+import ./account { joined }
 import ./endings
 import ./helpers { gather, Party, stocked }
 import ./main { play }
@@ -31,12 +32,13 @@ test "the counts keep up with the game, and a rematch starts from none" {
     tab = open_words(party)
     order = pool_words(tab)
     expect counts(tab).is_empty() and tab.is_visible("40 of 40 unused")
+    expect not tab.is_visible("Remove the used words")
 
     party.deal()
     party.play_out(1, 2)
     wait(2s)
     expect used_words(tab).sorted() == words_of(party, 1).sorted() and counts(tab) == ones(10)
-    expect tab.is_visible("30 of 40 unused")
+    expect tab.is_visible("30 of 40 unused") and tab.is_visible("Remove the used words")
 
     party.deal()
     party.play_out(5, 5)
@@ -92,6 +94,7 @@ test "a lap's rounds count as each is scored, and never if they're called off" {
     party.deal_lap()
     wait(2s)
     expect counts(tab).is_empty() and tab.is_visible("60 of 60 unused")
+    expect not tab.is_visible("Remove the used words")
 
     party.play_round(3, 1, 1)
     wait(2s)
@@ -100,5 +103,99 @@ test "a lap's rounds count as each is scored, and never if they're called off" {
     party.host().send(Server.rounds.call_off_lap(party.id, 1))
     wait(2s)
     expect counts(tab) == ones(10) and tab.is_visible("50 of 60 unused")
+  })
+}
+
+// ## Removing them
+
+// Four players with 60 words have scored all of a lap.
+fn after_a_lap() -> Party {
+  party = stocked(["Ann", "Bo", "Cy", "Di"], 60)
+  party.deal_lap()
+  for number in 1..=4 { party.play_round(number, 1, number) }
+  party
+}
+
+test "the host removes a lap's words, after being asked, and the game is as it was" {
+  play(() => {
+    party = after_a_lap()
+    (tab, before) = (open_words(party), party.seen_by(party.host()))
+    (order, used) = (pool_words(tab), used_words(tab))
+    expect counts(tab) == ones(40) and tab.is_visible("20 of 60 unused")
+
+    tab.click("Remove the used words")
+    expect tab.is_visible("Remove 40 used words?")
+    tab.click("Cancel")
+    expect pool_words(tab) == order and party.seen_by(party.host()) == before
+
+    tab.click("Remove the used words")
+    tab.click("Remove")
+    expect pool_words(tab) == order.filter(word => not used.has(word))
+    expect counts(tab).is_empty() and tab.is_visible("20 of 20 unused")
+    expect not tab.is_visible("Remove the used words")
+
+    after = party.seen_by(party.host())
+    expect after.rounds == before.rounds and after.standings == before.standings
+    expect after.score == before.score and after.score.points == 10
+    tab.click("Back to the game")
+    expect tab.is_enabled("Deal round 5") and tab.is_disabled("Deal a lap")
+  })
+}
+
+test "removing the used words may leave too few to deal" {
+  play(() => {
+    party = stocked(["Ann", "Bo", "Cy"], 25)
+    party.deal()
+    party.play_out(1, 1)
+    tab = open_words(party)
+    tab.click("Remove the used words")
+    tab.click("Remove")
+    expect tab.is_visible("15 of 15 unused") and tab.is_visible("Add 5 more to play")
+    for word in ["ant", "bell", "cloud", "door", "egg"] {
+      expect party.deal() fails e and e.message == "The pool needs at least 20 words."
+      _ = party.host().send(Server.pool.add(party.id, word))
+    }
+
+    expect party.deal() succeeds
+  })
+}
+
+test "a guest and a stranger can neither see the counts nor remove the used words" {
+  play(() => {
+    party = after_a_lap()
+    (bo, mal) = (party.client("Bo"), joined("Mal"))
+    (asking, removing) =
+      (Server.pool.list(party.id), Server.pool.remove_used(party.id, party.used_words()))
+    expect bo.send(asking) fails e and e.kind is :forbidden
+    expect bo.send(removing) fails e and e.kind is :forbidden
+    expect mal.send(asking) fails e and e.kind is :not_found
+    expect mal.send(removing) fails e and e.kind is :not_found
+    expect party.seen_by(bo).pool_size == 60
+  })
+}
+
+test "a round that's scored while the host is being asked doesn't take more words than they were told" {
+  play(() => {
+    party = stocked(["Ann", "Bo", "Cy"], 40)
+    party.deal_lap()
+    party.play_round(1, 1, 1)
+    tab = open_words(party)
+    tab.click("Remove the used words")
+    party.play_round(2, 1, 1)
+    wait(2s)
+    expect tab.is_visible("Remove 10 used words?")
+    tab.click("Remove")
+    expect tab.screen().contains("The used words have changed, so nothing was removed.")
+    expect tab.is_visible("20 of 40 unused")
+
+    tab.click("Remove the used words")
+    expect tab.is_visible("Remove 20 used words?")
+    tab.click("Remove")
+    expect tab.is_visible("20 of 20 unused")
+
+    // The round that was still in play goes on, and its words were kept.
+    party.play_round(3, 1, 1)
+    wait(2s)
+    expect used_words(tab).sorted() == words_of(party, 3).sorted()
   })
 }

@@ -1,5 +1,7 @@
 // Where the host fills the pool.
+import calls { Seen }
 import icons { Icon }
+import widgets/dialog
 import widgets/toasts
 import ../../share/limits { min_pool }
 import ../../src/pool { Added }
@@ -71,7 +73,7 @@ view PoolCard(id: Str, listed: [Counted]) {
     <p class="muted">
       "Only you can see these. The more there are, the less often they come back."
     </p>
-    if not listed.is_empty() { <UsedWords listed={listed}/> }
+    if not listed.is_empty() { <UsedWords id={id} listed={listed}/> }
     <ul class="pool" tabindex="-1">
       for entry in listed {
         <li>
@@ -94,14 +96,27 @@ view PoolCard(id: Str, listed: [Counted]) {
   </section>
 }
 
-view UsedWords(listed: [Counted]) {
+view UsedWords(id: Str, listed: [Counted]) {
   live used = listed.filter(entry => entry.count > 0).map(entry => entry.word)
+
+  // A round may be scored while the question is open, so this sends the words that it was about.
+  fn remove_used() {
+    shown = Seen.of(@used)
+    question = "Remove {shown.value.size.with_noun("used word", "used words")}?"
+    detail = "The unused words stay, and no round or score changes."
+    if await dialog.confirm(question, detail, accept: "Remove", is_destructive: true) {
+      await Server.pool.remove_used(id, shown)
+    }
+  }
 
   <div class="row usage">
     <div>
       <b>"{listed.size - @used.size} of {listed.size} unused"</b>
       <p class="muted">"A number is how many scored rounds have used that word."</p>
     </div>
+    if not @used.is_empty() {
+      <button class="end" on.click={await remove_used()}>"Remove the used words"</button>
+    }
   </div>
 }
 
