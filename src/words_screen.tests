@@ -5,6 +5,7 @@ import ./account { joined }
 import ./endings
 import ./helpers { gather, Party, stocked }
 import ./main { play }
+import ./players
 import ./pool
 import ./rounds
 
@@ -17,6 +18,8 @@ fn pool_words(tab: BrowserTab) -> List<Text> { tab.texts(css(".pool span")) }
 fn used_words(tab: BrowserTab) -> List<Text> { tab.texts(css(".pool li:has(.count) span")) }
 
 fn counts(tab: BrowserTab) -> List<Text> { tab.texts(css(".pool .count")) }
+
+fn lap_needs(tab: BrowserTab) -> List<Text> { tab.texts(css(".lap-needs")) }
 
 fn ones(size: Int) -> List<Text> { List.filled(size, "1") }
 
@@ -106,6 +109,24 @@ test "a lap's rounds count as each is scored, and never if they're called off" {
   })
 }
 
+test "the words that a lap needs go by who is ready, once there are three" {
+  play(() => {
+    party = stocked(["Ann", "Bo", "Cy", "Di"], 39)
+    tab = open_words(party)
+    expect lap_needs(tab) == ["A lap needs 11 more words."]
+
+    party.host().send(Server.players.set_sitting_out(party.id, party.id_of("Di"), true))
+    wait(2s)
+    expect lap_needs(tab) == ["A lap needs 1 more word."]
+    tab.type("Words to add", "owl")
+    tab.click("Add to the pool")
+    expect lap_needs(tab).is_empty()
+
+    pair = open_words(stocked(["Ed", "Flo"], 1))
+    expect lap_needs(pair).is_empty() and pair.is_visible("Add 19 more to play")
+  })
+}
+
 // ## Removing them
 
 // Four players with 60 words have scored all of a lap.
@@ -122,6 +143,7 @@ test "the host removes a lap's words, after being asked, and the game is as it w
     (tab, before) = (open_words(party), party.seen_by(party.host()))
     (order, used) = (pool_words(tab), used_words(tab))
     expect counts(tab) == ones(40) and tab.is_visible("20 of 60 unused")
+    expect lap_needs(tab).is_empty()
 
     tab.click("Remove the used words")
     expect tab.is_visible("Remove 40 used words?")
@@ -133,6 +155,7 @@ test "the host removes a lap's words, after being asked, and the game is as it w
     expect pool_words(tab) == order.filter(word => not used.has(word))
     expect counts(tab).is_empty() and tab.is_visible("20 of 20 unused")
     expect not tab.is_visible("Remove the used words")
+    expect lap_needs(tab) == ["A lap needs 30 more words."]
 
     after = party.seen_by(party.host())
     expect after.rounds == before.rounds and after.standings == before.standings

@@ -3,7 +3,8 @@ import calls { Seen }
 import icons { Icon }
 import widgets/dialog
 import widgets/toasts
-import ../../share/limits { min_pool }
+import ../../share/limits { min_lap_pool, min_players, min_pool }
+import ../../src/game_view
 import ../../src/pool { Added }
 import ../../src/usage { Counted }
 import ../../src/word_packs { Pack }
@@ -11,11 +12,13 @@ import ./game_layout { GameLayout }
 
 view WordsScreen(id: Text) at "/games/{id}/words" in GameLayout {
   live listed = await Server.pool.list(id)
+  live game = await Server.game_view.show(id)
+  live ready_count = @game.seats.count(seat => not seat.is_sitting_out)
 
   <div class="with-aside">
     <div class="stack">
       <AddWordsForm id={id}/>
-      <PoolCard id={id} listed={@listed}/>
+      <PoolCard id={id} listed={@listed} ready_count={@ready_count}/>
     </div>
     <aside class="card stack">
       <h2>"Short of ideas?"</h2>
@@ -60,7 +63,9 @@ view AddWordsForm(id: Str) {
   </form>
 }
 
-view PoolCard(id: Str, listed: [Counted]) {
+view PoolCard(id: Str, listed: [Counted], ready_count: Int) {
+  live missing_for_lap = min_lap_pool(ready_count) - listed.size
+
   <section class="card stack">
     <div class="row">
       <h2>"{listed.size.with_noun("word", "words")} in the pool"</h2>
@@ -73,6 +78,9 @@ view PoolCard(id: Str, listed: [Counted]) {
     <p class="muted">
       "Only you can see these. The more there are, the less often they come back."
     </p>
+    if ready_count >= min_players and @missing_for_lap > 0 {
+      <p class="alert lap-needs">"A lap needs {@missing_for_lap.with_noun("more word", "more words")}."</p>
+    }
     if not listed.is_empty() { <UsedWords id={id} listed={listed}/> }
     <ul class="pool" tabindex="-1">
       for entry in listed {
