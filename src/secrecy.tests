@@ -71,7 +71,6 @@ fn pry(spy: TestClient, party: Party, guesses: [List<Word>]) {
     }
   }
 
-  _ = spy.post_call(Server.pool.list(party.id))
   _ = spy.post_call(Server.pool.remove_used(party.id, calls.Seen.of(List<Text>())))
   _ = spy.post_call(Server.rounds.deal(party.id, 2))
   _ = spy.post_call(Server.endings.finish(party.id))

@@ -117,7 +117,7 @@ view UsedWords(id: Str, listed: [Counted]) {
     }
   }
 
-  <div class="row usage">
+  <div class="row">
     <div>
       <b>"{listed.size - @used.size} of {listed.size} unused"</b>
       <p class="muted">"A number is how many scored rounds have used that word."</p>
