@@ -258,7 +258,7 @@ test "How to play explains laps" {
   })
 }
 
-// ## On a phone
+// ## Fitting the screen
 
 // How many of these are wholly between the top bar and the foot of an 800-pixel screen.
 fn count_on_screen(tab: BrowserTab, target: Str) -> Int {
@@ -287,6 +287,15 @@ test "a phone shows the clue's field and the lock button with their words, witho
     wait(2s)
     expect count_on_screen(guesser, "Lock my ranking") == 1
     expect count_on_screen(guesser, css(".mine .word, .clue strong")) == 6
+  })
+}
+
+test "a laptop shows a lap's giver both lists and the clue's field, without scrolling" {
+  set_time_limit(3m)  // It needs a real browser.
+  play(() => {
+    bo = lapping(["Ann", "Bo", "Cy"]).open("Bo")
+    bo.resize(1280, 800)
+    expect count_on_screen(bo, "Your clue") == 1 and count_on_screen(bo, css(".giving .word")) == 10
   })
 }
 

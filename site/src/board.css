@@ -30,6 +30,12 @@ form { max-width: none; margin: 0 }
 .clue q { font-style: italic }
 .clue strong { font: 800 clamp(2rem, 7vw, 3rem) / 1.15 var(--font-heading) }
 
+/* On a laptop, the clue's field has to fit on the screen with both lists. */
+@media (width >= 36rem) and (height < 56rem) {
+  .giving { --gap: 0.75rem; --tile-height: 2.25rem }
+  form.card { gap: 0.5rem; padding-block: 0.9rem }
+}
+
 /* On a phone, the clue's field and the lock button have to fit on the screen with their words. */
 @media (width < 36rem) {
   .board { --gap: 0.5rem }

@@ -11,7 +11,7 @@ import ./ranker { Ranker }
 pub view Board(game: GameView, number: Int, round: Sight) {
   live giver = name_in(game, round.giver_id)
 
-  <section class="stack board" aria-label="Round {number}">
+  <section class="stack board" class.giving={round.role is :giver} aria-label="Round {number}">
     <hgroup aria-live="polite">
       <p class="eyebrow">"Round {number}"</p>
       <h2 class="instruction">{instruction(round, @giver)}</h2>

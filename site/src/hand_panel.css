@@ -27,7 +27,7 @@ header p { font-size: 0.9rem; overflow-wrap: anywhere }
   display: flex;
   align-items: center;
   gap: 0.6rem;
-  min-height: 3rem;
+  min-height: var(--tile-height, 3rem);
   margin: 0;
   padding: 0.35rem 0.8rem;
   border: 0;
