@@ -1,5 +1,6 @@
 // Plays generated games through the real exports and through a plain model of NOTES.md. The proofs
 // mostly say what's refused, so this also notices a fair move that isn't let through.
+import calls { Seen }
 import clock { FakeRandom }
 import unicode
 import server/backend { Change, Tx }
@@ -13,6 +14,7 @@ import ./rounds { Kind }
 import ./scores { Tally }
 import ./sight { Sight }
 import ./state { State }
+import ./usage { Counted }
 
 // Ann hosts. Bo, Cy and Di have joined, and Ed hasn't.
 type Person = ann | bo | cy | di | ed
@@ -27,6 +29,8 @@ type Act =
   | lock(Back)
   | call_off(Back)
   | call_off_lap(Back)
+  | remove_used
+  | refill
   | finish
 
 // Picks a round by how far it is before the latest.
@@ -50,13 +54,17 @@ table Name | typed: Str | plain: Str {
 type Names = [Name; 5]
 
 // That's enough for a lap of four, but not of five.
-const pool_size = 50
+const first_pool: List<Text> = List.filled_by(50, i => "w{i}")
+
+// A refill offers the same words again, in capitals.
+const refill: List<Text> = List.filled_by(50, i => "W{i}")
 
 // ## The model
 
 data ModelRound {
   giver: Person,
   guessers: List<Person>,
+  words: List<Text>,
   lap_start: Int?,
   has_clue: Bool = false,
   locked: List<Person> = [],
@@ -79,6 +87,7 @@ data Model {
   arrivals: List<Person> = [:ann, :bo, :cy, :di],
   seated: List<Person> = [:ann, :bo, :cy, :di],
   resting: List<Person> = [],
+  pool: List<Text> = first_pool,
   played: List<ModelRound> = [],
   is_finished: Bool = false,
 }
@@ -91,6 +100,14 @@ fn Model.ready(self) -> List<Person> { @seated.filter(who => not @resting.has(wh
 
 fn Model.scored_rounds(self, who: Person) -> Int {
   @played.count(round => round.is_revealed() and round.has(who))
+}
+
+fn Model.uses(self, word: Str) -> Int {
+  @played.count(round => round.is_revealed() and has_match(round.words, word))
+}
+
+fn has_match(listed: [Text], word: Str) -> Bool {
+  listed.any(other => other.equals_no_case_ascii(word))
 }
 
 // In the order that they first came, each takes the lowest number that makes their label a new one.
@@ -119,20 +136,20 @@ fn Model.allows(self, who: Person, act: Act) -> Bool {
       and not @is_finished
       and @ready().size >= 3
       and (is_host or not @played.is_empty())
-      and (kind is :single or pool_size >= 10 * @ready().size + 10)
+      and @pool.size >= (if kind is :single { 20 } else { 10 * @ready().size + 10 })
     :give_clue(back) =>
       @round(back) is some(round) and not round.has_clue and round.awaited().has(who)
     :lock(back) => @round(back) is some(round) and round.has_clue and round.awaited().has(who)
     // Calling a round off a second time does no harm.
     :call_off(back) =>
       @round(back) is some(round) and not round.is_revealed() and (is_host or round.has(who))
-    :call_off_lap(_) => is_host
+    :call_off_lap(_) | :remove_used | :refill => is_host
     :finish => is_host and @is_quiet()
   }
 }
 
-// The model doesn't pick a trio, so it takes that from what the host sees afterward.
-fn Model.apply(edit self, who: Person, act: Act, shown: GameView) {
+// The model doesn't pick a trio or its words, so it takes those from what each giver then sees.
+fn Model.apply(edit self, who: Person, act: Act, dealt: [Sight]) {
   last = @played.size - 1
   match act {
     :join => {
@@ -145,13 +162,15 @@ fn Model.apply(edit self, who: Person, act: Act, shown: GameView) {
       @resting.retain(resting => resting != other)
       if is_out { @resting.push(other) }
     }
-    :deal(kind) => @deal(kind, shown.rounds[@played.size..].map(trio_of))
+    :deal(kind) => @deal(kind, dealt)
     :give_clue(back) => @played[last - back].has_clue = true
     :lock(back) => @played[last - back].locked.push(who)
     :call_off(back) => @played[last - back].is_called_off = true
     :call_off_lap(back) => for edit round in @played {
       if round.is_in_play() and round.lap_start == last + 1 - back { round.is_called_off = true }
     }
+    :remove_used => @pool = @pool.filter(word => @uses(word) == 0)
+    :refill => @pool += refill.filter(word => not has_match(@pool, word))
     :finish => @is_finished = true
   }
 }
@@ -160,7 +179,8 @@ fn trio_of(dealt: Sight) -> List<Person> {
   [person(dealt.giver_id), person(dealt.head.guesser_id), person(dealt.belly.guesser_id)]
 }
 
-fn Model.deal(edit self, kind: Kind, trios: [List<Person>]) {
+fn Model.deal(edit self, kind: Kind, dealt: [Sight]) {
+  trios = dealt.map(trio_of)
   expect trios.all(trio => trio.all(member => @ready().has(member)))
   if kind is :single {
     expect trios.size == 1
@@ -171,8 +191,9 @@ fn Model.deal(edit self, kind: Kind, trios: [List<Person>]) {
   }
 
   lap_start = if kind is :lap { some(@played.size + 1) } else { none }
-  for trio in trios {
-    @played.push(ModelRound { giver: trio[0], guessers: copy trio[1..], lap_start })
+  for at, trio in trios {
+    words = (dealt[at].head.words else never) + (dealt[at].belly.words else never)
+    @played.push(ModelRound { giver: trio[0], guessers: copy trio[1..], words, lap_start })
   }
 }
 
@@ -209,8 +230,7 @@ fn RealGame.new(names: Names = [Name.bo; 5]) -> RealGame {
   }
 
   id = games.create(edit db, edit tx, "Friday", "CODE")
-  _ = pool.add_pack(edit db, edit tx, id, :kitchen)
-  _ = pool.add(edit db, edit tx, id, List.filled_by(pool_size - 40, i => "w{i}").join(" "))
+  _ = pool.add(edit db, edit tx, id, first_pool.join(" "))
   var real = RealGame { db, id }
   for guest in [Person.bo, :cy, :di] { expect real.accepts(guest, :join) }
   real
@@ -218,6 +238,16 @@ fn RealGame.new(names: Names = [Name.bo; 5]) -> RealGame {
 
 fn RealGame.seen_by(self, who: Person) -> GameView {
   game_view.show(backend.fake_user(who.name), @db, @id)
+}
+
+fn RealGame.pool_seen_by(self, who: Person) -> List<Counted> {
+  pool.list(backend.fake_user(who.name), @db, @id)
+}
+
+// Each round after the first `count`, as its giver sees it.
+fn RealGame.dealt_after(self, count: Int) -> List<Sight> {
+  givers = @seen_by(:ann).rounds[count..].map(seen => person(seen.giver_id))
+  List.filled_by(givers.size, at => @seen_by(givers[at]).rounds[count + at])
 }
 
 // As on the server, a refused call changes nothing, and any other has to pass the rules.
@@ -247,6 +277,11 @@ fn RealGame.send(self, edit db: State, edit tx: Tx, act: Act) {
       rounds.lock(edit db, edit tx, @id, number - back, @own_list(person(user.id), back))
     :call_off(back) => rounds.call_off(edit db, edit tx, @id, number - back)
     :call_off_lap(back) => rounds.call_off_lap(edit db, edit tx, @id, number - back)
+    :remove_used => {
+      used = @pool_seen_by(:ann).filter(entry => entry.count > 0).map(entry => entry.word)
+      pool.remove_used(edit db, edit tx, @id, Seen.of(used))
+    }
+    :refill => _ = pool.add(edit db, edit tx, @id, refill.join(" "))
     :finish => endings.finish(edit db, edit tx, @id)
   }
 }
@@ -259,6 +294,13 @@ fn RealGame.own_list(self, who: Person, back: Back) -> List<Text> {
 // ## The comparison
 
 fn compare(real: RealGame, model: Model, who: Person) {
+  if who is :ann {
+    expect real.pool_seen_by(who)
+      == model.pool.reversed().map(word => Counted { word, count: model.uses(word) })
+  } else {
+    expect real.pool_seen_by(who) fails _
+  }
+
   if not model.seated.has(who) {
     expect real.seen_by(who) fails _
     return
@@ -321,7 +363,7 @@ fn take_act(edit real: RealGame, edit model: Model, who: Person, act: Act) {
   (is_allowed, before) = (model.allows(who, act), results(real))
   expect real.accepts(who, act) == is_allowed
   if act is not :lock(..) { expect results(real) == before }
-  if is_allowed { model.apply(who, act, real.seen_by(:ann)) }
+  if is_allowed { model.apply(who, act, real.dealt_after(model.played.size)) }
   for viewer in Person.all { compare(real, model, viewer) }
 }
 
