@@ -2,8 +2,9 @@
 """Plays the largest game there can be against the built server, started with no settings or data.
 
 That's twelve players, 500 words of the greatest length, and 100 rounds, dealt first singly and then
-in laps. The points are worked out here too, and compared with the server's.
+in laps. The points and the words' counts are worked out here too, and compared with the server's.
 """
+import collections
 import random
 import time
 
@@ -37,6 +38,19 @@ def play_round(game, number, kind, players, rng):
     return 5 - max(ranks)
 
 
+def count_and_remove_words(host, game, history):
+    uses = collections.Counter(word for seen in history for word in seen["head"]["words"] + seen["belly"]["words"])
+    started = time.monotonic()
+    listed = host.call("pool/list", id=game)
+    counted = time.monotonic()
+    assert len(listed) == 500 and all(entry["count"] == uses[entry["word"]] for entry in listed), listed
+
+    host.call("pool/remove_used", id=game, shown=[entry["word"] for entry in listed if entry["count"] > 0])
+    removed = time.monotonic()
+    print(f"Counting took {1000 * (counted - started):.0f} ms, and removing {1000 * (removed - counted):.0f} ms.")
+    assert host.call("pool/list", id=game) == [entry for entry in listed if entry["count"] == 0]
+
+
 def play_game(everyone, kinds):
     host = everyone[0]
     game = host.call("games/host", name="The long one")
@@ -59,6 +73,7 @@ def play_game(everyone, kinds):
     points = {row["id"]: row["tally"]["points"] for row in shown["standings"]}
     assert points == {id: player.points for id, player in players.items()}, points
     assert len(shown["laps"]) == kinds.count("lap") // 12
+    count_and_remove_words(host, game, shown["rounds"])
 
     host.call("endings/delete", id=game)
     assert everyone[-1].call("games/mine") == []
