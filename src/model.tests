@@ -9,12 +9,11 @@ import ./endings
 import ./game_view { GameView }
 import ./games
 import ./players
-import ./pool
+import ./pool { Counted }
 import ./rounds { Kind }
 import ./scores { Tally }
 import ./sight { Sight }
 import ./state { State }
-import ./usage { Counted }
 
 // Ann hosts. Bo, Cy and Di have joined, and Ed hasn't.
 type Person = ann | bo | cy | di | ed

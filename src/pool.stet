@@ -2,22 +2,35 @@
 import calls { Seen }
 import server/backend { Tx, User }
 import ../share/limits { max_pool }
-import ./access { Host }
+import ./access { Host, Player }
+import ./round { Round }
+import ./sight { Sight }
 import ./state { Pool, State }
-import ./usage { Counted }
+import ./usage { Usage }
 import ./word_packs { Pack }
 import ./words { Word }
 
 // How many words were new, and how many the pool had already.
 pub data Added { new_count: Int, repeat_count: Int }
 
+// A word of the pool, and how many scored rounds have used it.
+pub data Counted { key word: Text, count: Int }
+
 // The newest words come first.
 export query list(user: User, db: State, id: Text) -> List<Counted> {
   claim succeeds == (access.is_in_game(db, id, user.id) and db.games.row(id)?.host_id == user.id)
+  claim if succeeds {
+    result.map(entry => entry.word) == saved_words(db, id).reversed()
+  }
+
+  claim if succeeds {
+    every entry in result { entry.count == uses(db, id, entry.word) }
+  }
 
   player = access.viewer(db, user, id)
-  host = player.as_host()
-  usage.counted(access.pool(db, host).words, access.sights(db, player)).reversed()
+  listed = access.pool(db, player.as_host()).words
+  used = usage_in(db, player)
+  listed.reversed().map(word => Counted { word, count: used.count(word) })
 }
 
 export mutation add(edit db: State, edit tx: Tx, id: Text, typed: Text) -> Added {
@@ -39,16 +52,43 @@ export mutation remove(edit db: State, edit tx: Tx, id: Text, word: Text) {
 // `shown` has the used words as the host was asked about them, in the order of `list`. If a round
 // has been scored since then, more would go than they agreed to.
 export mutation remove_used(edit db: State, edit tx: Tx, id: Text, shown: Seen<List<Text>>) {
+  spec was = saved_words(old db, id)
+  spec used_words = was.filter(word => uses(old db, id, word) > 0)
+  claim succeeds
+    == (access.is_in_game(old db, id, old tx.user_id)
+      and (old db).games.row(id)?.host_id == old tx.user_id
+      and shown.value == used_words.reversed())
+  claim if succeeds {
+    saved_words(db, id) == was.filter(word => uses(old db, id, word) == 0)
+  }
+
+  // No round or score changes, and no word goes that the host wasn't asked about.
+  claim identical(db, State { ..old db, pools: db.pools })
+  claim db.pools.differs_only_at(old db.pools, id)
+  claim every word in was { saved_words(db, id).has(word) or shown.value.has(word) }
+
   player = access.actor(db, tx, id)
   before = access.pool(db, player.as_host())
-  listed = usage.counted(before.words, access.sights(db, player))
-  used = listed.filter(entry => entry.count > 0).map(entry => entry.word)
+  used = usage_in(db, player)
   shown.check_unchanged(
-    used.reversed(),
+    before.words.filter(word => used.count(word) > 0).reversed().map(word => Text(word)),
     message: "The used words have changed, so nothing was removed. Check them, and try again.",
   )
 
-  db.pools.put(id, Pool { words: before.words.filter(word => not used.has(word)) })
+  db.pools.put(id, Pool { words: before.words.filter(word => used.count(word) == 0) })
+}
+
+fn usage_in(db: State, player: Player) -> Usage {
+  claim every word: Text { result.count(word) == uses(db, player.game_id, word) }
+
+  history = access.sights(db, player)
+  prove every word: Text {
+    history.count(past => usage.has_used(past, word)) == uses(db, player.game_id, word)
+  } by {
+    sights_show_each_use(db, player, history, word)
+  }
+
+  Usage(history)
 }
 
 fn add_words(edit db: State, host: Host, typed: Str) -> Added {
@@ -87,4 +127,52 @@ fn with_words(pool: Pool, offered: [Word]) -> Pool {
   }
 
   Pool { words: listed }
+}
+
+// ## For claims
+
+spec fn saved_words(db: State, game_id: Str) -> [Word] { db.pools.row(game_id)?.words else [] }
+
+// How many of the game's rounds have used the word. It's the same whoever asks.
+spec fn uses(db: State, game_id: Str, word: Str) -> Int {
+  uses_through(db, game_id, word, db.rounds.count_in(:under(game_id)))
+}
+
+spec fn uses_through(db: State, game_id: Str, word: Str, last: Int) -> Int {
+  claim result >= 0
+
+  if not (1 <= last <= Int.max_value()) { return 0 }
+  uses_through(db, game_id, word, last - 1)
+    + Int(reveals(access.saved_round(db, game_id, last), word))
+}
+
+// Both rankings are locked, and either list has a match for the word.
+spec fn reveals(saved: Round?, word: Str) -> Bool {
+  saved is some(dealt)
+    and dealt.head.ranking is not none
+    and dealt.belly.ranking is not none
+    and ((any other in dealt.head.words { words.are_same(other, word) })
+      or (any other in dealt.belly.words { words.are_same(other, word) }))
+}
+
+proof fn a_sight_shows_a_use(dealt: Round, viewer_id: Str, word: Str) {
+  claim usage.has_used(Sight(dealt, viewer_id), word) == reveals(dealt, word)
+}
+
+proof fn sights_show_each_use(db: State, player: Player, history: [Sight], word: Str) {
+  require every index, seen in history {
+    access.saved_sight(db, player.game_id, index + 1, player.id) == seen
+  }
+
+  claim history.count(past => usage.has_used(past, word))
+    == uses_through(db, player.game_id, word, history.size)
+
+  if history.size > 0 {
+    sights_show_each_use(db, player, history[..history.size - 1], word)
+    prove access.saved_sight(db, player.game_id, history.size, player.id)
+      == history[history.size - 1]
+    if access.saved_round(db, player.game_id, history.size) is some(dealt) {
+      a_sight_shows_a_use(dealt, player.id, word)
+    }
+  }
 }

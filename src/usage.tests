@@ -9,14 +9,15 @@ fn scored(fresh: Round) -> Round {
   }
 }
 
-fn counts(pool: List<Word>, played: [Round], viewer_id: Str = "ann") -> List<Int> {
-  counted(pool, played.map(past => Sight(past, viewer_id))).map(entry => entry.count)
+fn counts(pool: List<Text>, played: [Round], viewer_id: Str = "ann") -> List<Int> {
+  usage = Usage(played.map(past => Sight(past, viewer_id)))
+  pool.map(word => usage.count(word))
 }
 
 test "a word counts once for each scored round that has it on either list" {
   played = [scored(dealt()), scored(dealt_from(camping))]
   expect counts(["owl", "zebra", "moon", "tent"], played) == [1, 0, 2, 1]
-  expect counts(["owl"], []) == [0] and counts([], played).is_empty()
+  expect counts(["owl"], []) == [0]
 }
 
 test "a word has the count of any that it matches, but not of one that it begins with" {

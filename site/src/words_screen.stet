@@ -5,8 +5,7 @@ import widgets/dialog
 import widgets/toasts
 import ../../share/limits { min_lap_pool, min_players, min_pool }
 import ../../src/game_view
-import ../../src/pool { Added }
-import ../../src/usage { Counted }
+import ../../src/pool { Added, Counted }
 import ../../src/word_packs { Pack }
 import ./game_layout { GameLayout }
 
@@ -79,7 +78,9 @@ view PoolCard(id: Str, listed: [Counted], ready_count: Int) {
       "Only you can see these. The more there are, the less often they come back."
     </p>
     if ready_count >= min_players and @missing_for_lap > 0 {
-      <p class="alert lap-needs">"A lap needs {@missing_for_lap.with_noun("more word", "more words")}."</p>
+      <p class="alert lap-needs">
+        "A lap needs {@missing_for_lap.with_noun("more word", "more words")}."
+      </p>
     }
     if not listed.is_empty() { <UsedWords id={id} listed={listed}/> }
     <ul class="pool" tabindex="-1">
@@ -109,6 +110,7 @@ view UsedWords(id: Str, listed: [Counted]) {
 
   // A round may be scored while the question is open, so this sends the words that it was about.
   fn remove_used() {
+    // allow(unchecked-edit): the counts keep changing as they watch, and the question gives the number.
     shown = Seen.of(@used)
     question = "Remove {shown.value.size.with_noun("used word", "used words")}?"
     detail = "The unused words stay, and no round or score changes."
