@@ -33,3 +33,4 @@ Each of these looks deliberate, or is a gap that README.md or NOTES.md names. I 
 - **A called-off round's words stay unused,** though the ticket counts each round that a word was dealt in. That's the open question in NOTES.md.
 - **A deleted game stays on disk.** Its words were still in the data folder after the server had stopped.
 - **Guessing isn't slowed.** A thousand wrong invitation codes took 0.6 s, and 40 wrong passwords in a row for one account were each answered as usual, from the server's own machine. A code's length protects it, but a weak password has no such help.
+- **The clue's field fits a page of 1280 by 800, with little to spare for the browser's own bars.** In a lap it ends 752 px down, so a giver with 713 px of page has to scroll. On a 360 by 640 phone it ends at 646.
