@@ -34,3 +34,38 @@ Each of these looks deliberate, or is a gap that README.md or NOTES.md names. I 
 - **A deleted game stays on disk.** Its words were still in the data folder after the server had stopped.
 - **Guessing isn't slowed.** A thousand wrong invitation codes took 0.6 s, and 40 wrong passwords in a row for one account were each answered as usual, from the server's own machine. A code's length protects it, but a weak password has no such help.
 - **The clue's field fits a page of 1280 by 800, with little to spare for the browser's own bars.** In a lap it ends 752 px down, so a giver with 713 px of page has to scroll. On a 360 by 640 phone it ends at 646.
+
+## 2027-01-09, second review, at 4c27b59
+I looked where the review above didn't, and found two small bugs. Neither shows a hidden list. The code hasn't changed since that review, so its findings stand, with the one correction at the end.
+
+**What I tried,** on the built server and in Chromium:
+- Password reset through a real mail relay, with refused, deferred and slow addresses among good ones, and a link used twice. A change of password, and a second person signing in where a session had just ended.
+- An upgrade from the first release (705e24e), with a round in play and a tab left open, and then going back to that release, which refuses the data and leaves it intact.
+- The settings for a proxy and for plain http on a home network, a call from another site, and twelve sign-ups at once from one address.
+- Ranking by keys, taps and touch, with storage blocked, offline, on a slow network, and before the script had loaded. A half-typed clue across screens, games and a reload. A hidden tab's title, and Back after signing out.
+- Markup and control characters in names, words such as "constructor", the longest names and clues at 320 and 360 px, the dark theme, and standings with 60 people who had left.
+- Who is dealt in with whom, in 126 games of 30 to 100 single rounds.
+
+**Not tried:** `out/backup`, the Dockerfile and a verified release, since this machine's Stet lacks the tools that make them.
+
+### Bugs, worst first
+1. **A guesser can lock a different order from the one on their screen.**
+   - *Input:* a guesser has bat, beach, carrot, pizza and island. They click island's handle and press the up arrow four times, so island is drawn at the top, and a screen reader is told "island is 1 of 5". Without pressing Space to drop it, they click "Lock my ranking".
+   - *Right answer:* island is locked first, or nothing is locked until the move is finished. A lock can't be undone, and it decides three people's points.
+   - *What it did:* it locked island last, with no warning, in each of four tries. The only signs beforehand were a ring on the handle, and that the top row's number still read 5. Dragging, tapping, the arrow buttons and dropping with Space all locked what was shown.
+2. **Removing someone from a rematch that the first release saved loses the rematch for everyone.**
+   - *Input:* on the build of 705e24e, Ann finishes a game of four and starts its rematch. Two join it, and Cy hasn't yet. After an upgrade to today's build, Ann removes one of the two from the rematch.
+   - *Right answer:* the old game still offers "Go to the rematch" to those who are in it, and tells the others to ask Ann for its code. NOTES.md says that a game has one rematch unless that's deleted.
+   - *What it did:* the guests read "If Ann starts a rematch, you can join it from here". Ann was offered "Play again with these words", which made a second rematch, and the removed player was given that one's code. The first was still in Ann's list of games.
+
+### For the owner to decide
+Each of these follows NOTES.md or looks deliberate. I saw each one happen.
+- **Six players who deal single rounds often split into two fixed trios.** In 100 games of 30 rounds, the same two trios alternated from first to last in 7, and for at least the last 20 rounds in 28. Each trio then shares every score, so those seven games ended with points such as 13, 13, 13, 22, 22, 22. With twelve players, from 8 to 14 of the 66 pairs never met in 100 rounds.
+- **A guest who leaves can't be shut out.** Leaving calls off their rounds, which in a lap of three is all of it. The code stays the same, so they can come back and do it again, and the host only has a Remove button while they're in.
+- **Called-off rounds use up a game's 100.** In a game of three, one guest's script dealt and called off the last 99 in a tenth of a second, and nothing more could be dealt.
+- **Removing someone from a finished game doesn't keep them out of its rematch,** if that has already started. The code that they had been shown still let them join.
+- **A list can be reordered while its lock is on the way.** Offline or on a slow network, the screen showed the new order, and then the earlier one was saved.
+- **Lists with other languages' commas are refused whole,** as "猫，犬，鳥", "猫、犬" and "قط، كلب" were, though Words says to put commas between them.
+- **Some spellings of a listed word pass as a clue.** "ネコ" was accepted with "ねこ" listed. So was the target itself after U+13441, a blank hieroglyph that the app counts as invisible in a name, and which this machine drew as a box.
+
+**A correction to the review above:** guessing passwords is slowed for callers on other machines. Behind a proxy, each wrong password after the fifth took 1.5 s, and the server later logged that the caller had used up its tries.
