@@ -1,0 +1,132 @@
+// Locking a ranking through the page. What's saved has to be what its guesser was looking at.
+import test_server
+import test_tabs { BrowserTab, css }
+import server/scenarios { wait }
+import ./helpers { Party, started }
+import ./main { play }
+
+with scenarios, test_tabs
+
+const lock = "Lock my ranking"
+
+// The open list from top to bottom. A word that's being moved keeps its place in the document, so
+// this goes by where each is drawn.
+fn drawn(tab: BrowserTab) -> List<Text> {
+  (listed, boxes) = (tab.texts(css(".mine .word")), tab.bounding_boxes(css(".mine .word")))
+  listed.sorted_by(word => boxes[listed.find(word) else never].y.to_int() else never)
+}
+
+// A round that has its clue, the head guesser's tab, and their list as it was dealt.
+fn ranking() -> (Party, BrowserTab, List<Text>) {
+  party = started(["Ann", "Bo", "Cy"])
+  party.give_clue()
+  tab = party.tab_of(:head)
+  tab.resize(1280, 1000)
+  (party, tab, party.answer(:head).words)
+}
+
+fn saved(party: Party) -> List<Text>? { party.sight(party.who_is(:head)).head.ranking }
+
+// A lock is then on its way until the network is `:ok` again.
+fn hold_up_locks(tab: BrowserTab) {
+  tab.set_network(:lost_request(test_server.every_time), only: "/_calls/rounds/lock")
+}
+
+// These go by a place in the list, so they can be tried whether or not a control is there.
+type Row = Int where 0 <= it <= 4
+type Part = handle | word | arrow
+
+fn spot(tab: BrowserTab, row: Row, part: Part) -> (F64, F64) {
+  panel = tab.bounding_box(css(".mine"))
+  box = tab.bounding_boxes(css(".mine li")).sorted_by(box => box.y.to_int() else never)[row]
+  across = match part {
+    :handle => 28.0
+    :word => box.width / 2.0
+    :arrow => box.width - 30.0
+  }
+
+  (box.x - panel.x + across, box.y - panel.y + box.height / 2.0)
+}
+
+fn point_at(tab: BrowserTab, row: Row, part: Part) {
+  (x, y) = spot(tab, row, part)
+  tab.point_at(css(".mine"), x, y)
+}
+
+fn click_at(tab: BrowserTab, row: Row, part: Part) {
+  point_at(tab, row, part)
+  tab.pointer_down()
+  tab.pointer_up()
+}
+
+fn drag(tab: BrowserTab, from: Row, to: Row) {
+  point_at(tab, from, :word)
+  tab.pointer_down()
+  point_at(tab, to, :arrow)
+  tab.pointer_up()
+}
+
+type Way = arrow | dragging | keys
+
+fn move_second_up(tab: BrowserTab, way: Way) {
+  match way {
+    :arrow => click_at(tab, 1, :arrow)
+    :dragging => drag(tab, 1, 0)
+    :keys => {
+      click_at(tab, 1, :handle)
+      tab.press("up")
+      tab.press("space")
+    }
+  }
+}
+
+test "a word that the keys have moved is locked where it's drawn, dropped or not" {
+  set_time_limit(3m)  // It needs a real browser.
+  is_dropped = each(true, false)
+  play(() => {
+    (party, tab, listed) = ranking()
+    order = [4, 0, 1, 2, 3].map(i => listed[i])
+    tab.click("Move {listed[4]}")
+    for _ in 0..4 { tab.press("up") }
+    if is_dropped { tab.press("space") }
+    expect drawn(tab) == order
+    tab.click(lock)
+    expect saved(party) == order
+  })
+}
+
+test "a list can't be reordered while its lock is on its way" {
+  set_time_limit(3m)  // It needs a real browser.
+  play(() => {
+    (party, tab, listed) = ranking()
+    hold_up_locks(tab)
+    tab.click(lock)
+    for way in Way.all {
+      wait(2s)
+      move_second_up(tab, way)
+      expect drawn(tab) == listed and saved(party) is none
+    }
+
+    tab.set_network(:ok)
+    wait(10s)
+    expect drawn(tab) == listed and saved(party) == listed
+  })
+}
+
+test "if a lock fails, the list can be reordered and locked again" {
+  set_time_limit(3m)  // It needs a real browser.
+  way = each(Way.all)
+  play(() => {
+    (party, tab, listed) = ranking()
+    tab.set_network(:offline)
+    tab.click(lock)
+    wait(45s)
+    tab.set_network(:ok)
+    wait(10s)
+    expect saved(party) is none
+
+    move_second_up(tab, way)
+    tab.click(lock)
+    expect saved(party) == [1, 0, 2, 3, 4].map(i => listed[i])
+  })
+}
