@@ -1,4 +1,5 @@
 // Locking a ranking through the page. What's saved has to be what its guesser was looking at.
+import random { Rng }
 import test_server
 import test_tabs { BrowserTab, css }
 import server/scenarios { wait }
@@ -128,5 +129,91 @@ test "if a lock fails, the list can be reordered and locked again" {
     move_second_up(tab, way)
     tab.click(lock)
     expect saved(party) == [1, 0, 2, 3, 4].map(i => listed[i])
+  })
+}
+
+// ## Whatever the guesser does
+
+type Gesture =
+  | click(Row, Part)
+  | drag(Row, Row)
+  | lift_and_press(Row, List<Text>)
+  // A finger drags a word by its handle, and stays down.
+  | hold(Row, Row)
+  | move_in_other_tab(Row)
+
+type Press = click | tap | enter
+
+const keys: List<Text> = ["up", "up", "up", "down", "down", "down", "space", "escape"]
+
+fn draw_gesture(edit rng: Rng) -> Gesture {
+  (from, to) = (Row(rng.below(5)), Row(rng.below(5)))
+  match rng.below(6) {
+    0 => :click(from, Part.all[rng.below(3)])
+    1 => :drag(from, to)
+    2 => :hold(from, to)
+    3 => :move_in_other_tab(from)
+    else => :lift_and_press(from, List.filled_by(3, _ => keys[rng.below(keys.size)]))
+  }
+}
+
+fn perform(party: Party, tab: BrowserTab, gesture: Gesture, finger: Int) {
+  match gesture {
+    :click(row, part) => click_at(tab, row, part)
+    :drag(from, to) => drag(tab, from, to)
+    :lift_and_press(row, pressed) => {
+      click_at(tab, row, :handle)
+      for key in pressed { tab.press(key) }
+    }
+    :hold(from, to) => {
+      (start, end) = (spot(tab, from, :handle), spot(tab, to, :handle))
+      tab.finger_down(css(".mine"), start.0, start.1, finger)
+      tab.finger_move(css(".mine"), end.0, end.1, finger)
+    }
+    :move_in_other_tab(row) => {
+      other = party.tab_of(:head)
+      click_at(other, row, :arrow)
+      other.close()
+    }
+  }
+
+  wait(1s)
+}
+
+// A run takes seconds in a real browser, so this draws its own cases, and fewer than Stet would.
+test "the order that's drawn as Lock is pressed stays on screen, and is saved" {
+  set_time_limit(5m)
+  seed = each(0..24)
+  var rng = random.new(seed)
+  (before, after) =
+    (List.filled_by(3, _ => draw_gesture(edit rng)), List.filled_by(3, _ => draw_gesture(edit rng)))
+  press = Press.all[seed % 3]
+  play(() => {
+    (party, tab, _) = ranking()
+    tab.set_frame_rate(10)
+    for at, gesture in before { perform(party, tab, gesture, finger: 2 + at) }
+
+    // A browser makes no click of a tap while another finger is down.
+    for at, gesture in before {
+      if press is :tap and gesture is :hold(..) { tab.finger_up(2 + at) }
+    }
+
+    hold_up_locks(tab)
+    if press is :enter { tab.focus(lock) }
+    order = drawn(tab)
+    match press {
+      :click => tab.click(lock)
+      :tap => tab.tap(lock)
+      :enter => tab.press("enter")
+    }
+
+    for at, gesture in after {
+      perform(party, tab, gesture, finger: 5 + at)
+      expect drawn(tab) == order
+    }
+
+    tab.set_network(:ok)
+    wait(10s)
+    expect saved(party) == order and drawn(tab) == order
   })
 }
