@@ -39,6 +39,7 @@
 - A new clue is refused if it matches any of the ten listed words. It's also refused if it begins with one, or one begins with it, and the shorter of the two has at least three letters or digits. The refusal names the listed word, and the giver may try again. Any other single word is accepted.
 - A clue that has been given stands, even if today's rules would refuse it.
 - A guesser ranks all five of their words, after the clue has come. Only they can lock their ranking, and it never changes after that.
+- The ranking that's locked is the order that its guesser was looking at when they locked it.
 - The round scores five points minus the worse of the two targets' ranks, so from 0 to 4. Each of the trio gets those points, and they count once toward the group's total.
 - Only the host or one of the trio can call a round off. It then scores nothing.
 - It doesn't stay in play once one of its trio has left the game.
@@ -80,6 +81,7 @@
 - With short names and words, a giver sees both lists and the clue's field without scrolling, on a phone and in a 1280 by 800 window.
 - A new deal scrolls Play to its top, and the deal before it is kept below until the new one is over.
 - A lap's total is out of four for each round that was scored. Laps are numbered from 1 in each game.
+- A word that's still being moved when Lock is pressed is locked where it's drawn. While a lock is on its way, the list can't be reordered. If it fails, they can reorder and lock again.
 - A guesser's order for each list is kept in their browser until they sign out, so a reload doesn't lose it. It doesn't follow them to another device until it's locked.
 - Sitting out, or a change to the pool, doesn't touch a round that's in play, and someone who wasn't dealt in watches until the next deal. Leaving or being removed calls off each round in play that they're in, and the others go on.
 - An invitation code has twelve symbols, or eight in an older game. Its capitals, spaces and hyphens don't matter.

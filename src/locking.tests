@@ -1,7 +1,7 @@
 // Locking a ranking through the page. What's saved has to be what its guesser was looking at.
 import random { Rng }
 import test_server
-import test_tabs { BrowserTab, css }
+import test_tabs { BrowserTab, css, in_row }
 import server/scenarios { wait }
 import ./helpers { Party, started }
 import ./main { play }
@@ -96,6 +96,19 @@ test "a word that the keys have moved is locked where it's drawn, dropped or not
   })
 }
 
+test "the numbers follow an unfinished move, and one that's canceled isn't locked" {
+  set_time_limit(3m)  // It needs a real browser.
+  play(() => {
+    (party, tab, listed) = ranking()
+    tab.click("Move {listed[4]}")
+    for _ in 0..4 { tab.press("up") }
+    expect listed.map(word => tab.texts(in_row(word, css(".rank")))[0]) == ["2", "3", "4", "5", "1"]
+    tab.press("escape")
+    tab.click(lock)
+    expect saved(party) == listed
+  })
+}
+
 test "a list can't be reordered while its lock is on its way" {
   set_time_limit(3m)  // It needs a real browser.
   play(() => {
@@ -129,6 +142,21 @@ test "if a lock fails, the list can be reordered and locked again" {
     move_second_up(tab, way)
     tab.click(lock)
     expect saved(party) == [1, 0, 2, 3, 4].map(i => listed[i])
+  })
+}
+
+test "a lock that fails leaves an unfinished move where it was drawn, and no word in hand" {
+  set_time_limit(3m)  // It needs a real browser.
+  play(() => {
+    (_, tab, listed) = ranking()
+    tab.click("Move {listed[4]}")
+    for _ in 0..4 { tab.press("up") }
+    tab.set_network(:offline)
+    tab.click(lock)
+    wait(45s)
+    expect tab.count(css(".mine [aria-pressed=true]")) == 0
+    tab.click("Move {listed[3]} up")
+    expect drawn(tab) == [4, 0, 1, 3, 2].map(i => listed[i])
   })
 }
 
