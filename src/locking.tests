@@ -1,10 +1,11 @@
 // Locking a ranking through the page. What's saved has to be what its guesser was looking at.
 import random { Rng }
 import test_server
-import test_tabs { BrowserTab, css, in_row }
+import test_tabs { BoundingBox, BrowserTab, css, in_row }
 import server/scenarios { wait }
-import ./helpers { Party, started }
+import ./helpers { lapping, Party, started }
 import ./main { play }
+import ./sight { Role }
 
 with scenarios, test_tabs
 
@@ -243,5 +244,48 @@ test "the order that's drawn as Lock is pressed stays on screen, and is saved" {
     tab.set_network(:ok)
     wait(10s)
     expect saved(party) == order and drawn(tab) == order
+  })
+}
+
+// ## A list that comes up by itself
+
+// Bo's tab in a lap whose three clues have been given. It opens on his head list.
+fn ranking_a_lap() -> (Party, BrowserTab) {
+  party = lapping(["Ann", "Bo", "Cy"])
+  for number in 1..=3 { party.give_clue_in(number) }
+  (party, party.open("Bo"))
+}
+
+fn locked_by_bo(party: Party, side: Role) -> List<Text>? {
+  seen = party.rounds_of("Bo")[party.number_for("Bo", side) - 1]
+  if side is :head { seen.head.ranking } else { seen.belly.ranking }
+}
+
+// Unlike `tap`, this doesn't wait for a button to be available.
+fn touch(tab: BrowserTab, box: BoundingBox) {
+  page = tab.bounding_box(css("html"))
+  tab.finger_down(css("html"), box.x + box.width / 2.0 - page.x, box.y + box.height / 2.0 - page.y)
+  tab.finger_up()
+}
+
+test "a second tap on the same spot doesn't lock the next list unread" {
+  set_time_limit(3m)  // It needs a real browser.
+  play(() => {
+    (party, bo) = ranking_a_lap()
+    bo.resize(390, 800)
+    button = bo.bounding_box(lock)
+    touch(bo, button)
+    expect bo.texts(css(".mine h3")) == ["Belly list"] and locked_by_bo(party, :head) is not none
+    expect bo.bounding_box(lock) == button
+
+    for pause in [600ms, 900ms] {
+      wait(pause)
+      touch(bo, button)
+    }
+
+    wait(5s)
+    expect locked_by_bo(party, :belly) is none
+    touch(bo, button)
+    expect locked_by_bo(party, :belly) is not none
   })
 }
