@@ -5,6 +5,7 @@ import test_tabs { BoundingBox, BrowserTab, css, in_row }
 import server/scenarios { wait }
 import ./helpers { lapping, Party, started }
 import ./main { play }
+import ./rounds
 import ./sight { Role }
 
 with scenarios, test_tabs
@@ -287,5 +288,100 @@ test "a second tap on the same spot doesn't lock the next list unread" {
     expect locked_by_bo(party, :belly) is none
     touch(bo, button)
     expect locked_by_bo(party, :belly) is not none
+  })
+}
+
+type Task = clue | head | belly
+
+table role_for(task: Task) -> Role {
+  :clue  => :giver
+  :head  => :head
+  :belly => :belly
+}
+
+type Event =
+  | clue_comes(Task)
+  | is_called_off(Task)
+  | locks_here
+  | locks_elsewhere(Task)
+  | picks_tab(Task)
+  | reloads
+
+// Each event is followed by a pause of so many tenths of a second.
+type Tenths = Int where 1 <= it <= 25
+type Events = List<(Event, Tenths)> where it.size <= 10
+
+// Play was seen to move to this list at some time between the two.
+data Arrival { task: Task, earliest: Moment, latest: Moment }
+
+// What has been seen of Bo's tab.
+type Watch { open: Task, looked: Moment, arrivals: List<Arrival> = [] }
+
+fn open_task(tab: BrowserTab) -> Task {
+  Task.from_name(tab.texts(css("[role=tab][aria-selected=true] b"))[0].lower_ascii()) else never
+}
+
+fn Watch.new(tab: BrowserTab) -> Watch { Watch { open: open_task(tab), looked: Clock.now() } }
+
+fn Watch.look(edit self, tab: BrowserTab) {
+  (task, now) = (open_task(tab), Clock.now())
+  if task != @open {
+    @arrivals.push(Arrival { task, earliest: @looked, latest: now })
+  }
+
+  (@open, @looked) = (task, now)
+  if not tab.is_visible(lock) { return }
+
+  arrivals = @arrivals.filter(arrival => arrival.task == task)
+  if arrivals.any(arrival => now < arrival.earliest + 2s) { expect tab.is_disabled(lock) }
+  if arrivals.all(arrival => now > arrival.latest + 2s) { expect tab.is_enabled(lock) }
+}
+
+// An event that the game isn't ready for is refused, and changes nothing.
+fn happen(party: Party, bo: BrowserTab, edit watch: Watch, event: Event) {
+  match event {
+    :clue_comes(task) => party.give_clue_in(party.number_for("Bo", role_for(task))) catch _ {}
+    :is_called_off(task) => {
+      party.host().send(Server.rounds.call_off(party.id, party.number_for("Bo", role_for(task))))
+    }
+    :locks_here => if bo.is_visible(lock) and bo.is_enabled(lock) { bo.click(lock) }
+    :locks_elsewhere(task) => {
+      party.lock_in(party.number_for("Bo", role_for(task)), role_for(task), 1) catch _ {}
+    }
+    :picks_tab(task) => {
+      bo.click(css("[role=tab]:nth-child({Int(task) + 1})"))
+      watch.open = task
+    }
+    :reloads => {
+      bo.reload()
+      watch = Watch(bo)
+    }
+  }
+}
+
+// This plays out whatever the drawn events leave.
+const ending: Events = [
+  (:clue_comes(:belly), 1),
+  (:clue_comes(:head), 1),
+  (:clue_comes(:clue), 25),
+  (:locks_here, 25),
+]
+
+test "Lock is unavailable for two seconds after Play moves to a list, and only then" (
+  events: Events,
+) {
+  set_time_limit(2m)
+  play(() => {
+    party = lapping()
+    bo = party.open("Bo")
+    var watch = Watch(bo)
+    for (event, tenths) in events + ending {
+      happen(party, bo, edit watch, event)
+      watch.look(bo)
+      for _ in 0..tenths {
+        wait(100ms)
+        watch.look(bo)
+      }
+    }
   })
 }
