@@ -78,6 +78,7 @@
 - Removing the used words asks first, and says how many will go. If the used words change before the host confirms, as when a round is scored, nothing is removed and they're told to try again.
 - With three or more players ready, and too few words for a lap of them, Words says how many more a lap needs.
 - In a lap, Play opens on your clue, then your head list, then your belly list, skipping any that isn't waiting for you. It only moves by itself when your tasks change and the round that's shown isn't one of them. With no task left, it stays where it is.
+- When Play moves to a list by itself, that list can't be locked for two seconds. Its button looks unavailable and an early press is dropped, but it can be reordered at once. Opening or reloading Play brings no wait, and nor does picking a tab, or a single round.
 - With short names and words, a giver sees both lists and the clue's field without scrolling, on a phone and in a 1280 by 800 window.
 - A new deal scrolls Play to its top, and the deal before it is kept below until the new one is over.
 - A lap's total is out of four for each round that was scored. Laps are numbered from 1 in each game.

@@ -2,7 +2,7 @@
 import random { Rng }
 import test_server
 import test_tabs { BoundingBox, BrowserTab, css, in_row }
-import server/scenarios { wait }
+import server/scenarios { becomes_true, wait }
 import ./helpers { lapping, Party, started }
 import ./main { play }
 import ./rounds
@@ -288,6 +288,51 @@ test "a second tap on the same spot doesn't lock the next list unread" {
     expect locked_by_bo(party, :belly) is none
     touch(bo, button)
     expect locked_by_bo(party, :belly) is not none
+  })
+}
+
+test "the next list can be reordered while it can't be locked" {
+  set_time_limit(2m)  // It needs a real browser.
+  play(() => {
+    (party, bo) = ranking_a_lap()
+    bo.click(lock)
+    listed = drawn(bo)
+    bo.click("Move {listed[1]} up")
+    order = [1, 0, 2, 3, 4].map(i => listed[i])
+    expect drawn(bo) == order and bo.is_disabled(lock)
+    wait(2s)
+    bo.click(lock)
+    expect locked_by_bo(party, :belly) == order
+  })
+}
+
+test "opening or reloading Play brings no wait, and nor does a single round" {
+  play(() => {
+    (party, bo) = ranking_a_lap()
+    expect bo.is_enabled(lock)
+    bo.click(lock)
+    bo.reload()
+    expect open_task(bo) is :belly and bo.is_enabled(lock)
+
+    party.host().send(Server.rounds.call_off_lap(party.id, 1))
+    party.deal()
+    guesser = party.tab_of(:head)
+    party.give_clue()
+    expect becomes_true(1s, () => guesser.is_visible(lock)) and guesser.is_enabled(lock)
+  })
+}
+
+test "a new lap that comes up on a list waits too" {
+  play(() => {
+    (party, bo) = ranking_a_lap()
+    bo.hide()
+    party.host().send(Server.rounds.call_off_lap(party.id, 1))
+    party.deal_lap()
+    for number in 4..=6 { party.give_clue_in(number) }
+    bo.show()
+    expect bo.is_visible("Lap 2: 0 of 3 rounds over") and bo.is_disabled(lock)
+    wait(2s)
+    expect open_task(bo) is :head and bo.is_enabled(lock)
   })
 }
 

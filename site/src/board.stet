@@ -8,7 +8,7 @@ import ./layout { Field }
 import ./names { name_in }
 import ./ranker { Ranker }
 
-pub view Board(game: GameView, number: Int, round: Sight) {
+pub view Board(game: GameView, number: Int, round: Sight, can_lock: Bool = true) {
   live giver = name_in(game, round.giver_id)
 
   <section class="stack board" class.giving={round.role is :giver} aria-label="Round {number}">
@@ -20,8 +20,22 @@ pub view Board(game: GameView, number: Int, round: Sight) {
       <ClueBanner giver={@giver} clue={clue} explanation={round.explanation}/>
     }
     <div class="hands" class.guessing={round.role is :head | :belly}>
-      <Half game={game} number={number} round={round} side={:head} hand={round.head}/>
-      <Half game={game} number={number} round={round} side={:belly} hand={round.belly}/>
+      <Half
+        game={game}
+        number={number}
+        round={round}
+        side={:head}
+        hand={round.head}
+        can_lock={can_lock}
+      />
+      <Half
+        game={game}
+        number={number}
+        round={round}
+        side={:belly}
+        hand={round.belly}
+        can_lock={can_lock}
+      />
     </div>
     if round.role is :giver and round.clue is none {
       <ClueForm game={game} number={number} round={round}/>
@@ -58,7 +72,7 @@ pub view ClueBanner(giver: Str, clue: Str, explanation: Text?) {
   </div>
 }
 
-view Half(game: GameView, number: Int, round: Sight, side: Side, hand: SeenHand) {
+view Half(game: GameView, number: Int, round: Sight, side: Side, hand: SeenHand, can_lock: Bool) {
   live is_mine = (round.role, side) is (:head, :head) | (:belly, :belly)
   live guesser = if @is_mine { "You" } else { name_in(game, hand.guesser_id) }
   live status = if hand.is_locked {
@@ -73,7 +87,7 @@ view Half(game: GameView, number: Int, round: Sight, side: Side, hand: SeenHand)
     if @is_mine and round.stage is :ranking and not hand.is_locked and hand.words is some(words) {
       // In a lap, you have two lists to order at once.
       slot = if round.lap_start is none { "ranking" } else { "{side.name} ranking" }
-      <Ranker id={game.id} number={number} words={words} slot={slot}/>
+      <Ranker id={game.id} number={number} words={words} slot={slot} can_lock={can_lock}/>
     } else {
       <WordList hand={hand}/>
     }

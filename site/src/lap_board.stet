@@ -12,7 +12,8 @@ import ./names { name_in }
 import ./reveal { Reveal, Verdict }
 import ./rounds_screen { PastRound }
 
-pub view LapBoard(game: GameView, lap: Lap) {
+// `is_new` is whether it was dealt while Play was open.
+pub view LapBoard(game: GameView, lap: Lap, is_new: Bool) {
   live dealt = copy game.rounds[lap.first - 1..lap.last]
   live own = [Role.giver, :head, :belly]
     .filter_map(role => @dealt.find_where(round => round.role == role))
@@ -22,7 +23,7 @@ pub view LapBoard(game: GameView, lap: Lap) {
   if @own.is_empty() {
     <h2>"You're watching until the next deal."</h2>
   } else {
-    <OwnRounds game={game} own={@own}/>
+    <OwnRounds game={game} own={@own} is_new={is_new}/>
   }
   <section class="stack lap-rounds" aria-label="Lap {lap.number}">
     <h2 class="eyebrow">"Lap {lap.number}: {@over_count} of {@dealt.size} rounds over"</h2>
@@ -38,14 +39,29 @@ pub view LapBoard(game: GameView, lap: Lap) {
 }
 
 // `own` has the numbers of your rounds: the one that you give in, and then those of your lists.
-view OwnRounds(game: GameView, own: List<Int>) {
+view OwnRounds(game: GameView, own: List<Int>, is_new: Bool) {
   live due = own.filter(number => status(game.rounds[number - 1]) is :your_turn)
-  var shown = @due.first() else own[0]
+
+  // A new lap starts on the clue, so any list is one that Play moves to.
+  var shown = if is_new { own[0] } else { @due.first() else own[0] }
+
+  // The rounds that Play has just moved to, oldest first. They can't be locked yet, since a second
+  // tap that was meant for the last list would land on the new one's button.
+  var just_shown: List<Int> = []
+
+  action move_to(number: Int) {
+    overlap if running
+
+    @shown = number
+    @just_shown.push(number)
+    await sleep(2s)
+    _ = @just_shown.remove(0)
+  }
 
   task follow_tasks {
     restart on @due
 
-    if not @due.has(@shown) { @shown = @due.first() else @shown }
+    if not @due.has(@shown) and @due.first() is some(next) { move_to(next) }
   }
 
   <div class="stack own-rounds">
@@ -61,7 +77,9 @@ view OwnRounds(game: GameView, own: List<Int>) {
     <tabs.Panel id="own">
       // The other two are only hidden, so that a half-typed clue is kept.
       for number in own {
-        <div class="stack" hidden={number != @shown}><OwnRound game={game} number={number}/></div>
+        <div class="stack" hidden={number != @shown}>
+          <OwnRound game={game} number={number} can_lock={not @just_shown.has(number)}/>
+        </div>
       }
     </tabs.Panel>
   </div>
@@ -104,11 +122,16 @@ view TabLabel(round: Sight) {
   </span>
 }
 
-view OwnRound(game: GameView, number: Int) {
+view OwnRound(game: GameView, number: Int, can_lock: Bool) {
   round = game.rounds[number - 1]
 
   match round.stage {
-    :awaiting_clue | :ranking => <Board game={game} number={number} round={round}/>
+    :awaiting_clue | :ranking => <Board
+      game={game}
+      number={number}
+      round={round}
+      can_lock={can_lock}
+    />
     :scored => {
       <Verdict number={number} round={round}></Verdict>
       <Reveal game={game} round={round}/>

@@ -16,6 +16,7 @@ view PlayScreen(id: Text) at "/games/{id}" in GameLayout {
   live is_quiet = @game.rounds.all(round => round.stage is :scored | :called_off)
   live latest_lap = @game.laps.first_where(lap => lap.last == @game.rounds.size)
   var known_rounds = @game.rounds.size
+  var rounds_on_opening = @game.rounds.size
 
   // A new deal starts at the top, even if they had scrolled down to read the last one.
   task show_new_deal {
@@ -34,7 +35,7 @@ view PlayScreen(id: Text) at "/games/{id}" in GameLayout {
       } else if @latest_lap is some(lap) and @is_quiet {
         <LapSummary key={lap.number} game={@game} lap={lap}/>
       } else if @latest_lap is some(lap) {
-        <LapBoard key={lap.number} game={@game} lap={lap}/>
+        <LapBoard key={lap.number} game={@game} lap={lap} is_new={lap.first > @rounds_on_opening}/>
       } else {
         <LatestRound game={@game}/>
       }

@@ -9,7 +9,7 @@ import ./hand_panel { Tile }
 data Draft { order: List<Text> = [] }
 Draft is Json
 
-pub view Ranker(id: Str, number: Int, words: List<Text>, slot: Str) {
+pub view Ranker(id: Str, number: Int, words: List<Text>, slot: Str, can_lock: Bool) {
   // This outlasts a reload. A game has one draft in each slot, which may be left from an earlier
   // round.
   live draft = storage.slot("{slot} {id}", Draft {})
@@ -22,8 +22,9 @@ pub view Ranker(id: Str, number: Int, words: List<Text>, slot: Str) {
   live drawn = if @unfinished is some(move) { moved(@order, move) } else { @order }
 
   // The order of a lock that's on its way.
-  live sent = Server.rounds.lock.pending
-    .first_where(call => call.args.id == id and call.args.number == number)?.args.ranking
+  live sent = Server.rounds.lock.pending.first_where(
+    call => call.args.id == id and call.args.number == number
+  )?.args.ranking
 
   // The board cancels a move at any click outside it, before the Lock button hears that click. So
   // the move is only forgotten once the event is over.
@@ -68,7 +69,7 @@ pub view Ranker(id: Str, number: Int, words: List<Text>, slot: Str) {
       }
     </sortable.Column>
   }
-  <button class="primary big" on.click={await lock()}>
+  <button class="primary big" disabled={not can_lock} on.click={await lock()}>
     <Icon name={icons.lock}/>
     "Lock my ranking"
   </button>
