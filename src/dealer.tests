@@ -30,12 +30,32 @@ test "everyone gives once before anyone gives twice" (count: PlayerCount, seed: 
   for lap in history.chunks(count) { expect Set.of(lap.map(past => past.giver_id)).size == count }
 }
 
-test "nobody ever gets more than two rounds ahead of anyone else" (count: PlayerCount, seed: Int) {
-  history = played(players(count), pool_of(20), 30, seed)
+// The most rounds that anyone was ever ahead of anyone else.
+fn widest_lead(player_ids: [Text], history: [Sight]) -> Int {
+  var widest = 0
   for end in 1..=history.size {
-    turns = players(count).map(id => history[..end].count(past => past.has_player(id)))
-    expect (turns.max() else 0) - (turns.min() else 0) <= 2
+    turns = player_ids.map(id => history[..end].count(past => past.has_player(id)))
+    widest = max(widest, (turns.max() else 0) - (turns.min() else 0))
   }
+
+  widest
+}
+
+test "nobody ever gets more than two rounds ahead of anyone else" (count: PlayerCount, seed: Int) {
+  expect widest_lead(players(count), played(players(count), pool_of(20), 30, seed)) <= 2
+}
+
+test "six players mix, and still take fair turns" (seed: Int) {
+  history = played(players(6), pool_of(20), 30, seed)
+  trios = history.map(past => trio_of(past).sorted())
+  if not trios[0].any(id => trios[1].has(id)) { expect not trios[..2].has(trios[2]) }
+  expect Set.of(trios).size >= 15
+  for id in players(6) {
+    expect history.count(past => past.giver_id == id) == 5
+    expect players(6).all(other => trios.any(trio => trio.has(id) and trio.has(other)))
+  }
+
+  expect widest_lead(players(6), history) <= 2
 }
 
 test "a newcomer gives next, once everyone else has" (seed: Int) {
