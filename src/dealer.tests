@@ -81,6 +81,68 @@ test "a target is as likely to be anywhere on its list" {
   expect 70 <= hands.count(hand => hand.words?.get(place) == hand.target) <= 130
 }
 
+// ## Who plays with whom
+
+// `resting` picks who sits out, if that leaves three.
+data Turn { is_lap: Bool, is_called_off: Bool, resting: Resting }
+type Resting = List<u8> where it.size <= 2
+type Turns = List<Turn> where it.size <= 20
+
+fn called_off(dealt: Round) -> Sight { Sight(Round { ..dealt, is_called_off: true }, "") }
+
+// How many rounds have gone by since the last such one.
+fn rounds_since(history: [Sight], is_wanted: fn(Sight) -> Bool) -> Int {
+  history.reversed().find_where(is_wanted) else history.size
+}
+
+// Tries each other pair of guessers against the one that was dealt in.
+fn check_trio(ready: [Text], history: [Sight], trio: [Text]) {
+  (giver, guessers) = (trio[0], trio[1..])
+  turns = Map.of(ready, id => (id, history.count(past => trio_of(past).has(id))))
+  waits = Map.of(ready, id => (id, rounds_since(history, past => trio_of(past).has(id))))
+  for id in ready {
+    expect rounds_since(history, past => past.giver_id == id)
+      <= rounds_since(history, past => past.giver_id == giver)
+    if not trio.has(id) { expect guessers.all(guesser => turns[guesser] <= turns[id]) }
+  }
+
+  past_trios = history.map(past => trio_of(past).sorted())
+  for one in ready {
+    for other in ready {
+      rivals: List<Text> = [one, other]
+      if one >= other or rivals.has(giver) { continue }
+      if rivals.map(id => turns[id]).sorted() != guessers.map(id => turns[id]).sorted() { continue }
+      dealt_times = past_trios.count(past => past == trio.sorted())
+      rival_times = past_trios.count(past => past == (rivals + [giver]).sorted())
+      expect dealt_times <= rival_times
+      if dealt_times == rival_times {
+        expect guessers.map(id => -waits[id]).sorted() <= rivals.map(id => -waits[id]).sorted()
+      }
+    }
+  }
+}
+
+test "no pair that was left out had a better right to guess, whatever came before" (
+  count: PlayerCount,
+  turns: Turns,
+  seed: Int,
+) {
+  var history = List<Sight>(), rng = random.new(seed)
+  for turn in turns {
+    awake = players(count).filter(id => not turn.resting.any(n => id == "player{n % count}"))
+    ready = if awake.size >= 3 { awake } else { players(count) }
+    dealt: List<Round> = if turn.is_lap {
+      deal_lap(ready, pool_of(130), history, edit rng)
+    } else {
+      [deal(ready, pool_of(20), history, edit rng)]
+    }
+
+    ended = dealt.map(next => if turn.is_called_off { called_off(next) } else { revealed(next) })
+    if not turn.is_lap { check_trio(ready, history, trio_of(ended[0])) }
+    history += ended
+  }
+}
+
 // ## What a guesser could predict
 
 // The first round of a game of four, as each of 2,000 seeds deals it.

@@ -101,6 +101,14 @@ fn Model.scored_rounds(self, who: Person) -> Int {
   @played.count(round => round.is_revealed() and round.has(who))
 }
 
+// How often each of the pair has been dealt in, and then how often all three have been together.
+fn Model.turns_had(self, giver: Person, pair: [Person]) -> (List<Int>, Int) {
+  (
+    pair.map(who => @played.count(round => round.has(who))).sorted(),
+    @played.count(round => round.has(giver) and pair.all(who => round.has(who))),
+  )
+}
+
 fn Model.uses(self, word: Str) -> Int {
   @played.count(round => round.is_revealed() and has_match(round.words, word))
 }
@@ -183,6 +191,13 @@ fn Model.deal(edit self, kind: Kind, dealt: [Sight]) {
   expect trios.all(trio => trio.all(member => @ready().has(member)))
   if kind is :single {
     expect trios.size == 1
+    (giver, guessers) = (trios[0][0], copy trios[0][1..])
+    others = @ready().filter(who => who != giver)
+    for one in others {
+      for other in others.filter(who => who != one) {
+        expect @turns_had(giver, guessers) <= @turns_had(giver, [one, other])
+      }
+    }
   } else {
     for role in 0..3 {
       expect @ready().all(who => trios.count(trio => trio[role] == who) == 1)
