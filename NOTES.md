@@ -34,6 +34,7 @@
 - It's only dealt from a pool of at least twenty words. With ten, a host who was guessing would know the other list.
 - The head list and the belly list each have five words from the pool and one target. No two of the ten words match, and nor do two in the pool.
 - Its lists and targets are drawn at random, so nobody can work them out from the pool or from earlier rounds.
+- Turns stay fair, and no deal depends on anything hidden.
 - Its trio, lists and targets never change.
 - Only the giver gives the clue, and only once. It's a single word.
 - A new clue is refused if it matches any of the ten listed words. It's also refused if it begins with one, or one begins with it, and the shorter of the two has at least three letters or digits. The refusal names the listed word, and the giver may try again. Any other single word is accepted.
@@ -74,6 +75,7 @@
 - The host deals first, and after that any player can, whether it's a lap or a single round. If two deal at once, the first deal stands, and neither sees an error. A round has no time limit.
 - For a lap, chance puts the ready players in a circle, and each gives to the next two. Its rounds count toward later turns and words in the order of their numbers, whichever ends first.
 - A single round's giver is whoever has waited longest to give, and chance picks among those who never have. The guessers are whoever has been dealt in least, so a latecomer plays until they've caught up. A round that's called off counts as a turn.
+- Where that leaves a choice, the guessers are the pair who have been in a trio with this giver the fewest times, all three together, in any roles. Rounds of laps and called-off rounds count. Remaining ties go to the pair with whoever has waited longest to play, then to the one whose other member has, and then to chance.
 - The lists are drawn from the words that have gone longest without being revealed: twenty for a single round, and for a lap as many as it needs.
 - Removing the used words asks first, and says how many will go. If the used words change before the host confirms, as when a round is scored, nothing is removed and they're told to try again.
 - With three or more players ready, and too few words for a lap of them, Words says how many more a lap needs.

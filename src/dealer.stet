@@ -93,8 +93,9 @@ spec fn is_dealt_from(dealt: Round, player_ids: [Text], pool: [Word]) -> Bool {
     and (if words.has_no_repeat(pool) { words.has_no_repeat(dealt.head.words + dealt.belly.words) })
 }
 
-// The giver is whoever has waited longest to give. The guessers are whoever has played least, and
-// then has waited longest to play. Chance settles the ties, and who gets which list.
+// The giver is whoever has waited longest to give. The guessers are the pair who have played least,
+// then who have made a trio with this giver least, and then who have waited longest to play. Chance
+// settles the ties, and who gets which list.
 fn pick_trio(player_ids: [Text], history: [Sight], edit rng: Rng) -> (Text, Text, Text) {
   require player_ids.size >= min_players
   claim player_ids.has(result.0) and player_ids.has(result.1) and player_ids.has(result.2)
@@ -104,16 +105,36 @@ fn pick_trio(player_ids: [Text], history: [Sight], edit rng: Rng) -> (Text, Text
   waiting.sort_by(id => history.find_last_where(past => past.giver_id == id) else -1)
   giver_id = waiting.remove(0)
 
-  rng.shuffle(edit waiting)
-  waiting.sort_by(
-    id => (
-      history.count(past => past.has_player(id)),
-      history.find_last_where(past => past.has_player(id)) else -1,
-    )
+  // Each pair is listed both ways round.
+  candidates = waiting.map(id => Candidate(id, history))
+  var pairs = candidates.flat_map(
+    one => candidates.filter(other => other.id != one.id).map(other => (one, other))
   )
 
-  head = rng.below(2)
-  (giver_id, waiting[head], waiting[1 - head])
+  prove every pair in pairs { candidates.has(pair.0) and candidates.has(pair.1) }
+
+  with_giver = history.filter(past => past.has_player(giver_id))
+  rng.shuffle(edit pairs)
+  (head, belly) = pairs.min_by(
+    ((one, other)) => (
+      one.count + other.count,
+      with_giver.count(past => past.has_player(one.id) and past.has_player(other.id)),
+      min(one.last, other.last),
+      max(one.last, other.last),
+    )
+  ) else panic("three players make a pair")
+  (giver_id, head.id, belly.id)
+}
+
+// How many rounds a player has been dealt in, and the position in `history` of the last, or -1.
+data Candidate { id: Text, count: Int, last: Int }
+
+fn Candidate.new(id: Str, history: [Sight]) -> Candidate {
+  Candidate {
+    id,
+    count: history.count(past => past.has_player(id)),
+    last: history.find_last_where(past => past.has_player(id)) else -1,
+  }
 }
 
 // The words that have been out of sight for longest, in a random order. A deal leaves ten of them,
