@@ -1,0 +1,76 @@
+// Odd names through the page. None may pass for another's, or change how a sentence reads.
+import test_tabs { BrowserTab, css }
+import server/scenarios
+import ./account { joined }
+import ./helpers { Party, stocked }
+import ./main { play }
+import ./players
+
+with scenarios, test_tabs
+
+// Ann and Bo, and then a guest with each of these names. The party calls those "guest0" and so on.
+fn with_guests(names: [Text]) -> Party {
+  var party = stocked(["Ann", "Bo"], 60)
+  for at, name in names {
+    party.names.push("guest{at}")
+    party.clients.push(joined("guest{at}", shown_as: name))
+    _ = party.clients[2 + at].send(Server.players.join(party.code))
+  }
+
+  party
+}
+
+fn tour(tab: BrowserTab) -> Text {
+  var seen = tab.screen()
+  for link in ["Rounds", "Scores", "Players", "Your account", "Pat and Rub"] {
+    tab.click(link)
+    seen += tab.screen()
+  }
+
+  seen
+}
+
+test "a right-to-left override in a name does nothing, on anyone's screen" {
+  viewer = each("Ann", "Bo", "guest0")
+  play(() => {
+    party = with_guests(["\u{202e}oB"])
+    party.deal_lap()
+    party.play_round(party.number_for("Ann", :giver), 1, 1)
+    tab = party.open(viewer)
+    expect tab.texts(css(".roster b")) == ["Ann", "Bo", "oB"]
+    expect tab.is_visible("Waiting for oB's clue")
+    expect not tour(tab).contains("\u{202e}")
+  })
+}
+
+test "a giver's targets are drawn from left to right, whoever is guessing" {
+  set_time_limit(3m)  // It needs a real browser.
+  name = each("\u{202e}oB", "דנה")
+  play(() => {
+    party = with_guests([name])
+    party.deal_lap()
+    for giver in ["Ann", "Bo"] {
+      tab = party.open(giver)
+      (head, belly) = (tab.bounding_box(css(".to-head")), tab.bounding_box(css(".to-belly")))
+      expect head.y == belly.y and head.x < belly.x
+    }
+  })
+}
+
+// Without the isolates, a browser would draw the two as one phrase, with the second on the left.
+test "right-to-left names keep their places in a list, and their initials" {
+  play(() => {
+    party = with_guests(["דנה", "שרה", "Cy"])
+    tab = party.open("Ann")
+    expect tab.texts(css(".roster .avatar")) == ["A", "B", "ד", "ש", "C"]
+    tab.click("Pat and Rub")
+    expect tab.is_visible("Ann, Bo, \u{2068}דנה\u{2069}, \u{2068}שרה\u{2069}, and Cy")
+  })
+}
+
+test "a blank Braille cell or hieroglyph doesn't make a different name" {
+  play(() => {
+    tab = with_guests(["Bo\u{2800}", "Bo\u{13441}", "Bob"]).open("Ann")
+    expect tab.texts(css(".roster b")) == ["Ann", "Bo", "Bo\u{2800} (2)", "Bo\u{13441} (3)", "Bob"]
+  })
+}
