@@ -40,13 +40,16 @@ type Step = act(Person, Act) | play_on(Moves, Kind, Back)
 type Moves = Int where 1 <= it <= 4
 type Steps = List<Step> where it.size <= 40
 
-// The name on someone's account, and what's left of that without its capitals and outer spaces.
-table Name | typed: Str | plain: Str {
-  bo       | "Bo"       | "bo"
-  padded   | " bO "     | "bo"
-  numbered | "Bo (2)"   | "bo (2)"
-  other    | "Éa"       | "éa"
-  lower    | "éa"       | "éa"
+// The name on someone's account, how it's shown, and how it's compared.
+table Name | typed: Str    | shown: Str   | plain: Str {
+  bo       | "Bo"          | "Bo"         | "bo"
+  padded   | " bO "        | "bO"         | "bo"
+  blank    | "Bo\u{2800}"  | "Bo\u{2800}" | "bo"
+  reversed | "\u{202e}oB"  | "oB"         | "ob"
+  numbered | "Bo (2)"      | "Bo (2)"     | "bo (2)"
+  other    | "Éa"          | "Éa"         | "éa"
+  lower    | "éa"          | "éa"         | "éa"
+  hebrew   | "דנה\u{2069}" | "דנה"        | "דנה"
 }
 
 // One for each Person.
@@ -124,7 +127,11 @@ fn Model.label(self, who: Person) -> Text {
     name = @names[Int(arrival)]
     suffixes: List<Text> = ["", " (2)", " (3)", " (4)", " (5)"]
     suffix = suffixes.first_where(end => not taken.has("{name.plain}{end}")) else never
-    if arrival == who { return "{name.typed.trim()}{suffix}" }
+    label = "{name.shown}{suffix}"
+    if arrival == who {
+      return if name is :hebrew { "\u{2068}{label}\u{2069}" } else { label }
+    }
+
     taken.push("{name.plain}{suffix}")
   }
 

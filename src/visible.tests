@@ -32,7 +32,7 @@ test "no space, mark, control or unassigned character passes for a name, and eve
   expect emoji.size > 1000 and emoji.all(c => is_readable("{c}"))
 }
 
-fn chars_with(property: Str) -> List<Char> {
+pub fn chars_with(property: Str) -> List<Char> {
   var found = List<Char>()
   for range in (unicode.property_ranges(property) else panic("no such property")).chunks(2) {
     for code in range[0]..=range[1] {
