@@ -62,6 +62,7 @@
 
 ### Labels and results
 - Each person has one label wherever a game names them, on everyone's screen, even once they've left. No two people in a game have the same one.
+- Nobody's name changes how the words around it read. Direction controls in a name have no effect wherever it's shown, even in one that's already saved, and a name in a right-to-left script still reads from right to left.
 - Nobody's leaving or removal changes anyone's points or awards.
 - The standings and awards count everyone who was in a scored round, and mark those who have left.
 - Those who have left see nothing of the game, aren't dealt in, and take none of its places.
@@ -90,7 +91,7 @@
 - An invitation code has twelve symbols, or eight in an older game. Its capitals, spaces and hyphens don't matter.
 - Removing a player gives the game a new code, so that they can't come back uninvited.
 - Someone who leaves without having been in a scored round drops out of the standings. Someone who rejoins has one row, with their points and no mark. The list of players and points beside the round follows the standings.
-- Repeats of a name are numbered in the order that people first joined, as in "Bo" and "bo (2)", and someone whose own name is "Bo (2)" may become "Bo (2) (2)". Capitals, extra spaces and characters that aren't drawn don't make a different name.
+- Repeats of a name are numbered in the order that people first joined, as in "Bo" and "bo (2)", and someone whose own name is "Bo (2)" may become "Bo (2) (2)". Capitals, extra spaces and characters that aren't drawn don't make a different name, and U+2800, U+13441 and U+13442 count as spaces.
 - Joining, leaving and rejoining change nobody's number, but a change of name can. The exception is someone who left before labels came in, who is numbered after everyone else.
 - A tied award is shared.
 - A rematch is a new game with the same name and pool, which the old game's players can join from its last screen. A game has one, unless that's deleted. Once someone is removed from it, those who aren't in it need its new code from the host.

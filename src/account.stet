@@ -2,6 +2,7 @@
 import calls { Edit }
 import settings { Given }
 import server/backend { Password, Session, Tx, User }
+import ../share/direction
 import ./door { Door }
 import ./state { database, State }
 import ./visible
@@ -22,11 +23,13 @@ export mutation rename(edit db: State, edit tx: Tx, name: Edit<UserName>) -> Use
   current = own_name(db, tx.user_id)
   chosen = name.over(current)
   if chosen != current { db.names.put(tx.user_id, new_name(chosen)) }
-  chosen
+  own_name(db, tx.user_id)
 }
 
+// An older account's name may be nothing but direction controls, and a UserName can't be blank.
 fn own_name(db: State, user_id: Str) -> UserName {
-  db.names.get(user_id) else panic("joining saves a name")
+  saved = db.names.get(user_id) else panic("joining saves a name")
+  UserName.of(direction.without_controls(saved)) else "?"
 }
 
 // Whether joining takes the door phrase or an invitation.

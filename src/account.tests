@@ -3,6 +3,7 @@ import test_tabs { BrowserTab, open_tab }
 import server/scenarios {
   Checkpoint, TestClient, anonymous, as_user, becomes_true, last_as_reply, start,
 }
+import server/saved_state
 import ./helpers { gather }
 import ./main { play }
 
@@ -114,6 +115,14 @@ test "an invisible name is refused, for a new account and as a change of name"
     tab.click("Change name")
     expect tab.is_visible(needs_visible) and ann.send(Server.account.my_name()) == "Ann"
   })
+}
+
+test "a saved name comes back without its direction controls, and can still be changed" {
+  (saved, shown) = each(("\u{202e}oB", "oB"), ("\u{202e} \u{200f}", "?"))
+  var db = State {}, tx = saved_state.fake_tx("bo", Moment.epoch())
+  db.names.put("bo", UserName(saved))
+  expect my_name(backend.fake_user("bo"), db) == shown
+  expect rename(edit db, edit tx, Edit.of(UserName(shown), "\u{202e}yC")) == "yC"
 }
 
 test "an emoji will do for a name, and so will a letter of any script" with scenarios, test_tabs {

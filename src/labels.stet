@@ -1,5 +1,7 @@
 // What a game calls each of its people. Repeats of a name are numbered, as in "Bo" and "bo (2)".
+// A label can go in any sentence, and won't change how the rest of it reads.
 import unicode
+import ../share/direction
 import ./access { Player }
 import ./state { Game, State }
 
@@ -17,7 +19,7 @@ pub fn Labels.new(db: State, player: Player, others: [Text] = []) -> Labels {
 pub fn Labels.of(self, id: Str) -> Text { @by_id.get(id) else panic("the game doesn't know them") }
 
 // The host comes first, and so never has a number.
-pub fn of_host(db: State, game: Game) -> Text { unicode.trim(name_of(db, game.host_id)) }
+pub fn of_host(db: State, game: Game) -> Text { numbered([name_of(db, game.host_id)])[0] }
 
 fn name_of(db: State, user_id: Str) -> Text { db.names.get(user_id) else "" }
 
@@ -35,11 +37,12 @@ fn numbered(names: [Text]) -> List<Text> {
       every j in 0..i { key(labels[i]) != key(labels[j]) }
     }
 
-    var label = Text(unicode.trim(name))
+    plain = Text(unicode.trim(direction.without_controls(name)))
+    var label = direction.contained(plain)
     edit number = last_numbers.get_or_insert(key(name), 1)
     while taken.has(key(label)) {
       number += 1
-      label = "{unicode.trim(name)} ({number})"
+      label = direction.contained("{plain} ({number})")
     }
 
     taken.add(key(label))
@@ -53,8 +56,13 @@ fn numbered(names: [Text]) -> List<Text> {
 fn key(label: Str) -> Text {
   var drawn = ""
   for c in label.chars {
-    if not unicode.is_default_ignorable(c) { drawn.push_char(c) }
+    if not unicode.is_default_ignorable(c) {
+      drawn.push_char(if is_blank(c) { ' ' } else { c })
+    }
   }
 
   unicode.name_key(unicode.words(drawn).join(" "))
 }
+
+// A Braille cell and two hieroglyphs, which Unicode doesn't count as spaces.
+fn is_blank(c: Char) -> Bool { c is '\u{2800}' | '\u{13441}' | '\u{13442}' }

@@ -3,6 +3,7 @@ import avatar { Avatar }
 import icons { Icon }
 import widgets/dialog
 import widgets/toasts
+import ../../share/direction
 import ../../src/account
 import ./mascot { Mascot }
 import ./sign_in { SignInAgain }
@@ -37,7 +38,7 @@ pub view Shell(children: view()) in Layout {
         </a>
         <a class="button ghost" href="/account" aria-label="Your account">
           <Avatar name={@name}/>
-          <span class="wide-only">{@name}</span>
+          <span class="wide-only">{direction.contained(@name)}</span>
         </a>
         <button class="ghost" aria-label="Sign out" on.click={Server.sign_out("/")}>
           <Icon name={icons.log_out}/>
