@@ -90,6 +90,26 @@ test "a word that's removed and added again keeps its count, however it's spelle
   })
 }
 
+test "used words that are added again in capitals still rest, in a round or a lap" {
+  kind = each(rounds.Kind.all)
+  play(() => {
+    party = gather(["Ann", "Bo", "Cy"])
+    host = party.host()
+    _ = host.send(Server.pool.add(party.id, List.filled_by(50, i => "{i}café").join(" ")))
+    party.deal()
+    party.play_out(1, 1)
+    capitals = words_of(party, 1).map(word => word.replace("café", "CAFE"))
+    host.send(Server.pool.remove_used(party.id, party.used_words()))
+    _ = host.send(Server.pool.add(party.id, capitals.join(" ")))
+
+    host.send(Server.rounds.deal(party.id, 2, kind))
+    for number in 2..=party.number() {
+      party.play_round(number, 1, 1)
+      expect words_of(party, number).filter(word => capitals.has(word)) == []
+    }
+  })
+}
+
 test "a lap's rounds count as each is scored, and never if they're called off" {
   play(() => {
     party = stocked(["Ann", "Bo", "Cy", "Di"], 60)
