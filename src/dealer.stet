@@ -4,6 +4,7 @@ import random { Rng }
 import ../share/limits { min_lap_pool, min_players, min_pool }
 import ./round { Hand, list_size, Round }
 import ./sight { Sight }
+import ./usage
 import ./words { Word }
 
 // `history` has the oldest round first. No player or word may be listed twice.
@@ -143,6 +144,13 @@ fn rested_words(pool: [Word], history: [Sight], count: Int, edit rng: Rng) -> Li
   require 0 <= count <= pool.size
   claim result.size == count and every word in result { pool.has(word) }
   claim every k: Text { words.count_of(result, k) <= words.count_of(pool, k) }
+
+  // No word is passed over for one that has been used since, however either was spelled then.
+  claim every word in result {
+    every other in pool {
+      result.has(other) or usage.last_used(history, word) <= usage.last_used(history, other)
+    }
+  }
 
   last_seen = last_reveals(history)
   var rested: List<Word> = copy pool

@@ -116,6 +116,10 @@ fn Model.uses(self, word: Str) -> Int {
   @played.count(round => round.is_revealed() and has_match(round.words, word))
 }
 
+fn Model.last_use(self, word: Str) -> Int {
+  @played.find_last_where(round => round.is_revealed() and has_match(round.words, word)) else -1
+}
+
 fn has_match(listed: [Text], word: Str) -> Bool {
   listed.any(other => other.equals_no_case_ascii(word))
 }
@@ -211,9 +215,13 @@ fn Model.deal(edit self, kind: Kind, dealt: [Sight]) {
     }
   }
 
+  // The lists come from the words that have rested longest.
+  rests = @pool.map(word => @last_use(word)).sorted()
+  latest = rests[if kind is :single { 19 } else { 10 * trios.size + 9 }]
   lap_start = if kind is :lap { some(@played.size + 1) } else { none }
   for at, trio in trios {
     words = (dealt[at].head.words else never) + (dealt[at].belly.words else never)
+    expect words.all(word => @last_use(word) <= latest)
     @played.push(ModelRound { giver: trio[0], guessers: copy trio[1..], words, lap_start })
   }
 }

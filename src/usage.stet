@@ -32,6 +32,11 @@ pub spec fn has_used(past: Sight, word: Str) -> Bool {
       or (past.belly.words is some(belly) and any other in belly { words.are_same(other, word) }))
 }
 
+// The position in `history` of the last round that used the word, or -1.
+pub spec fn last_used(history: [Sight], word: Str) -> Int {
+  history.find_last_where(past => has_used(past, word)) else -1
+}
+
 fn revealed_keys(past: Sight) -> Set<Text> {
   claim every word: Text { result.has(words.key(word)) == has_used(past, word) }
 
