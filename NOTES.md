@@ -77,7 +77,7 @@
 - For a lap, chance puts the ready players in a circle, and each gives to the next two. Its rounds count toward later turns and words in the order of their numbers, whichever ends first.
 - A single round's giver is whoever has waited longest to give, and chance picks among those who never have. The guessers are whoever has been dealt in least, so a latecomer plays until they've caught up. A round that's called off counts as a turn.
 - Where that leaves a choice, the guessers are the pair who have been in a trio with this giver the fewest times, all three together, in any roles. Rounds of laps and called-off rounds count. Remaining ties go to the pair with whoever has waited longest to play, then to the one whose other member has, and then to chance.
-- The lists are drawn from the words that have gone longest without being revealed: twenty for a single round, and for a lap as many as it needs.
+- The lists are drawn from the words that have gone longest without being revealed: twenty for a single round, and for a lap as many as it needs. How long a word has rested goes by when two words match, as its count does.
 - Removing the used words asks first, and says how many will go. If the used words change before the host confirms, as when a round is scored, nothing is removed and they're told to try again.
 - With three or more players ready, and too few words for a lap of them, Words says how many more a lap needs.
 - In a lap, Play opens on your clue, then your head list, then your belly list, skipping any that isn't waiting for you. It only moves by itself when your tasks change and the round that's shown isn't one of them. With no task left, it stays where it is.

@@ -4,7 +4,7 @@ import random { Rng }
 import ../share/limits { min_lap_pool, min_players, min_pool }
 import ./round { Hand, list_size, Round }
 import ./sight { Sight }
-import ./usage
+import ./usage { Usage }
 import ./words { Word }
 
 // `history` has the oldest round first. No player or word may be listed twice.
@@ -152,26 +152,20 @@ fn rested_words(pool: [Word], history: [Sight], count: Int, edit rng: Rng) -> Li
     }
   }
 
-  last_seen = last_reveals(history)
+  used = Usage(history)
   var rested: List<Word> = copy pool
   rng.shuffle(edit rested)
-  rested.sort_by(word => last_seen.get(word) else -1)
+  rested.sort_by(word => used.last_use(word))
+  prove every k: Text { words.count_of(rested, k) == words.count_of(pool, k) }
   rested.truncate(count)
-  rng.shuffle(edit rested)
-  rested
-}
-
-// The position in `history` of the last round that revealed each word.
-fn last_reveals(history: [Sight]) -> Map<Text, Int> {
-  var positions = Map<Text, Int>()
-  for position, past in history {
-    if past.stage is not :scored { continue }
-    for word in (past.head.words else []) + (past.belly.words else []) {
-      positions[word] = position
+  prove every word in rested {
+    every other in pool {
+      rested.has(other) or used.last_use(word) <= used.last_use(other)
     }
   }
 
-  positions
+  rng.shuffle(edit rested)
+  rested
 }
 
 fn deal_hand(guesser_id: Str, listed: [Word], edit rng: Rng) -> Hand {

@@ -1,5 +1,6 @@
-// Counts the rounds that have used each word of a pool. It goes only by scored rounds, whose lists
-// everyone has seen, since a count that rose at the deal would show the host a hidden list.
+// How many rounds have used each word of a pool, and which did last. It goes only by scored rounds,
+// whose lists everyone has seen, since a count that rose at the deal would show the host a hidden
+// list.
 import ./sight { Sight }
 import ./words
 
@@ -11,11 +12,17 @@ pub fn Usage.new(history: [Sight]) -> Usage {
     result.count(word) == history.count(past => has_used(past, word))
   }
 
+  claim every word: Text { result.last_use(word) == last_used(history, word) }
+
   usage = Usage { revealed: history.map(revealed_keys) }
   prove every word: Text {
     usage.count(word) == history.count(past => has_used(past, word))
   } by {
     keys_count_uses(history, usage.revealed, word)
+  }
+
+  prove every word: Text { usage.last_use(word) == last_used(history, word) } by {
+    keys_find_last_use(history, usage.revealed, word)
   }
 
   usage
@@ -24,6 +31,11 @@ pub fn Usage.new(history: [Sight]) -> Usage {
 pub fn Usage.count(self, word: Str) -> Int {
   key = words.key(word)
   @revealed.count(keys => keys.has(key))
+}
+
+pub fn Usage.last_use(self, word: Str) -> Int {
+  key = words.key(word)
+  @revealed.find_last_where(keys => keys.has(key)) else -1
 }
 
 pub spec fn has_used(past: Sight, word: Str) -> Bool {
@@ -51,4 +63,11 @@ proof fn keys_count_uses(history: [Sight], revealed: [Set<Text>], word: Str) {
     == history.count(past => has_used(past, word))
 
   if history.size > 0 { keys_count_uses(history[1..], revealed[1..], word) }
+}
+
+proof fn keys_find_last_use(history: [Sight], revealed: [Set<Text>], word: Str) {
+  require revealed.size == history.size
+  require every at, past in history { revealed[at].has(words.key(word)) == has_used(past, word) }
+  claim revealed.find_last_where(keys => keys.has(words.key(word)))
+    == history.find_last_where(past => has_used(past, word))
 }
