@@ -185,6 +185,27 @@ test "the host removes a lap's words, after being asked, and the game is as it w
   })
 }
 
+test "a word that two rounds have listed isn't unused, and goes with the other used ones" {
+  play(() => {
+    party = stocked(["Ann", "Bo", "Cy"], 20)
+    for _ in 0..3 {
+      party.deal()
+      party.play_out(1, 1)
+    }
+
+    tab = open_words(party)
+    history = words_of(party, 1) + words_of(party, 2) + words_of(party, 3)
+    unused = pool_words(tab).filter(word => not history.has(word))
+    expect counts(tab).any(count => count != "1")
+    expect tab.is_visible("{unused.size} of 20 unused")
+
+    tab.click("Remove the used words")
+    expect tab.is_visible("Remove {20 - unused.size} used words?")
+    tab.click("Remove")
+    expect pool_words(tab) == unused
+  })
+}
+
 test "removing the used words may leave too few to deal" {
   play(() => {
     party = stocked(["Ann", "Bo", "Cy"], 25)
