@@ -1,7 +1,7 @@
 # Notes
 
 ## Open questions
-- **Is it all right that a word's count leaves out rounds that are in play or were called off?** The ticket counts each round that a word "has been dealt in". But the host also plays, and a count that rose at the deal would show them the words of lists that they mustn't see. So a round only counts once it's scored. That goes even for a list that the host can see, since removing its words would change the pool's size, which everyone sees. The cost is that a called-off round's words stay unused.
+None.
 
 ## Rules that always hold
 
