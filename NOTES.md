@@ -92,6 +92,7 @@ None.
 - Removing a player gives the game a new code, so that they can't come back uninvited.
 - Someone who leaves without having been in a scored round drops out of the standings. Someone who rejoins has one row, with their points and no mark. The list of players and points beside the round follows the standings.
 - Repeats of a name are numbered in the order that people first joined, as in "Bo" and "bo (2)", and someone whose own name is "Bo (2)" may become "Bo (2) (2)". Capitals, extra spaces and characters that aren't drawn don't make a different name, and U+2800, U+13441 and U+13442 count as spaces.
+- Someone whose older account has a name of nothing but direction controls sees "?" as their own name, until they change it.
 - Joining, leaving and rejoining change nobody's number, but a change of name can. The exception is someone who left before labels came in, who is numbered after everyone else.
 - A tied award is shared.
 - A rematch is a new game with the same name and pool, which the old game's players can join from its last screen. A game has one, unless that's deleted. Once someone is removed from it, those who aren't in it need its new code from the host.
