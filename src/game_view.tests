@@ -3,7 +3,7 @@ import test_tabs { BrowserTab, css }
 import server/scenarios { becomes_true, kill, start, wait }
 import ./endings
 import ./games
-import ./helpers { gather, Party, started }
+import ./helpers { gather, Party, started, stocked }
 import ./main { play }
 import ./players
 import ./pool
@@ -74,6 +74,23 @@ test "the giver is told why a clue is refused, and the others see the one that i
     expect becomes_true(2s, () => guesser.texts(css(".clue strong")) == ["crater"])
     expect guesser.is_visible("{party.name_of(:giver)}'s clue")
     expect not guesser.received_text().contains("Both have holes")
+  })
+}
+
+test "an explanation can have 200 characters, and a longer one leaves the clue in its field" {
+  play(() => {
+    party = started()
+    (tab, why) = (party.tab_of(:giver), "Why? Shown at the end (optional)")
+    tab.type("Your clue", "hint")
+    tab.type(why, "é".repeat(201))
+    tab.click("Give the clue")
+    expect tab.is_visible("Keep your explanation to 200 characters.")
+    expect party.sight(party.host()).clue is none and tab.value("Your clue") == "hint"
+
+    tab.type(why, "é".repeat(200))
+    tab.click("Give the clue")
+    seen = party.sight(party.who_is(:giver))
+    expect seen.clue == "hint" and seen.explanation == "é".repeat(200)
   })
 }
 
@@ -290,6 +307,45 @@ test "each of the trio is told what to do next" {
       "You're locked in. Now for the other half.",
       "Rank your words, best match first.",
     ]
+  })
+}
+
+test "a watcher is told what the round is waiting for, and Rounds only lists it once it's over" {
+  play(() => {
+    // Chance picks the giver, who then takes the name Cy.
+    party = started(["Ann", "Bo", "Di", "Ed"])
+    party.rename(party.name_of(:giver), "Cy")
+    tab = party.tab_of(:audience)
+    expect instructions([tab]) == ["You're watching. Cy is thinking of a clue."]
+    party.give_clue()
+    expect instructions([tab]) == ["You're watching. The lists turn over once both are locked."]
+
+    tab.click("Rounds")
+    expect tab.texts(css(".empty, .history > *"))
+      == ["Each round will be kept here, once it's over."]
+    party.host().send(Server.rounds.call_off(party.id, 1))
+    wait(2s)
+    expect tab.texts(css(".empty, .history > *")) == ["Round 1 was called off."]
+  })
+}
+
+test "each score has its own verdict" {
+  play(() => {
+    party = stocked(["Ann", "Bo", "Cy"], 20)
+    tab = party.open("Bo")
+    verdicts: List<List<Text>> = [
+      ["4 points", "Perfectly in sync!"],
+      ["3 points", "Nearly in rhythm"],
+      ["2 points", "A little wobbly"],
+      ["1 point", "All elbows"],
+      ["0 points", "Completely tangled"],
+    ]
+    for at, verdict in verdicts {
+      party.deal()
+      party.play_out(head_rank: 1, belly_rank: at + 1)
+      wait(2s)
+      expect tab.texts(css(".points, .verdict h2")) == verdict
+    }
   })
 }
 

@@ -39,6 +39,20 @@ test "a host starts a game, and a new friend joins by its link" with test_tabs {
   })
 }
 
+test "a guest who opens the link again is led back to the game" with test_tabs {
+  play(() => {
+    party = gather(["Ann", "Bo"])
+    tab = party.client("Bo").open_tab("/")
+    expect tab.texts(css(".games h2, .games .badge")) == ["Friday night", "Warming up"]
+
+    tab.visit("/join/{party.code}")
+    expect tab.is_visible("2 players so far") and not tab.is_visible("Join the game")
+    tab.click("You're in. Go to the game")
+    expect tab.address() == "/games/{party.id}" and tab.texts(css("[aria-current]")) == ["Play"]
+    expect tab.texts(css(".roster b")) == ["Ann", "Bo"]
+  })
+}
+
 test "a mistyped code is explained, and the right one leads to the game" with test_tabs {
   play(() => {
     (party, tab) = (gather(["Ann"]), joined("Bo").open_tab("/"))

@@ -1,5 +1,5 @@
 // What the scenes share.
-import calls { Seen }
+import calls { Edit, Seen }
 import test_tabs { BrowserTab }
 import server/scenarios { TestClient }
 import ./account { joined }
@@ -96,6 +96,12 @@ pub fn Party.tab_of(self, role: Role) -> BrowserTab { @open(@name_of(role)) }
 pub fn Party.id_of(self, name: Str) -> Text {
   @seen_by(@host()).seats.first_where(seat => seat.name == name)?.id
     else panic("{name} has no seat")
+}
+
+// The party still knows them by the name that they signed up with.
+pub fn Party.rename(self, name: Str, new_name: account.UserName) {
+  client = @client(name)
+  _ = client.send(Server.account.rename(Edit.of(client.send(Server.account.my_name()), new_name)))
 }
 
 // What the host's page would send to remove the used words.

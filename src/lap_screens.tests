@@ -127,6 +127,28 @@ test "a clue brings its list up, but never in place of one that's being ranked" 
   })
 }
 
+test "Play stays on a clue that's due, and the other tabs show how their rounds ended" {
+  play(() => {
+    party = lapping(["Ann", "Bo", "Cy"])
+    (bo, head, belly) =
+      (party.open("Bo"), party.number_for("Bo", :head), party.number_for("Bo", :belly))
+    party.play_round(head, 1, 3)
+    party.host().send(Server.rounds.call_off(party.id, belly))
+    wait(2s)
+    expect open_label(bo) == "Clue Your turn" and bo.is_visible("Lap 1: 2 of 3 rounds over")
+
+    bo.click("Head Done")
+    seen = party.rounds_of("Bo")[head - 1]
+    listed = (seen.head.words else []) + (seen.belly.words else [])
+    expect listed.size == 10 and bo.texts(css(".word")).sorted() == listed.sorted()
+    expect bo.texts(css(".sum")) == ["The worse target came 3rd: 5 − 3 = 2"]
+
+    bo.click("Belly Called off")
+    expect bo.texts(css("[role=tabpanel]")) == ["Round {belly} was called off"]
+    expect bo.texts(css(".word")).is_empty()
+  })
+}
+
 // The names of the round's giver, head guesser and belly guesser.
 fn trio_of(party: Party, number: Int) -> List<Text> {
   [Role.giver, :head, :belly].flat_map(

@@ -1,6 +1,6 @@
 // Odd names through the page. None may pass for another's, or change how a sentence reads.
 import test_tabs { BrowserTab, css }
-import server/scenarios
+import server/scenarios { wait }
 import ./account { joined }
 import ./helpers { Party, stocked }
 import ./main { play }
@@ -28,6 +28,19 @@ fn tour(tab: BrowserTab) -> Text {
   }
 
   seen
+}
+
+test "a change of name can number someone who joined later, until it's changed back" {
+  play(() => {
+    party = stocked(["Ann", "Bo", "Cy"], 20)
+    tab = party.open("Cy")
+    party.rename("Bo", "cy")
+    wait(2s)
+    expect tab.texts(css(".roster b")) == ["Ann", "cy", "Cy (2)"]
+    party.rename("Bo", "Bo")
+    wait(2s)
+    expect tab.texts(css(".roster b")) == ["Ann", "Bo", "Cy"]
+  })
 }
 
 test "a right-to-left override in a name does nothing, on anyone's screen" {
