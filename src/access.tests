@@ -62,10 +62,7 @@ fn play_a_short_game(host: TestClient, guest: TestClient) {
 
 // The call to stop comes before the deal, so that it has a lap to call off when it's replayed.
 fn start_a_lap(party: Party) {
-  other = Party { ..party, id: party.host().send(Server.games.host("Laps")) }
-  code = other.seen_by(other.host()).code
-  for guest in other.clients[1..] { _ = guest.send(Server.players.join(code)) }
-  _ = other.host().send(Server.pool.add_pack(other.id, :kitchen))
+  other = party.another_game(:kitchen)
   other.host().send(Server.rounds.call_off_lap(other.id, 1))
   other.deal_lap()
 }

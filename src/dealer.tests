@@ -1,3 +1,4 @@
+import ./helpers { words_in }
 import ./round { Clue, with_target_at }
 
 type PlayerCount = Int where 3 <= it <= 12
@@ -22,8 +23,6 @@ fn revealed(dealt: Round) -> Sight {
     .with_ranking(dealt.belly.guesser_id, with_target_at(dealt.belly, 1))
   Sight(finished, "")
 }
-
-fn words_in(seen: Sight) -> List<Text> { (seen.head.words else []) + (seen.belly.words else []) }
 
 test "everyone gives once before anyone gives twice" (count: PlayerCount, seed: Int) {
   history = played(players(count), pool_of(20), 2 * count, seed)

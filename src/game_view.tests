@@ -2,7 +2,6 @@
 import test_tabs { BrowserTab, css }
 import server/scenarios { becomes_true, kill, start, wait }
 import ./endings
-import ./games
 import ./helpers { gather, Party, started, stocked }
 import ./main { play }
 import ./players
@@ -203,10 +202,7 @@ fn interrupt(party: Party, tab: BrowserTab, how: Interruption) -> BrowserTab {
 
 // Another game of the same players, in which this one's head guesser has a list to rank.
 fn guessing_again(party: Party) -> Party {
-  other = Party { ..party, id: party.host().send(Server.games.host("Saturday")) }
-  code = other.seen_by(other.host()).code
-  for guest in other.clients[1..] { _ = guest.send(Server.players.join(code)) }
-  _ = other.host().send(Server.pool.add_pack(other.id, :kitchen))
+  other = party.another_game(:kitchen)
   other.deal()
   if other.name_of(:giver) == party.name_of(:head) {
     other.play_out(1, 1)

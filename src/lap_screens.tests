@@ -60,8 +60,8 @@ test "Bo keeps his typing, his focus and both orders, and is marked until he's d
     party = lapping(["Ann", "Bo", "Cy", "Di", "Ed"])
     (bo, home) = (party.open("Bo"), party.client("Bo").open_tab("/"))
     bo.type("Your clue", "cra")
-    party.give_clue_in(party.number_for("Bo", :head), "north")
-    party.play_round(party.number_for("Bo", :audience), 1, 1)
+    party.give_clue("north", round: party.number_for("Bo", :head))
+    party.play_out(1, 1, round: party.number_for("Bo", :audience))
     wait(2s)
     expect bo.value("Your clue") == "cra" and bo.is_focused("Your clue")
 
@@ -71,7 +71,7 @@ test "Bo keeps his typing, his focus and both orders, and is marked until he's d
     bo.click("Give the clue")
     expect open_label(bo) == "Head Your turn" and bo.is_visible("north")
 
-    party.give_clue_in(party.number_for("Bo", :belly), "south")
+    party.give_clue("south", round: party.number_for("Bo", :belly))
     wait(2s)
     head = reorder(bo, 1)
     bo.click("Belly Your turn")
@@ -103,7 +103,7 @@ test "the marks show for someone who isn't in the lap's last round" {
   play(() => {
     party = lapping()
     name = party.name_of(:audience)
-    party.play_round(4, 1, 1)
+    party.play_out(1, 1, round: 4)
     expect marks(party.open(name), party.client(name).open_tab("/")) == [true, true, true]
   })
 }
@@ -112,12 +112,12 @@ test "a clue brings its list up, but never in place of one that's being ranked" 
   set_time_limit(2m)  // It needs a real browser.
   play(() => {
     party = lapping()
-    party.give_clue_in(party.number_for("Bo", :giver))
+    party.give_clue(round: party.number_for("Bo", :giver))
     bo = party.open("Bo")
-    party.give_clue_in(party.number_for("Bo", :belly))
+    party.give_clue(round: party.number_for("Bo", :belly))
     wait(2s)
     order = reorder(bo, 2)
-    party.give_clue_in(party.number_for("Bo", :head))
+    party.give_clue(round: party.number_for("Bo", :head))
     wait(2s)
     expect open_label(bo) == "Belly Your turn" and own_words(bo) == order
 
@@ -132,14 +132,13 @@ test "Play stays on a clue that's due, and the other tabs show how their rounds 
     party = lapping(["Ann", "Bo", "Cy"])
     (bo, head, belly) =
       (party.open("Bo"), party.number_for("Bo", :head), party.number_for("Bo", :belly))
-    party.play_round(head, 1, 3)
+    party.play_out(1, 3, round: head)
     party.host().send(Server.rounds.call_off(party.id, belly))
     wait(2s)
     expect open_label(bo) == "Clue Your turn" and bo.is_visible("Lap 1: 2 of 3 rounds over")
 
     bo.click("Head Done")
-    seen = party.rounds_of("Bo")[head - 1]
-    listed = (seen.head.words else []) + (seen.belly.words else [])
+    listed = party.revealed_words(round: head)
     expect listed.size == 10 and bo.texts(css(".word")).sorted() == listed.sorted()
     expect bo.texts(css(".sum")) == ["The worse target came 3rd: 5 − 3 = 2"]
 
@@ -151,18 +150,16 @@ test "Play stays on a clue that's due, and the other tabs show how their rounds 
 
 // The names of the round's giver, head guesser and belly guesser.
 fn trio_of(party: Party, number: Int) -> List<Text> {
-  [Role.giver, :head, :belly].flat_map(
-    role => party.names.filter(name => party.number_for(name, role) == number)
-  )
+  [Role.giver, :head, :belly].map(role => party.name_of(role, round: number))
 }
 
 test "a watcher sees whom each round waits for, and can open one that's revealed" {
   play(() => {
     party = lapping()
-    party.give_clue_in(2, "north")
-    party.give_clue_in(3, "south")
-    party.lock_in(3, :head, 1)
-    party.play_round(4, 2, 3)
+    party.give_clue("north", round: 2)
+    party.give_clue("south", round: 3)
+    party.lock(:head, 1, round: 3)
+    party.play_out(2, 3, round: 4)
     ed = account.joined("Ed")
     tab = ed.open_tab("/games/{ed.send(Server.players.join(party.code))}")
     expect tab.is_visible("You're watching until the next deal.")
@@ -184,7 +181,7 @@ test "a watcher sees whom each round waits for, and can open one that's revealed
 test "the host calls off a round that they aren't in, and then the rest, after being asked" {
   play(() => {
     party = lapping()
-    party.play_round(party.number_for("Ann", :giver), 3, 1)
+    party.play_out(3, 1, round: party.number_for("Ann", :giver))
     (ann, number) = (party.open("Ann"), party.number_for("Ann", :audience))
     expect not party.open("Bo").is_visible("Call off the rest of the lap")
     ann.click("Call off round {number}")
@@ -207,7 +204,7 @@ test "once a lap is over, Play shows its total and each player's points, and ste
     party.deal_lap()
     tab = party.open("Bo")
     for (number, head, belly) in [(4, 5, 1), (2, 1, 1), (5, 2, 2), (3, 2, 3)] {
-      party.play_round(number, head, belly)
+      party.play_out(head, belly, round: number)
     }
 
     wait(2s)
@@ -245,8 +242,8 @@ test "a lap that's all called off has no reveals, and marks whoever has left" {
 test "the history groups rounds by lap, among the single ones" {
   play(() => {
     party = lapping(["Ann", "Bo", "Cy"])
-    party.play_round(1, 1, 1)
-    party.play_round(3, 4, 1)
+    party.play_out(1, 1, round: 1)
+    party.play_out(4, 1, round: 3)
     party.host().send(Server.rounds.call_off_lap(party.id, 1))
     party.deal()
     tab = party.open("Bo")
@@ -256,7 +253,7 @@ test "the history groups rounds by lap, among the single ones" {
     party.deal_lap()
     tab.click("Rounds")
     expect tab.texts(css(".past-lap h2")) == ["Lap 1"]
-    party.play_round(6, 2, 1)
+    party.play_out(2, 1, round: 6)
     wait(2s)
     expect tab.texts(css(".past-lap h2, summary .badge, .called-off")) == [
       "Lap 2",
@@ -292,7 +289,7 @@ test "a phone shows the clue's field and the lock button with their words, witho
   kind = each(rounds.Kind.all)
   play(() => {
     party = lapping(["Ann", "Bo", "Cy"])
-    for number in 1..=3 { party.play_round(number, 1, 1) }
+    for number in 1..=3 { party.play_out(1, 1, round: number) }
     tabs = party.names.map(name => party.open(name))
     for tab in tabs {
       tab.resize(390, 800)
@@ -305,7 +302,7 @@ test "a phone shows the clue's field and the lock button with their words, witho
     (giver, guesser) = (trio[0], trio[1])
     expect count_on_screen(giver, "Your clue") == 1 and count_on_screen(giver, css(".word")) == 10
 
-    for number in 4..=party.number() { party.give_clue_in(number) }
+    for number in 4..=party.number() { party.give_clue(round: number) }
     wait(2s)
     expect count_on_screen(guesser, "Lock my ranking") == 1
     expect count_on_screen(guesser, css(".mine .word, .clue strong")) == 6
@@ -327,8 +324,8 @@ test "a lap fits across a phone, with the widest names and clue that there can b
     party = lapping(["W", "M", "Q", "O"].map(letter => letter.repeat(24)))
     tab = party.open(party.names[0])
     tab.resize(360, 800)
-    party.give_clue_in(party.number_for(party.names[0], :audience), "M".repeat(24))
-    party.play_round(party.number_for(party.names[0], :head), 1, 1)
+    party.give_clue("M".repeat(24), round: party.number_for(party.names[0], :audience))
+    party.play_out(1, 1, round: party.number_for(party.names[0], :head))
     wait(2s)
     for link in ["Call off the rest of the lap", "Call it off", "Rounds"] {
       tab.click(link)

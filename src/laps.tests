@@ -3,7 +3,7 @@ import tasks
 import server/scenarios { kill, start }
 import ./account
 import ./endings
-import ./helpers { lapping, Party, stocked }
+import ./helpers { lapping, Party, stocked, words_in }
 import ./main { play }
 import ./players
 import ./pool
@@ -32,8 +32,7 @@ test "a lap of five waits for sixty words and the host, and gives each of them e
       and e.message == "The host deals the first round."
     ann.send(dealing)
     seen = party.names.map(name => party.rounds_of(name))
-    listed =
-      seen.flat_map(own => own.flat_map(it => (it.head.words else []) + (it.belly.words else [])))
+    listed = seen.flat_map(own => own.flat_map(words_in))
     expect party.number() == 5 and Set.of(listed).size == 50
     for role in [Role.giver, :head, :belly] {
       expect seen.map(own => own.count(it => it.role == role)) == [1, 1, 1, 1, 1, 0]
@@ -55,8 +54,8 @@ test "each round of a lap has its own secrets, its own clue rule and its own rev
     expect shown_to(party, "Flo") == (0, 0)
 
     own_list = party.rounds_of("Ann")[party.number_for("Ann", :head) - 1].head.words else []
-    party.give_clue_in(party.number_for("Ann", :giver), own_list[0])
-    party.play_round(party.number_for("Ann", :audience), 1, 1)
+    party.give_clue(own_list[0], round: party.number_for("Ann", :giver))
+    party.play_out(1, 1, round: party.number_for("Ann", :audience))
     expect shown_to(party, "Ann") == (30, 4) and shown_to(party, "Flo") == (10, 2)
   })
 }
@@ -65,7 +64,7 @@ test "a lap adds up in whatever order its rounds end, and its first giver gives 
   play(() => {
     party = lapping()
     for (number, head, belly) in [(3, 5, 1), (1, 1, 1), (4, 2, 2), (2, 2, 3)] {
-      party.play_round(number, head, belly)
+      party.play_out(head, belly, round: number)
     }
 
     party.deal()
@@ -87,7 +86,7 @@ test "leaving or being removed calls off just that person's rounds in play" {
   play(() => {
     party = lapping(["Ann", "Bo", "Cy", "Di", "Ed"])
     (cy, cy_id) = (party.client("Cy"), party.id_of("Cy"))
-    party.play_round(party.number_for("Cy", each(Role.giver, Role.head, Role.belly)), 1, 2)
+    party.play_out(1, 2, round: party.number_for("Cy", each(Role.giver, Role.head, Role.belly)))
     before = party.names.map(name => shown_to(party, name))
     if is_removed {
       party.host().send(Server.players.remove(party.id, cy_id))
@@ -103,7 +102,7 @@ test "leaving or being removed calls off just that person's rounds in play" {
     _ = cy.send(Server.players.join(game.code))
     expect party.rounds_of("Ann") == game.rounds
     expect party.names.map(name => shown_to(party, name)) == before
-    party.play_round(party.number_for("Cy", :audience), 1, 1)
+    party.play_out(1, 1, round: party.number_for("Cy", :audience))
     expect party.seen_by(cy).score.points == 7
   })
 }
@@ -111,7 +110,7 @@ test "leaving or being removed calls off just that person's rounds in play" {
 test "nothing is dealt or finished until the host calls off the rest of a lap" {
   play(() => {
     party = lapping()
-    party.play_round(4, 3, 1)
+    party.play_out(3, 1, round: 4)
     (ann, stopping) = (party.host(), Server.rounds.call_off_lap(party.id, 1))
     expect party.deal() fails e and e.message == "Round 1 is still being played."
     expect party.deal_lap() fails e and e.message == "Round 1 is still being played."
@@ -146,7 +145,7 @@ test "sitting out, a change to the pool and a latecomer don't touch a lap" {
     _ = ed.send(Server.players.join(party.code))
     expect party.names.map(name => party.rounds_of(name)) == before
     expect party.seen_by(ed).rounds.all(seen => seen.role is :audience)
-    for number in 1..=4 { party.play_round(number, 1, 1) }
+    for number in 1..=4 { party.play_out(1, 1, round: number) }
   })
 }
 
@@ -201,9 +200,9 @@ test "a lap is dealt whole or not at all, even if the server crashes or its disk
 test "everyone is shown the same after a restart in mid-lap" {
   play(() => {
     party = lapping()
-    party.play_round(3, 1, 2)
-    party.give_clue_in(1)
-    party.lock_in(1, :belly, 2)
+    party.play_out(1, 2, round: 3)
+    party.give_clue(round: 1)
+    party.lock(:belly, 2, round: 1)
     before = party.clients.map(client => party.seen_by(client))
     kill()
     start([])

@@ -253,7 +253,7 @@ test "the order that's drawn as Lock is pressed stays on screen, and is saved" {
 // Bo's tab in a lap whose three clues have been given. It opens on his head list.
 fn ranking_a_lap() -> (Party, BrowserTab) {
   party = lapping(["Ann", "Bo", "Cy"])
-  for number in 1..=3 { party.give_clue_in(number) }
+  for number in 1..=3 { party.give_clue(round: number) }
   (party, party.open("Bo"))
 }
 
@@ -328,7 +328,7 @@ test "a new lap that comes up on a list waits too" {
     bo.hide()
     party.host().send(Server.rounds.call_off_lap(party.id, 1))
     party.deal_lap()
-    for number in 4..=6 { party.give_clue_in(number) }
+    for number in 4..=6 { party.give_clue(round: number) }
     bo.show()
     expect bo.is_visible("Lap 2: 0 of 3 rounds over") and bo.is_disabled(lock)
     wait(2s)
@@ -385,13 +385,13 @@ fn Watch.look(edit self, tab: BrowserTab) {
 // An event that the game isn't ready for is refused, and changes nothing.
 fn happen(party: Party, bo: BrowserTab, edit watch: Watch, event: Event) {
   match event {
-    :clue_comes(task) => party.give_clue_in(party.number_for("Bo", role_for(task))) catch _ {}
+    :clue_comes(task) => party.give_clue(round: party.number_for("Bo", role_for(task))) catch _ {}
     :is_called_off(task) => {
       party.host().send(Server.rounds.call_off(party.id, party.number_for("Bo", role_for(task))))
     }
     :locks_here => if bo.is_visible(lock) and bo.is_enabled(lock) { bo.click(lock) }
     :locks_elsewhere(task) => {
-      party.lock_in(party.number_for("Bo", role_for(task)), role_for(task), 1) catch _ {}
+      party.lock(role_for(task), 1, round: party.number_for("Bo", role_for(task))) catch _ {}
     }
     :picks_tab(task) => {
       bo.click(css("[role=tab]:nth-child({Int(task) + 1})"))

@@ -48,7 +48,7 @@ test "a right-to-left override in a name does nothing, on anyone's screen" {
   play(() => {
     party = with_guests(["\u{202e}oB"])
     party.deal_lap()
-    party.play_round(party.number_for("Ann", :giver), 1, 1)
+    party.play_out(1, 1, round: party.number_for("Ann", :giver))
     tab = party.open(viewer)
     expect tab.texts(css(".roster b")) == ["Ann", "Bo", "oB"]
     expect tab.is_visible("Waiting for oB's clue")

@@ -6,7 +6,6 @@ import ./main { play }
 import ./account
 import ./players
 import ./pool
-import ./games
 
 with scenarios
 
@@ -99,11 +98,7 @@ test "games that are set up alike are never dealt alike" {
     party = gather(["Ann", "Bo", "Cy"])
     var lists = Set<List<Text>>()
     for _ in 0..30 {
-      id = party.host().send(Server.games.host("Again"))
-      game = helpers.Party { ..party, id }
-      code = game.seen_by(game.host()).code
-      for guest in game.clients[1..] { _ = guest.send(Server.players.join(code)) }
-      _ = game.host().send(Server.pool.add_pack(id, :outdoors))
+      game = party.another_game(:outdoors)
       game.deal()
       lists.add(game.answer(:head).words)
     }

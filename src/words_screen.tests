@@ -3,7 +3,7 @@ import test_tabs { BrowserTab, css }
 import server/scenarios { wait }
 import ./account { joined }
 import ./endings
-import ./helpers { gather, Party, stocked }
+import ./helpers { gather, Party, stocked, words_in }
 import ./main { play }
 import ./players
 import ./pool
@@ -23,12 +23,6 @@ fn lap_needs(tab: BrowserTab) -> List<Text> { tab.texts(css(".lap-needs")) }
 
 fn ones(size: Int) -> List<Text> { List.filled(size, "1") }
 
-// The ten words of a round that has been scored.
-fn words_of(party: Party, number: Int) -> List<Text> {
-  seen = party.rounds_of("Ann")[number - 1]
-  (seen.head.words else []) + (seen.belly.words else [])
-}
-
 test "the counts keep up with the game, and a rematch starts from none" {
   play(() => {
     party = stocked(["Ann", "Bo", "Cy"], 40)
@@ -40,7 +34,8 @@ test "the counts keep up with the game, and a rematch starts from none" {
     party.deal()
     party.play_out(1, 2)
     wait(2s)
-    expect used_words(tab).sorted() == words_of(party, 1).sorted() and counts(tab) == ones(10)
+    expect used_words(tab).sorted() == party.revealed_words(round: 1).sorted()
+      and counts(tab) == ones(10)
     expect tab.is_visible("30 of 40 unused") and tab.is_visible("Remove the used words")
 
     party.deal()
@@ -64,7 +59,7 @@ test "a word that comes back shows how many rounds have listed it" {
     }
 
     tab = open_words(party)
-    history = words_of(party, 1) + words_of(party, 2) + words_of(party, 3)
+    history = party.rounds_of("Ann").flat_map(words_in)
     expect used_words(tab) == pool_words(tab).filter(word => history.has(word))
     expect counts(tab) == used_words(tab).map(word => "{history.count(past => past == word)}")
     expect counts(tab).sum(count => count.to_int() else never) == 30
@@ -78,7 +73,7 @@ test "a word that's removed and added again keeps its count, however it's spelle
     _ = party.host().send(Server.pool.add(party.id, List.filled_by(20, i => "{i}café").join(" ")))
     party.deal()
     party.play_out(1, 1)
-    word = words_of(party, 1)[0]
+    word = party.revealed_words(round: 1)[0]
     (same, longer) = (word.replace("café", "CAFE"), word.replace("café", "cafes"))
 
     tab = open_words(party)
@@ -98,14 +93,14 @@ test "used words that are added again in capitals still rest, in a round or a la
     _ = host.send(Server.pool.add(party.id, List.filled_by(50, i => "{i}café").join(" ")))
     party.deal()
     party.play_out(1, 1)
-    capitals = words_of(party, 1).map(word => word.replace("café", "CAFE"))
+    capitals = party.revealed_words(round: 1).map(word => word.replace("café", "CAFE"))
     host.send(Server.pool.remove_used(party.id, party.used_words()))
     _ = host.send(Server.pool.add(party.id, capitals.join(" ")))
 
     host.send(Server.rounds.deal(party.id, 2, kind))
     for number in 2..=party.number() {
-      party.play_round(number, 1, 1)
-      expect words_of(party, number).filter(word => capitals.has(word)) == []
+      party.play_out(1, 1, round: number)
+      expect party.revealed_words(round: number).filter(word => capitals.has(word)) == []
     }
   })
 }
@@ -119,9 +114,9 @@ test "a lap's rounds count as each is scored, and never if they're called off" {
     expect counts(tab).is_empty() and tab.is_visible("60 of 60 unused")
     expect not tab.is_visible("Remove the used words")
 
-    party.play_round(3, 1, 1)
+    party.play_out(1, 1, round: 3)
     wait(2s)
-    expect used_words(tab).sorted() == words_of(party, 3).sorted()
+    expect used_words(tab).sorted() == party.revealed_words(round: 3).sorted()
 
     party.host().send(Server.rounds.call_off_lap(party.id, 1))
     wait(2s)
@@ -153,7 +148,7 @@ test "the words that a lap needs go by who is ready, once there are three" {
 fn after_a_lap() -> Party {
   party = stocked(["Ann", "Bo", "Cy", "Di"], 60)
   party.deal_lap()
-  for number in 1..=4 { party.play_round(number, 1, number) }
+  for number in 1..=4 { party.play_out(1, number, round: number) }
   party
 }
 
@@ -194,7 +189,7 @@ test "a word that two rounds have listed isn't unused, and goes with the other u
     }
 
     tab = open_words(party)
-    history = words_of(party, 1) + words_of(party, 2) + words_of(party, 3)
+    history = party.rounds_of("Ann").flat_map(words_in)
     unused = pool_words(tab).filter(word => not history.has(word))
     expect counts(tab).any(count => count != "1")
     expect tab.is_visible("{unused.size} of 20 unused")
@@ -242,10 +237,10 @@ test "a round that's scored while the host is being asked doesn't take more word
   play(() => {
     party = stocked(["Ann", "Bo", "Cy"], 40)
     party.deal_lap()
-    party.play_round(1, 1, 1)
+    party.play_out(1, 1, round: 1)
     tab = open_words(party)
     tab.click("Remove the used words")
-    party.play_round(2, 1, 1)
+    party.play_out(1, 1, round: 2)
     wait(2s)
     expect tab.is_visible("Remove 10 used words?")
     tab.click("Remove")
@@ -258,8 +253,8 @@ test "a round that's scored while the host is being asked doesn't take more word
     expect tab.is_visible("20 of 20 unused")
 
     // The round that was still in play goes on, and its words were kept.
-    party.play_round(3, 1, 1)
+    party.play_out(1, 1, round: 3)
     wait(2s)
-    expect used_words(tab).sorted() == words_of(party, 3).sorted()
+    expect used_words(tab).sorted() == party.revealed_words(round: 3).sorted()
   })
 }
