@@ -7,11 +7,10 @@ That data has what today's rules would refuse, so no scene can make it:
 - "Unfinished", with "tent" listed, the clue "tents", and the head list locked with its target 2nd.
 """
 import os
-import pathlib
-import tarfile
 import urllib.error
 
 from support.server import running, signed_in
+from support.upgrade import lock_target_first, unpack, who_is
 
 
 def check_the_leaver_is_back_in_the_standings(ann, game):
@@ -21,12 +20,8 @@ def check_the_leaver_is_back_in_the_standings(ann, game):
 
 
 def check_the_round_plays_on(trio, game):
-    sights = [(client, client.call("game_view/show", id=game)["rounds"][0]) for client in trio]
-    roles = {seen["role"]: (client, seen) for client, seen in sights}
-    guesser, hand = roles["belly"][0], roles["giver"][1]["belly"]
-    ranking = sorted(hand["words"], key=lambda word: word != hand["target"])
-    guesser.call("rounds/lock", id=game, number=1, ranking=ranking)
-    seen = guesser.call("game_view/show", id=game)["rounds"][0]
+    lock_target_first(trio, game, 1, "belly")
+    _, seen = who_is(trio, game, 1, "belly")
     assert (seen["clue"], seen["points"]) == ("tents", 3), seen
 
 
@@ -38,10 +33,7 @@ def check_the_host_keeps_their_games(ann):
     assert len(ann.call("games/mine")) == 51
 
 
-os.mkdir("data", 0o700)
-with tarfile.open(pathlib.Path(__file__).parent / "support/earlier_data.tar.gz") as saved:
-    saved.extractall()
-
+unpack("1_before_door")
 os.environ["DOOR_PHRASE"] = "purple walrus at noon"
 with running():
     ann, bo, di = signed_in("ann"), signed_in("bo"), signed_in("di")

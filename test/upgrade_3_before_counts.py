@@ -3,16 +3,10 @@
 
 Ann, Bo and Cy have 20 words, and have scored three rounds. "egg" and "owl" were never dealt.
 """
-import os
-import pathlib
-import tarfile
-
 from support.server import running, signed_in
+from support.upgrade import unpack
 
-os.mkdir("data", 0o700)
-with tarfile.open(pathlib.Path(__file__).parent / "support/before_counts.tar.gz") as saved:
-    saved.extractall()
-
+unpack("3_before_counts")
 with running():
     ann = signed_in("ann")
     game = ann.call("games/mine")[0]["id"]

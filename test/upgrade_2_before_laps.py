@@ -4,33 +4,10 @@
 Ann, Bo, Cy and Di have 50 words. Rounds 1 and 2 scored 4 and 2, and round 3 has its head list
 locked, with its target 2nd.
 """
-import os
-import pathlib
-import tarfile
-
 from support.server import running, signed_in
+from support.upgrade import lock_target_first, unpack, views, who_is
 
-
-def views(players, game):
-    return [player.call("game_view/show", id=game) for player in players]
-
-
-def member(players, game, number, role):
-    """Returns whoever has this role in the round, and what they see of it."""
-    sights = [view["rounds"][number - 1] for view in views(players, game)]
-    return next((player, seen) for player, seen in zip(players, sights) if seen["role"] == role)
-
-
-def lock_target_first(players, game, number, side):
-    hand = member(players, game, number, "giver")[1][side]
-    ranking = sorted(hand["words"], key=lambda word: word != hand["target"])
-    member(players, game, number, side)[0].call("rounds/lock", id=game, number=number, ranking=ranking)
-
-
-os.mkdir("data", 0o700)
-with tarfile.open(pathlib.Path(__file__).parent / "support/before_laps.tar.gz") as saved:
-    saved.extractall()
-
+unpack("2_before_laps")
 with running():
     players = [signed_in(login) for login in ["ann", "bo", "cy", "di"]]
     game = players[0].call("games/mine")[0]["id"]
@@ -39,7 +16,7 @@ with running():
 
     lock_target_first(players, game, 3, "belly")
     players[1].call("rounds/deal", id=game, number=4, kind="lap")
-    member(players, game, 5, "giver")[0].call("rounds/give_clue", id=game, number=5, word="hint")
+    who_is(players, game, 5, "giver")[0].call("rounds/give_clue", id=game, number=5, word="hint")
     lock_target_first(players, game, 5, "head")
     before = views(players, game)
     shown = [(seen.get("points"), seen.get("lap_start")) for seen in before[0]["rounds"]]
