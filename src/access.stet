@@ -3,9 +3,10 @@
 import calls { CallError }
 import server/backend { Tx, User }
 import server/private_rows { Private }
+import ../share/round_state { Sight }
 import ./invite_codes
 import ./round { Clue, Round }
-import ./sight { Sight }
+import ./sight
 import ./state { Game, Pool, Seat, State }
 import ./words { Word }
 
@@ -150,7 +151,7 @@ pub fn sight(db: State, player: Player, number: Int) -> Sight {
   claim saved_sight(db, player.game_id, number, player.id) == result
 
   dealt = opened(db, player, number) else panic("rounds are numbered with no gaps")
-  Sight(dealt, player.id)
+  sight.seen_by(dealt, player.id)
 }
 
 // The latest round, and any others of its lap. Only these can be in play, so this saves reading
@@ -256,7 +257,7 @@ pub spec fn saved_round(db: State, game_id: Str, number: Int) -> Round? {
 }
 
 pub spec fn saved_sight(db: State, game_id: Str, number: Int, user_id: Str) -> Sight? {
-  Sight(try saved_round(db, game_id, number), user_id)
+  sight.seen_by(try saved_round(db, game_id, number), user_id)
 }
 
 pub spec fn has_moved(

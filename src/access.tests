@@ -3,11 +3,11 @@ import server/access_test { Customer }
 import server/request_search
 import server/scenarios { TestClient, anonymous }
 import server/two_worlds
+import ../share/round_state { Role }
 import ./account { joined }
 import ./helpers { gather, Party, started }
 import ./main { play }
 import ./rounds
-import ./sight { Role }
 import ./players
 import ./pool
 import ./games

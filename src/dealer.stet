@@ -2,8 +2,8 @@
 // rounds, so a deal can't give away a list that was never revealed.
 import random { Rng }
 import ../share/limits { min_lap_pool, min_players, min_pool }
+import ../share/round_state { Sight }
 import ./round { Hand, list_size, Round }
-import ./sight { Sight }
 import ./usage { Usage }
 import ./words { Word }
 

@@ -1,5 +1,6 @@
 import ./helpers { words_in }
 import ./round { Clue, with_target_at }
+import ./sight
 
 type PlayerCount = Int where 3 <= it <= 12
 
@@ -21,7 +22,7 @@ fn revealed(dealt: Round) -> Sight {
   finished = dealt.with_clue(dealt.giver_id, Clue { word: "hint" })
     .with_ranking(dealt.head.guesser_id, with_target_at(dealt.head, 1))
     .with_ranking(dealt.belly.guesser_id, with_target_at(dealt.belly, 1))
-  Sight(finished, "")
+  sight.seen_by(finished, "")
 }
 
 test "everyone gives once before anyone gives twice" (count: PlayerCount, seed: Int) {
@@ -87,7 +88,7 @@ data Turn { is_lap: Bool, is_called_off: Bool, resting: Resting }
 type Resting = List<u8> where it.size <= 2
 type Turns = List<Turn> where it.size <= 20
 
-fn called_off(dealt: Round) -> Sight { Sight(Round { ..dealt, is_called_off: true }, "") }
+fn called_off(dealt: Round) -> Sight { sight.seen_by(Round { ..dealt, is_called_off: true }, "") }
 
 // How many rounds have gone by since the last such one.
 fn rounds_since(history: [Sight], is_wanted: fn(Sight) -> Bool) -> Int {

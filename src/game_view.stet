@@ -1,12 +1,12 @@
 // All that one player may see of a game. It's a single query, so that a screen's parts always
 // agree.
 import server/backend { User }
+import ../share/round_state { Sight }
 import ./access
 import ./labels { Labels }
 import ./laps { Lap }
 import ./rounds
 import ./scores { GroupScore, Tally }
-import ./sight { Sight }
 import ./state { State }
 
 pub data SeatView { key id: Text, name: Text, is_host: Bool, is_you: Bool, is_sitting_out: Bool }

@@ -1,12 +1,12 @@
 // A round through the page, as each person sees it.
 import test_tabs { BrowserTab, css }
 import server/scenarios { becomes_true, kill, start, wait }
+import ../share/round_state { Role }
 import ./endings
 import ./helpers { gather, Party, started, stocked }
 import ./main { play }
 import ./players
 import ./pool
-import ./sight { Role }
 import ./account
 
 with scenarios, test_tabs

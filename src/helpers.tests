@@ -2,13 +2,13 @@
 import calls { Edit, Seen }
 import test_tabs { BrowserTab }
 import server/scenarios { TestClient }
+import ../share/round_state { Role, Sight }
 import ./account { joined }
 import ./game_view { GameView }
 import ./games
 import ./players
 import ./pool
 import ./rounds { Explanation }
-import ./sight { Role, Sight }
 import ./word_packs { Pack }
 
 // A game, and a client for each of its players. The first is the host.

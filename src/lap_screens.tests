@@ -1,13 +1,13 @@
 // A lap through the page, as each person sees it.
 import test_tabs { BrowserTab, css }
 import server/scenarios { wait }
+import ../share/round_state { Role }
 import ./account
 import ./helpers { lapping, Party, stocked }
 import ./main { play }
 import ./players
 import ./pool
 import ./rounds
-import ./sight { Role }
 
 with scenarios, test_tabs
 

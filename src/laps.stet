@@ -1,6 +1,6 @@
 // Finds the laps among a game's rounds, and adds each one up.
+import ../share/round_state { Sight }
 import ./scores { GroupScore }
-import ./sight { Sight }
 
 // What one player scored in a lap.
 pub data Share { key id: Text, points: Int }

@@ -1,6 +1,7 @@
 // Laps, through the server's exports.
 import tasks
 import server/scenarios { kill, start }
+import ../share/round_state { Role }
 import ./account
 import ./endings
 import ./helpers { lapping, Party, stocked, words_in }
@@ -8,7 +9,6 @@ import ./main { play }
 import ./players
 import ./pool
 import ./rounds { Kind }
-import ./sight { Role }
 
 with scenarios
 

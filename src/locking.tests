@@ -3,10 +3,10 @@ import random { Rng }
 import test_server
 import test_tabs { BoundingBox, BrowserTab, css, in_row }
 import server/scenarios { becomes_true, wait }
+import ../share/round_state { Role }
 import ./helpers { lapping, Party, started }
 import ./main { play }
 import ./rounds
-import ./sight { Role }
 
 with scenarios, test_tabs
 

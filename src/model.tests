@@ -5,6 +5,7 @@ import clock { FakeRandom }
 import unicode
 import server/backend { Change, Tx }
 import server/saved_state
+import ../share/round_state { Sight }
 import ./endings
 import ./game_view { GameView }
 import ./games
@@ -12,7 +13,6 @@ import ./players
 import ./pool { Counted }
 import ./rounds { Kind }
 import ./scores { Tally }
-import ./sight { Sight }
 import ./state { State }
 
 // Ann hosts. Bo, Cy and Di have joined, and Ed hasn't.

@@ -2,9 +2,10 @@
 import calls { Seen }
 import server/backend { Tx, User }
 import ../share/limits { max_pool }
+import ../share/round_state { Sight }
 import ./access { Host, Player }
 import ./round { Round }
-import ./sight { Sight }
+import ./sight
 import ./state { Pool, State }
 import ./usage { Usage }
 import ./word_packs { Pack }
@@ -156,7 +157,7 @@ spec fn reveals(saved: Round?, word: Str) -> Bool {
 }
 
 proof fn a_sight_shows_a_use(dealt: Round, viewer_id: Str, word: Str) {
-  claim usage.has_used(Sight(dealt, viewer_id), word) == reveals(dealt, word)
+  claim usage.has_used(sight.seen_by(dealt, viewer_id), word) == reveals(dealt, word)
 }
 
 proof fn sights_show_each_use(db: State, player: Player, history: [Sight], word: Str) {

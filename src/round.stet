@@ -1,10 +1,9 @@
 // One round: its two lists, the moves that its trio can make, and what it scores.
 import calls
+import ../share/round_state { Stage }
 import ./words { SingleWord, Word }
 
 pub const list_size = 5
-
-pub type Stage = awaiting_clue | ranking | scored | called_off
 
 // One guesser's half of a round. `ranking` is none until they lock it, and has their best guess
 // first.

@@ -6,10 +6,10 @@ import unicode
 import server/backend { After, Tx, User }
 import server/private_rows { Private }
 import ../share/limits { max_rounds, min_lap_pool, min_players, min_pool }
+import ../share/round_state { Sight }
 import ./access { Player }
 import ./dealer
 import ./round { Clue, Round }
-import ./sight { Sight }
 import ./state { State }
 import ./words { SingleWord }
 

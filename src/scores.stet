@@ -1,5 +1,5 @@
 // Adds up a game's rounds. No total is saved, so none can disagree with the rounds.
-import ./sight { SeenHand, Sight }
+import ../share/round_state { SeenHand, Sight }
 
 // One player's record. Only the rounds that were scored count.
 pub data Tally {

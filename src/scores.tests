@@ -10,6 +10,7 @@ import ./round { half_locked, Round, scored }
 import ./rounds
 import ./game_view
 import ./account
+import ./sight
 
 test "only the rounds that a player was in, and that were scored, count for them" {
   played = [
@@ -19,7 +20,7 @@ test "only the rounds that a player was in, and that were scored, count for them
     half_locked(1).called_off(),
     half_locked(1),
   ]
-  rounds = played.map(round => Sight(round, each("ann", "bo")))
+  rounds = played.map(round => sight.seen_by(round, each("ann", "bo")))
   expect tally(rounds, "ann")
     == Tally { points: 5, rounds: 2, clues: 2, clue_points: 5, bullseyes: 0 }
   expect tally(rounds, "bo")

@@ -4,6 +4,7 @@
 import calls { Seen }
 import server/backend { Change, Tx, User }
 import server/private_rows { Private }
+import ../share/round_state { Sight }
 import ./access { Move, Player, refusal_of, saved_round, saved_sight }
 import ./door { Door }
 import ./endings
@@ -13,7 +14,7 @@ import ./players
 import ./pool
 import ./round { Round }
 import ./rounds
-import ./sight { Sight }
+import ./sight
 import ./state { State }
 import ./word_packs { Pack }
 
@@ -62,7 +63,7 @@ pub fn a_hidden_change_looks_alike(
   a.rounds.put((game_id, number), Private(game_id, one_round))
   b.rounds.put((game_id, number), Private(game_id, other_round))
   proof_only(
-    if Sight(one_round, user_id) == Sight(other_round, user_id) { look_alike(a, b, user_id) }
+    if sight.seen_by(one_round, user_id) == sight.seen_by(other_round, user_id) { look_alike(a, b, user_id) }
   )
 }
 
@@ -377,7 +378,7 @@ pub fn a_rematch_tells_no_secret(
 
 // Whether a move is refused, and in what words, depends only on what its player can see.
 pub proof fn a_move_tells_no_more_than_a_sight(a: Round, b: Round, player: Player, move: Move) {
-  claim if Sight(a, player.id) == Sight(b, player.id) {
+  claim if sight.seen_by(a, player.id) == sight.seen_by(b, player.id) {
     refusal_of(a, player, move) == refusal_of(b, player, move)
   }
 }

@@ -5,10 +5,10 @@ import server/rules
 import server/saved_state
 import server/scenarios { kill, main_host, Reply, start, TestClient }
 import server/two_worlds
+import ../share/round_state { Role }
 import ./helpers { gather, Party }
 import ./main { play }
 import ./round { dealt, Hand }
-import ./sight { Role }
 import ./state { database }
 import ./words { Word }
 

@@ -1,31 +1,8 @@
 // What one person may see of a round. A page is only ever sent a Sight, and never a Round.
-import ./round { Hand, Round, Stage }
+import ../share/round_state { Role, SeenHand, Sight, Stage }
+import ./round { Hand, Round }
 
-pub type Role = giver | head | belly | audience
-
-// Whatever is hidden is none.
-pub data SeenHand {
-  guesser_id: Text,
-  is_locked: Bool,
-  words: List<Text>? = none,
-  target: Text? = none,
-  ranking: List<Text>? = none,
-  rank: Int? = none,
-}
-
-pub data Sight {
-  role: Role,
-  stage: Stage,
-  giver_id: Text,
-  head: SeenHand,
-  belly: SeenHand,
-  clue: Text?,
-  explanation: Text?,
-  points: Int?,
-  lap_start: Int?,
-}
-
-pub fn Sight.new(round: Round, viewer_id: Str) -> Sight {
+pub fn seen_by(round: Round, viewer_id: Str) -> Sight {
   spec is_revealed = round.head.ranking is not none and round.belly.ranking is not none
   spec is_giver = viewer_id == round.giver_id
   claim shows(result.head, round.head, viewer_id, is_giver, is_revealed)
@@ -77,22 +54,6 @@ spec fn shows(
     and (if is_revealed { seen.rank == hand.rank() } else { seen.rank is none })
 }
 
-pub fn Sight.is_in_play(self) -> Bool { @stage is :awaiting_clue | :ranking }
-
-// Whether the round is waiting for the person who sees this.
-pub fn Sight.is_your_turn(self) -> Bool {
-  match (@stage, @role) {
-    (:awaiting_clue, :giver) => true
-    (:ranking, :head) => not @head.is_locked
-    (:ranking, :belly) => not @belly.is_locked
-    else => false
-  }
-}
-
-pub fn Sight.has_player(self, id: Str) -> Bool {
-  id == @giver_id or id == @head.guesser_id or id == @belly.guesser_id
-}
-
 fn role_in(round: Round, id: Str) -> Role {
   if id == round.giver_id { return :giver }
   if id == round.head.guesser_id { return :head }
@@ -128,7 +89,7 @@ fn seen_hand(hand: Hand, shown: Exposure) -> SeenHand {
 
 // Nothing is held back from anyone at the end, whoever they are.
 pub proof fn everyone_sees_all_of_a_scored_round(round: Round, viewer_id: Str) {
-  spec seen = Sight(round, viewer_id)
+  spec seen = seen_by(round, viewer_id)
   claim if round.head.ranking is not none and round.belly.ranking is not none {
     seen.clue is not none
       and seen.explanation is not none
@@ -155,7 +116,7 @@ pub proof fn only_the_giver_sees_more_than_their_own_list(a: Round, b: Round, vi
       and viewer_id != a.giver_id
       and (viewer_id != a.head.guesser_id or feel_alike(a.head, b.head))
       and (viewer_id != a.belly.guesser_id or feel_alike(a.belly, b.belly)) {
-    Sight(a, viewer_id) == Sight(b, viewer_id)
+    seen_by(a, viewer_id) == seen_by(b, viewer_id)
   }
 }
 
@@ -165,7 +126,7 @@ pub proof fn the_giver_sees_no_ranking_early(a: Round, b: Round) {
       and a.clue == b.clue
       and (a.head.words, a.head.target) == (b.head.words, b.head.target)
       and (a.belly.words, a.belly.target) == (b.belly.words, b.belly.target) {
-    Sight(a, a.giver_id) == Sight(b, a.giver_id)
+    seen_by(a, a.giver_id) == seen_by(b, a.giver_id)
   }
 }
 

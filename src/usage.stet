@@ -1,7 +1,7 @@
 // How many rounds have used each word of a pool, and which did last. It goes only by scored rounds,
 // whose lists everyone has seen, since a count that rose at the deal would show the host a hidden
 // list.
-import ./sight { Sight }
+import ../share/round_state { Sight }
 import ./words
 
 // The keys of the words that each round has revealed.

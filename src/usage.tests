@@ -1,4 +1,5 @@
 import ./round { camping, dealt, dealt_from, Clue, Hand, Round }
+import ./sight
 
 fn scored(fresh: Round) -> Round {
   Round {
@@ -10,7 +11,7 @@ fn scored(fresh: Round) -> Round {
 }
 
 fn counts(pool: List<Text>, played: [Round], viewer_id: Str = "ann") -> List<Int> {
-  usage = Usage(played.map(past => Sight(past, viewer_id)))
+  usage = Usage(played.map(past => sight.seen_by(past, viewer_id)))
   pool.map(word => usage.count(word))
 }
 

@@ -1,8 +1,8 @@
 // The round that's being played, as its giver, a guesser or the audience sees it.
 import widgets/dialog
+import ../../share/round_state { SeenHand, Sight }
 import ../../src/game_view { GameView }
 import ../../src/rounds
-import ../../src/sight { SeenHand, Sight }
 import ./hand_panel { Panel, Side, WordList }
 import ./layout { Field }
 import ./names { name_in }
@@ -37,7 +37,7 @@ pub view Board(game: GameView, number: Int, round: Sight, can_lock: Bool = true)
         can_lock={can_lock}
       />
     </div>
-    if round.role is :giver and round.clue is none {
+    if round.role is :giver and round.is_your_turn() {
       <ClueForm game={game} number={number} round={round}/>
     }
     if game.is_host or round.role is not :audience {
@@ -56,8 +56,7 @@ fn instruction(round: Sight, giver: Str) -> Text {
     (:audience, false) => "You're watching. {giver} is thinking of a clue."
     (:audience, true) => "You're watching. The lists turn over once both are locked."
     (_, false) => "You're guessing. Read your list while {giver} thinks."
-    (:head, true) if not round.head.is_locked => "Rank your words, best match first."
-    (:belly, true) if not round.belly.is_locked => "Rank your words, best match first."
+    (_, true) if round.is_your_turn() => "Rank your words, best match first."
     else => "You're locked in. Now for the other half."
   }
 }
@@ -84,7 +83,7 @@ view Half(game: GameView, number: Int, round: Sight, side: Side, hand: SeenHand,
   }
 
   <Panel side={side} guesser={@guesser} status={@status} is_mine={@is_mine}>
-    if @is_mine and round.stage is :ranking and not hand.is_locked and hand.words is some(words) {
+    if @is_mine and round.is_your_turn() and hand.words is some(words) {
       // In a lap, you have two lists to order at once.
       slot = if round.lap_start is none { "ranking" } else { "{side.name} ranking" }
       <Ranker id={game.id} number={number} words={words} slot={slot} can_lock={can_lock}/>

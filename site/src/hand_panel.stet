@@ -1,6 +1,6 @@
 // One of a round's two lists, drawn with as much as the server has sent of it.
 import icons { Icon }
-import ../../src/sight { SeenHand }
+import ../../share/round_state { SeenHand }
 
 pub table Side | title: Str {
   head         | "Head list"

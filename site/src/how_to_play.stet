@@ -1,5 +1,5 @@
 // The rules, with a round to show them. Visitors see these under the form for signing in.
-import ../../src/sight { SeenHand }
+import ../../share/round_state { SeenHand }
 import ./board { ClueBanner }
 import ./hand_panel { Panel, WordList }
 import ./layout { Shell }

@@ -3,10 +3,10 @@ import icons { Icon }
 import locale
 import widgets/dialog
 import widgets/tabs
+import ../../share/round_state { Role, Sight }
 import ../../src/game_view { GameView }
 import ../../src/laps { Lap }
 import ../../src/rounds
-import ../../src/sight { Role, Sight }
 import ./board { Board, CallOffButton }
 import ./names { name_in }
 import ./reveal { Reveal, Verdict }
@@ -18,7 +18,7 @@ pub view LapBoard(game: GameView, lap: Lap, is_new: Bool) {
   live own = [Role.giver, :head, :belly]
     .filter_map(role => @dealt.find_where(round => round.role == role))
     .map(index => lap.first + index)
-  live over_count = @dealt.count(round => round.stage is :scored | :called_off)
+  live over_count = @dealt.count(round => round.is_over())
 
   if @own.is_empty() {
     <h2>"You're watching until the next deal."</h2>
@@ -28,7 +28,7 @@ pub view LapBoard(game: GameView, lap: Lap, is_new: Bool) {
   <section class="stack lap-rounds" aria-label="Lap {lap.number}">
     <h2 class="eyebrow">"Lap {lap.number}: {@over_count} of {@dealt.size} rounds over"</h2>
     for number in lap.first..=lap.last {
-      if game.rounds[number - 1].stage is :scored | :called_off {
+      if game.rounds[number - 1].is_over() {
         <PastRound game={game} number={number}/>
       } else {
         <Progress game={game} number={number} round={game.rounds[number - 1]}/>
@@ -40,7 +40,7 @@ pub view LapBoard(game: GameView, lap: Lap, is_new: Bool) {
 
 // `own` has the numbers of your rounds: the one that you give in, and then those of your lists.
 view OwnRounds(game: GameView, own: List<Int>, is_new: Bool) {
-  live due = own.filter(number => status(game.rounds[number - 1]) is :your_turn)
+  live due = own.filter(number => game.rounds[number - 1].is_your_turn())
 
   // A new lap starts on the clue, so any list is one that Play moves to.
   var shown = if is_new { own[0] } else { @due.first() else own[0] }
@@ -94,13 +94,11 @@ table Status | text: Str {
 }
 
 fn status(round: Sight) -> Status {
-  match (round.stage, round.role) {
-    (:called_off, _) => :called_off
-    (:awaiting_clue, :giver) => :your_turn
-    (:awaiting_clue, _) => :waiting
-    (:ranking, :head) if not round.head.is_locked => :your_turn
-    (:ranking, :belly) if not round.belly.is_locked => :your_turn
-    else => :done
+  if round.is_your_turn() { return :your_turn }
+  match round.stage {
+    :awaiting_clue => :waiting
+    :ranking | :scored => :done
+    :called_off => :called_off
   }
 }
 

@@ -13,7 +13,7 @@ import ./rounds_screen { PastDeal }
 
 view PlayScreen(id: Text) at "/games/{id}" in GameLayout {
   live game = await Server.game_view.show(id)
-  live is_quiet = @game.rounds.all(round => round.stage is :scored | :called_off)
+  live is_quiet = @game.rounds.all(round => round.is_over())
   live latest_lap = @game.laps.first_where(lap => lap.last == @game.rounds.size)
   var known_rounds = @game.rounds.size
   var rounds_on_opening = @game.rounds.size

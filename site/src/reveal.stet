@@ -1,6 +1,6 @@
 // A round that has been scored, with both lists turned over.
+import ../../share/round_state { SeenHand, Sight }
 import ../../src/game_view { GameView }
-import ../../src/sight { SeenHand, Sight }
 import ./board { ClueBanner }
 import ./hand_panel { Panel, Side, WordList }
 import ./names { name_in }

@@ -1,6 +1,6 @@
 // The players and their points, beside the round.
+import ../../share/round_state { Sight }
 import ../../src/game_view { GameView }
-import ../../src/sight { Sight }
 import ./names { PlayerAvatar }
 
 pub view Roster(game: GameView) {
@@ -32,7 +32,7 @@ pub view Roster(game: GameView) {
 
 // What this player is doing in the single round that's in play. In a lap, they do all three.
 view Part(id: Str, round: Sight) {
-  if round.lap_start is not none or round.stage is :scored | :called_off { return }
+  if round.lap_start is not none or round.is_over() { return }
   if id == round.giver_id {
     <small class="gives">"Giver"</small>
   } else if id == round.head.guesser_id {

@@ -1,6 +1,6 @@
 // The rounds that are over, newest first, and grouped by lap.
+import ../../share/round_state { Sight }
 import ../../src/game_view { GameView }
-import ../../src/sight { Sight }
 import ./game_layout { GameLayout }
 import ./names { name_in }
 import ./reveal { Reveal }
@@ -8,7 +8,7 @@ import ./reveal { Reveal }
 view RoundsScreen(id: Text) at "/games/{id}/rounds" in GameLayout {
   live game = await Server.game_view.show(id)
 
-  if not @game.rounds.any(round => round.stage is :scored | :called_off) {
+  if not @game.rounds.any(round => round.is_over()) {
     <p class="empty">"Each round will be kept here, once it's over."</p>
   }
   <div class="stack history">
@@ -23,8 +23,7 @@ view RoundsScreen(id: Text) at "/games/{id}/rounds" in GameLayout {
 // The lap, or the single round, that ends with round `last`.
 pub view PastDeal(game: GameView, last: Int) {
   if game.laps.first_where(lap => lap.last == last) is some(lap) {
-    over_count =
-      game.rounds[lap.first - 1..last].count(round => round.stage is :scored | :called_off)
+    over_count = game.rounds[lap.first - 1..last].count(round => round.is_over())
     if over_count == 0 { return }
     <section class="stack past-lap" aria-label="Lap {lap.number}">
       <hgroup>

@@ -1,9 +1,9 @@
 // A game's scores: the group's, each round's and each player's.
 import fields
 import extra/data_table
+import ../../share/round_state { Sight }
 import ../../src/game_view { GameView, Standing }
 import ../../src/scores { GroupScore }
-import ../../src/sight { Sight }
 
 pub view GroupStats(score: GroupScore) {
   <dl class="stats card">
