@@ -7,9 +7,9 @@ import ../../share/round_state { Role, Sight }
 import ../../src/game_view { GameView }
 import ../../src/laps { Lap }
 import ../../src/rounds
-import ./board { Board, CallOffButton }
+import ./board { CallOffButton }
 import ./names { name_in }
-import ./reveal { Reveal, Verdict }
+import ./round_view { RoundView }
 import ./rounds_screen { PastRound }
 
 // `is_new` is whether it was dealt while Play was open.
@@ -78,7 +78,7 @@ view OwnRounds(game: GameView, own: List<Int>, is_new: Bool) {
       // The other two are only hidden, so that a half-typed clue is kept.
       for number in own {
         <div class="stack" hidden={number != @shown}>
-          <OwnRound game={game} number={number} can_lock={not @just_shown.has(number)}/>
+          <RoundView game={game} number={number} can_lock={not @just_shown.has(number)}/>
         </div>
       }
     </tabs.Panel>
@@ -118,24 +118,6 @@ view TabLabel(round: Sight) {
       {@now.text}
     </small>
   </span>
-}
-
-view OwnRound(game: GameView, number: Int, can_lock: Bool) {
-  round = game.rounds[number - 1]
-
-  match round.stage {
-    :awaiting_clue | :ranking => <Board
-      game={game}
-      number={number}
-      round={round}
-      can_lock={can_lock}
-    />
-    :scored => {
-      <Verdict number={number} round={round}></Verdict>
-      <Reveal game={game} round={round}/>
-    }
-    :called_off => <h2 class="card centered">"Round {number} was called off"</h2>
-  }
 }
 
 view Progress(game: GameView, number: Int, round: Sight) {

@@ -1,29 +1,32 @@
 // The screen that a game is played on.
 import ../../src/game_view { GameView }
-import ./board { Board }
 import ./finale { Finale, FinishButton }
 import ./game_layout { GameLayout }
 import ./invite_card { InviteCard }
 import ./lap_board { LapBoard }
 import ./lap_summary { LapSummary }
-import ./lobby { DealButtons, Lobby }
-import ./reveal { Reveal, Verdict }
+import ./lobby { Lobby }
 import ./roster { Roster }
+import ./round_view { RoundView }
 import ./rounds_screen { PastDeal }
 
 view PlayScreen(id: Text) at "/games/{id}" in GameLayout {
   live game = await Server.game_view.show(id)
   live is_quiet = @game.rounds.all(round => round.is_over())
   live latest_lap = @game.laps.first_where(lap => lap.last == @game.rounds.size)
-  var known_rounds = @game.rounds.size
+
+  // This never changes, so a lap that starts after it was dealt while Play was open.
   var rounds_on_opening = @game.rounds.size
+
+  // This catches up with each deal, so that a deal scrolls the page once, and opening Play doesn't.
+  var rounds_at_last_scroll = @game.rounds.size
 
   // A new deal starts at the top, even if they had scrolled down to read the last one.
   task show_new_deal {
     restart on @game.rounds.size
 
-    if @known_rounds != @game.rounds.size { Window.scroll("html", 0, 0) }
-    @known_rounds = @game.rounds.size
+    if @rounds_at_last_scroll != @game.rounds.size { Window.scroll("html", 0, 0) }
+    @rounds_at_last_scroll = @game.rounds.size
   }
 
   <div class="with-aside">
@@ -37,7 +40,7 @@ view PlayScreen(id: Text) at "/games/{id}" in GameLayout {
       } else if @latest_lap is some(lap) {
         <LapBoard key={lap.number} game={@game} lap={lap} is_new={lap.first > @rounds_on_opening}/>
       } else {
-        <LatestRound game={@game}/>
+        <RoundView game={@game} number={@game.rounds.size}/>
       }
 
       // Someone may have dealt while the others were still reading this.
@@ -56,24 +59,4 @@ view PlayScreen(id: Text) at "/games/{id}" in GameLayout {
       }
     </aside>
   </div>
-}
-
-view LatestRound(game: GameView) {
-  live number = game.rounds.size
-
-  round = game.rounds.last() else return
-
-  match round.stage {
-    :awaiting_clue | :ranking => <Board key={@number} game={game} number={@number} round={round}/>
-    :scored => {
-      <Verdict number={@number} round={round}><DealButtons game={game}/></Verdict>
-      <Reveal game={game} round={round}/>
-    }
-    :called_off => {
-      <section class="card stack centered">
-        <h2>"Round {@number} was called off"</h2>
-        <DealButtons game={game}/>
-      </section>
-    }
-  }
 }
