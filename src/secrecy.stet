@@ -63,7 +63,9 @@ pub fn a_hidden_change_looks_alike(
   a.rounds.put((game_id, number), Private(game_id, one_round))
   b.rounds.put((game_id, number), Private(game_id, other_round))
   proof_only(
-    if sight.seen_by(one_round, user_id) == sight.seen_by(other_round, user_id) { look_alike(a, b, user_id) }
+    if sight.seen_by(one_round, user_id) == sight.seen_by(other_round, user_id) {
+      look_alike(a, b, user_id)
+    }
   )
 }
 

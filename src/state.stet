@@ -4,7 +4,7 @@ part rules
 
 import server/members
 import server/private_rows { Private }
-import server/saved_state
+import server/saved_state { Tx }
 import server/store
 import ../share/limits {
   max_hosted_games, max_players, max_pool, max_rounds, min_lap_pool, min_pool,
