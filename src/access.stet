@@ -1,11 +1,11 @@
 // Who may see and do what. Queries and mutations get their rows from these functions, and don't
-// test the user themselves.
+// test the user themselves. Who may make a move goes by their role, and moves.stet tests that.
 import calls { CallError }
 import server/backend { Tx, User }
-import server/private_rows { Private }
+import server/private_rows
 import ../share/round_state { Sight }
 import ./invite_codes
-import ./round { Clue, Round }
+import ./round { Round }
 import ./sight
 import ./state { Game, Pool, Seat, State }
 import ./words { Word }
@@ -91,17 +91,6 @@ pub fn seats(db: State, player: Player) -> List<(Text, Seat)> {
   rows.map((((_, id), seat)) => (id, seat)).sorted_by(((_, seat)) => seat.joined)
 }
 
-// Everyone who has had a seat: the host, and then the rest in the order that they first joined.
-pub fn arrivals(db: State, player: Player) -> List<Text> {
-  leavers = db.leavers.all().under(player.game_id).to_list()
-  stayers = seats(db, player).filter(((id, _)) => not db.leavers.has((player.game_id, id)))
-  joins = leavers.map((((_, id), leaver)) => (leaver.first_joined, id))
-    + stayers.map(((id, seat)) => (seat.joined, id))
-  joins
-    .sorted_by(((joined, id)) => (id != player.game.host_id, joined, id[..]))
-    .map(((_, id)) => id)
-}
-
 // The players that a round can be dealt to.
 pub fn ready_ids(db: State, player: Player) -> List<Text> {
   claim every id in result { db.seats.row((player.game_id, id))?.is_sitting_out == false }
@@ -133,7 +122,7 @@ pub fn words_to_deal(db: State, player: Player) -> List<Word> {
 }
 
 // ## Rounds
-// Only `sight` and `make_move` can look inside a saved round, as main.stet claims.
+// Only `sight` and `moves.make_move` can look inside a saved round, as main.stet claims.
 
 pub fn round_count(db: State, player: Player) -> Int { db.rounds.count_under(player.game_id) }
 
@@ -150,7 +139,9 @@ pub fn sights(db: State, player: Player) -> List<Sight> {
 pub fn sight(db: State, player: Player, number: Int) -> Sight {
   claim saved_sight(db, player.game_id, number, player.id) == result
 
-  dealt = opened(db, player, number) else panic("rounds are numbered with no gaps")
+  stored = db.rounds.get((player.game_id, number)) else panic("rounds are numbered with no gaps")
+  dealt =
+    stored.read(private_rows.read_as(player.game_id)) else panic("a round's owner is its game")
   sight.seen_by(dealt, player.id)
 }
 
@@ -163,79 +154,6 @@ pub fn latest_deal(db: State, player: Player) -> List<Sight> {
   first = latest.lap_start else return [latest]
   List.filled_by(count - first + 1, index => sight(db, player, first + index))
 }
-
-pub type Move = give_clue(Clue) | lock(List<Text>) | call_off
-
-pub fn make_move(edit db: State, player: Player, number: Int, move: Move) {
-  spec expected = refusal_of(saved_round(old db, player.game_id, number), player, move)
-  claim if fails refusal { expected == refusal } else { expected is none }
-  claim identical(db, State { ..old db, rounds: db.rounds })
-  claim db.rounds.differs_only_at(old db.rounds, (player.game_id, number))
-  claim if succeeds { has_moved(old db, db, player, number, move) }
-
-  current = opened(db, player, number) else fail not_dealt()
-  next = after_move(current, player, move)
-  db.rounds.put((player.game_id, number), Private(player.game_id, next))
-}
-
-// Calls off each round that's in play, if it passes the test.
-pub fn call_off_each(edit db: State, player: Player, is_chosen: fn(Sight) -> Bool) {
-  claim if fails {
-    player.id != player.game.host_id
-      and any seen: Sight { is_chosen(seen) and not seen.has_player(player.id) }
-  }
-
-  history = sights(db, player)
-  for index, seen in history {
-    invariant identical(db, State { ..old db, rounds: db.rounds })
-    invariant db.rounds.count_in(:under(player.game_id)) == history.size
-    invariant every key: (Text, Int) {
-      if key.0 == player.game_id
-          and 1 <= key.1 <= index
-          and history[key.1 - 1].is_in_play()
-          and is_chosen(history[key.1 - 1]) {
-        has_moved(old db, db, player, key.1, :call_off)
-      } else {
-        identical(db.rounds.row(key), (old db).rounds.row(key))
-      }
-    }
-
-    prove identical(
-      db.rounds.row((player.game_id, index + 1)),
-      (old db).rounds.row((player.game_id, index + 1)),
-    )
-    prove saved_sight(old db, player.game_id, index + 1, player.id) == seen
-    prove identical(
-      saved_round(db, player.game_id, index + 1),
-      saved_round(old db, player.game_id, index + 1),
-    )
-    prove saved_sight(db, player.game_id, index + 1, player.id) == seen
-    prove if seen.is_in_play() and (player.is_host() or seen.has_player(player.id)) {
-      refusal_of(saved_round(db, player.game_id, index + 1), player, :call_off) is none
-    }
-
-    if seen.is_in_play() and is_chosen(seen) { make_move(edit db, player, index + 1, :call_off) }
-  }
-}
-
-fn after_move(current: Round, player: Player, move: Move) -> Round {
-  claim never panics
-  claim if succeeds { is_move(current, result, player, move) }
-
-  match move {
-    :give_clue(clue) => current.with_clue(player.id, clue)
-    :lock(ranking) => current.with_ranking(player.id, ranking)
-    :call_off if player.is_host() or current.has_player(player.id) => current.called_off()
-    :call_off => fail calls.forbidden("Only the host or one of its trio can call a round off.")
-  }
-}
-
-fn opened(db: State, player: Player, number: Int) -> Round? {
-  stored = try db.rounds.get((player.game_id, number))
-  stored.read(private_rows.read_as(player.game_id)) else panic("a round's owner is its game")
-}
-
-fn not_dealt() -> CallError { calls.not_found("That round hasn't been dealt.") }
 
 // ## For claims
 // Code can't call these, so they're no way to look inside a round.
@@ -258,37 +176,4 @@ pub spec fn saved_round(db: State, game_id: Str, number: Int) -> Round? {
 
 pub spec fn saved_sight(db: State, game_id: Str, number: Int, user_id: Str) -> Sight? {
   sight.seen_by(try saved_round(db, game_id, number), user_id)
-}
-
-pub spec fn has_moved(
-  before: State,
-  after: State,
-  player: Player,
-  number: Int,
-  move: Move,
-) -> Bool {
-  saved_round(before, player.game_id, number) is some(was)
-    and after.rounds.row((player.game_id, number))?.owner == player.game_id
-    and saved_round(after, player.game_id, number) is some(now)
-    and is_move(was, now, player, move)
-}
-
-// Whether the player may make this move, and `now` has that move and no other change.
-pub spec fn is_move(was: Round, now: Round, player: Player, move: Move) -> Bool {
-  match move {
-    :give_clue(clue) => was.with_clue(player.id, clue) returns made and now == made
-    :lock(order) => was.with_ranking(player.id, order) returns made and now == made
-    :call_off => (player.id == player.game.host_id or was.has_player(player.id))
-      and was.stage() is not :scored
-      and now == Round { ..was, is_called_off: true }
-  }
-}
-
-// What the player is told if the move is refused, or none if it isn't.
-pub spec fn refusal_of(saved: Round?, player: Player, move: Move) -> CallError? {
-  opaque
-
-  current = saved else return not_dealt()
-  _ = after_move(current, player, move) catch refusal { return refusal }
-  none
 }

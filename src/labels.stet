@@ -11,7 +11,7 @@ pub type Labels { by_id: Map<Text, Text> }
 // earlier release didn't note who left, so pass the people in the game's rounds as `others` to name
 // those.
 pub fn Labels.new(db: State, player: Player, others: [Text] = []) -> Labels {
-  ids = Set.of(access.arrivals(db, player) + others).keys()
+  ids = Set.of(arrivals(db, player) + others).keys()
   labels = numbered(ids.map(id => name_of(db, id)))
   Labels { by_id: Map.of_pairs(List.filled_by(ids.size, at => (ids[at], labels[at]))) }
 }
@@ -20,6 +20,17 @@ pub fn Labels.of(self, id: Str) -> Text { @by_id.get(id) else panic("the game do
 
 // The host comes first, and so never has a number.
 pub fn of_host(db: State, game: Game) -> Text { numbered([name_of(db, game.host_id)])[0] }
+
+// Everyone who has had a seat: the host, and then the rest in the order that they first joined.
+fn arrivals(db: State, player: Player) -> List<Text> {
+  leavers = db.leavers.all().under(player.game_id).to_list()
+  stayers = access.seats(db, player).filter(((id, _)) => not db.leavers.has((player.game_id, id)))
+  joins = leavers.map((((_, id), leaver)) => (leaver.first_joined, id))
+    + stayers.map(((id, seat)) => (seat.joined, id))
+  joins
+    .sorted_by(((joined, id)) => (id != player.game.host_id, joined, id[..]))
+    .map(((_, id)) => id)
+}
 
 fn name_of(db: State, user_id: Str) -> Text { db.names.get(user_id) else "" }
 

@@ -16,6 +16,7 @@ import ./access
 import ./account
 import ./dealer
 import ./door
+import ./moves
 import ./rounds
 import ./routes
 import ./secrecy    // so that it's proved
@@ -23,7 +24,7 @@ import ./strangers  // so that it's proved
 import ./state { database }
 
 // No query can show more of a round than its Sight, since nothing else can look inside one.
-claim never uses private_rows.read_as except [access.sight, access.make_move, state.State.rules]
+claim never uses private_rows.read_as except [access.sight, moves.make_move, state.State.rules]
 
 // That's where it's proved that the dealer gets a fresh seed.
 claim never uses dealer.deal except [rounds.Deal.save]

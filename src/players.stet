@@ -5,6 +5,7 @@ import ../share/limits { max_players }
 import ./access { Player }
 import ./invite_codes
 import ./labels
+import ./moves
 import ./state { Game, Leaver, Seat, State }
 
 // `game_id` is only there for someone who is already in the game.
@@ -85,7 +86,7 @@ pub Removal is backend.Change {
 // A round can't be finished without one of its trio, so it's called off.
 fn unseat(edit db: State, actor: Player, player_id: Str) {
   if player_id == actor.game.host_id { fail calls.invalid("A host can't leave their own game.") }
-  access.call_off_each(edit db, actor, seen => seen.has_player(player_id))
+  moves.call_off_each(edit db, actor, seen => seen.has_player(player_id))
 
   key = (actor.game_id, Text(player_id))
   if db.seats.get(key) is some(seat) and not db.leavers.has(key) {

@@ -9,6 +9,7 @@ import ../share/limits { max_rounds, min_lap_pool, min_players, min_pool }
 import ../share/round_state { Sight }
 import ./access { Player }
 import ./dealer
+import ./moves
 import ./round { Clue, Round }
 import ./state { State }
 import ./words { SingleWord }
@@ -180,7 +181,7 @@ export mutation give_clue(
     field: "word",
   )
 
-  access.make_move(edit db, player, number, :give_clue(Clue { word: single, explanation }))
+  moves.make_move(edit db, player, number, :give_clue(Clue { word: single, explanation }))
 }
 
 // `ranking` has the guesser's five words, with their best guess first.
@@ -196,7 +197,7 @@ export mutation lock(edit db: State, edit tx: Tx, id: Text, number: Int, ranking
   }
 
   player = access.actor(db, tx, id)
-  access.make_move(edit db, player, number, :lock(ranking))
+  moves.make_move(edit db, player, number, :lock(ranking))
 }
 
 // For when one of the trio has gone quiet.
@@ -204,7 +205,7 @@ export mutation call_off(edit db: State, edit tx: Tx, id: Text, number: Int) {
   claim changes_only_round(old db, db, id, number)
 
   player = access.actor(db, tx, id)
-  access.make_move(edit db, player, number, :call_off)
+  moves.make_move(edit db, player, number, :call_off)
 }
 
 // `lap_start` is the number of the lap's first round. Its scored rounds keep their points.
@@ -215,7 +216,7 @@ export mutation call_off_lap(edit db: State, edit tx: Tx, id: Text, lap_start: I
 
   player = access.actor(db, tx, id)
   _ = player.as_host()
-  access.call_off_each(edit db, player, seen => seen.lap_start == lap_start)
+  moves.call_off_each(edit db, player, seen => seen.lap_start == lap_start)
 }
 
 // Anything else that was saved could carry a list or a target to where others can read it.

@@ -5,11 +5,12 @@ import calls { Seen }
 import server/backend { Change, Tx, User }
 import server/private_rows { Private }
 import ../share/round_state { Sight }
-import ./access { Move, Player, refusal_of, saved_round, saved_sight }
+import ./access { Player, saved_round, saved_sight }
 import ./door { Door }
 import ./endings
 import ./game_view
 import ./games
+import ./moves { Move, refusal_of }
 import ./players
 import ./pool
 import ./round { Round }
