@@ -25,6 +25,7 @@ pub fn make_move(edit db: State, player: Player, number: Int, move: Move) {
 
 // Calls off each round that's in play, if it passes the test.
 pub fn call_off_each(edit db: State, player: Player, is_chosen: fn(Sight) -> Bool) {
+  // It's only refused for a round that the player has no right to call off.
   claim if fails {
     player.id != player.game.host_id
       and any seen: Sight { is_chosen(seen) and not seen.has_player(player.id) }
@@ -32,32 +33,9 @@ pub fn call_off_each(edit db: State, player: Player, is_chosen: fn(Sight) -> Boo
 
   history = access.sights(db, player)
   for index, seen in history {
-    invariant identical(db, State { ..old db, rounds: db.rounds })
-    invariant db.rounds.count_in(:under(player.game_id)) == history.size
-    invariant every key: (Text, Int) {
-      if key.0 == player.game_id
-          and 1 <= key.1 <= index
-          and history[key.1 - 1].is_in_play()
-          and is_chosen(history[key.1 - 1]) {
-        has_moved(old db, db, player, key.1, :call_off)
-      } else {
-        identical(db.rounds.row(key), (old db).rounds.row(key))
-      }
-    }
-
-    prove identical(
-      db.rounds.row((player.game_id, index + 1)),
-      (old db).rounds.row((player.game_id, index + 1)),
-    )
-    prove saved_sight(old db, player.game_id, index + 1, player.id) == seen
-    prove identical(
-      saved_round(db, player.game_id, index + 1),
-      saved_round(old db, player.game_id, index + 1),
-    )
-    prove saved_sight(db, player.game_id, index + 1, player.id) == seen
-    prove if seen.is_in_play() and (player.is_host() or seen.has_player(player.id)) {
-      refusal_of(saved_round(db, player.game_id, index + 1), player, :call_off) is none
-    }
+    // The proofs of rules.stet follow a leaver, a removal and a lap's end through this loop, and
+    // know only what this says of the rounds that it has changed.
+    invariant only_calls_off(old db, db, player, history, index, is_chosen)
 
     if seen.is_in_play() and is_chosen(seen) { make_move(edit db, player, index + 1, :call_off) }
   }
@@ -78,6 +56,29 @@ fn after_move(current: Round, player: Player, move: Move) -> Round {
 fn not_dealt() -> CallError { calls.not_found("That round hasn't been dealt.") }
 
 // ## For claims
+
+// The chosen rounds in play among the first `count` have been called off, and nothing else differs.
+spec fn only_calls_off(
+  before: State,
+  after: State,
+  player: Player,
+  history: [Sight],
+  count: Int,
+  is_chosen: fn(Sight) -> Bool,
+) -> Bool {
+  identical(after, State { ..before, rounds: after.rounds })
+    and after.rounds.count_in(:under(player.game_id)) == history.size
+    and every key: (Text, Int) {
+      if key.0 == player.game_id
+          and 1 <= key.1 <= count
+          and history[key.1 - 1].is_in_play()
+          and is_chosen(history[key.1 - 1]) {
+        has_moved(before, after, player, key.1, :call_off)
+      } else {
+        identical(after.rounds.row(key), before.rounds.row(key))
+      }
+    }
+}
 
 spec fn has_moved(before: State, after: State, player: Player, number: Int, move: Move) -> Bool {
   saved_round(before, player.game_id, number) is some(was)
