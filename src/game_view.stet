@@ -3,21 +3,21 @@
 import server/backend { User }
 import ../share/round_state { Sight }
 import ./access
-import ./labels { Labels }
+import ./labels { Label, Labels }
 import ./laps { Lap }
 import ./rounds
 import ./scores { GroupScore, Tally }
 import ./state { State }
 
-pub data SeatView { key id: Text, name: Text, is_host: Bool, is_you: Bool, is_sitting_out: Bool }
+pub data SeatView { key id: Text, name: Label, is_host: Bool, is_you: Bool, is_sitting_out: Bool }
 
-pub data Standing { key id: Text, name: Text, has_left: Bool, tally: Tally }
+pub data Standing { key id: Text, name: Label, has_left: Bool, tally: Tally }
 
 pub data GameView {
   id: Text,
   name: Text,
   code: Text,
-  host_name: Text,
+  host_name: Label,
   is_host: Bool,
   is_finished: Bool,
   has_rematch: Bool,
@@ -31,7 +31,7 @@ pub data GameView {
   is_your_turn: Bool,
   deal_refusal: Text?,
   lap_refusal: Text?,
-  names: Map<Text, Text>,  // labels by user id, for everyone in `rounds`
+  names: Map<Text, Label>,  // by user id, for everyone in `rounds`
 }
 
 export query show(user: User, db: State, id: Text) -> GameView {

@@ -4,14 +4,14 @@ import server/backend { After, Tx, User }
 import ../share/limits { max_hosted_games }
 import ./access { Player }
 import ./invite_codes
-import ./labels { Labels }
+import ./labels { Label, Labels }
 import ./state { Game, Seat, State }
 
 pub type GameName = state.GameName
 
 pub type Progress = gathering | playing(round: Int) | your_turn | finished
 
-pub data ListedGame { key id: Text, name: Text, player_names: List<Text>, progress: Progress }
+pub data ListedGame { key id: Text, name: Text, player_names: List<Label>, progress: Progress }
 
 export query mine(user: User, db: State) -> List<ListedGame> {
   claim if succeeds {
@@ -21,12 +21,12 @@ export query mine(user: User, db: State) -> List<ListedGame> {
   access.own_games(db, user).map(player => ListedGame {
     id: player.game_id,
     name: player.game.name,
-    player_names: player_names(db, player),
+    player_names: player_labels(db, player),
     progress: progress(db, player),
   })
 }
 
-fn player_names(db: State, player: Player) -> List<Text> {
+fn player_labels(db: State, player: Player) -> List<Label> {
   known = Labels(db, player)
   access.seats(db, player).map(((id, _)) => known.of(id))
 }

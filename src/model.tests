@@ -373,7 +373,7 @@ fn compare_labels(real: RealGame, model: Model, who: Person) {
   (user, game) = (backend.fake_user(who.name), real.seen_by(who))
   for seat in game.seats { expect seat.name == model.label(person(seat.id)) }
   for row in game.standings { expect row.name == model.label(person(row.id)) }
-  for id, name in game.names { expect name == model.label(person(id)) }
+  for id, label in game.names { expect label == model.label(person(id)) }
   expect games.mine(user, real.db)[0].player_names == model.seated.map(other => model.label(other))
   expect game.host_name == model.label(:ann)
   expect players.invitation(user, real.db, game.code).host_name == model.label(:ann)

@@ -4,12 +4,12 @@ import server/backend { After, Tx, User }
 import ../share/limits { max_players }
 import ./access { Player }
 import ./invite_codes
-import ./labels
+import ./labels { Label }
 import ./moves
 import ./state { Game, Leaver, Seat, State }
 
 // `game_id` is only there for someone who is already in the game.
-pub data Invitation { game_name: Text, host_name: Text, player_count: Int, game_id: Text? }
+pub data Invitation { game_name: Text, host_name: Label, player_count: Int, game_id: Text? }
 
 export query invitation(user: User, db: State, code: Text) -> Invitation {
   claim if succeeds and result.game_id is some(id) { access.is_in_game(db, id, user.id) }

@@ -73,7 +73,8 @@ data PoolV1 { words: List<Word> = [] }
 pub PoolV1 is store.Row
 
 pub type State {
-  // By user id. Show others the label that labels.stet makes of one, and never an email address.
+  // By user id, as they were typed. Show others the label that labels.stet makes of one, and never
+  // this or an email address.
   pub names: store.Table<Text, UserName> = store.Table(),
   // By id.
   pub games: store.Table<Text, Game, store.InMemory, GameIndexes> = store.Table(),

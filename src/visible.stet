@@ -7,10 +7,11 @@ pub fn is_readable(name: Str) -> Bool {
     or ["#\u{fe0f}\u{20e3}", "*\u{fe0f}\u{20e3}"].any(keycap => name.contains(keycap))
 }
 
-// Unicode counts Hangul's fillers as letters, and two blank hieroglyphs too.
-fn is_drawn(c: Char) -> Bool {
-  not unicode.is_default_ignorable(c) and c is not '\u{13441}' | '\u{13442}'
-}
+// Being a letter isn't enough, since Unicode counts Hangul's fillers and two blanks as letters.
+fn is_drawn(c: Char) -> Bool { not unicode.is_default_ignorable(c) and not is_blank(c) }
+
+// A Braille cell and two hieroglyphs, which look like spaces though Unicode doesn't count them so.
+pub fn is_blank(c: Char) -> Bool { c is '\u{2800}' | '\u{13441}' | '\u{13442}' }
 
 // The first and last code point of each range.
 const emoji_ranges = unicode.property_ranges("Emoji") else panic("Unicode has that property")

@@ -4,12 +4,12 @@ import ../../share/round_state { SeenHand, Sight }
 import ../../src/game_view { GameView }
 import ../../src/rounds
 import ./hand_panel { Panel, Side, WordList }
+import ./labels { label_in }
 import ./layout { Field }
-import ./names { name_in }
 import ./ranker { Ranker }
 
 pub view Board(game: GameView, number: Int, round: Sight, can_lock: Bool = true) {
-  live giver = name_in(game, round.giver_id)
+  live giver = label_in(game, round.giver_id)
 
   <section class="stack board" class.giving={round.role is :giver} aria-label="Round {number}">
     <hgroup aria-live="polite">
@@ -73,7 +73,7 @@ pub view ClueBanner(giver: Str, clue: Str, explanation: Text?) {
 
 view Half(game: GameView, number: Int, round: Sight, side: Side, hand: SeenHand, can_lock: Bool) {
   live is_mine = (round.role, side) is (:head, :head) | (:belly, :belly)
-  live guesser = if @is_mine { "You" } else { name_in(game, hand.guesser_id) }
+  live guesser = if @is_mine { "You" } else { label_in(game, hand.guesser_id) }
   live status = if hand.is_locked {
     "Locked in"
   } else if round.clue is none {
@@ -94,7 +94,8 @@ view Half(game: GameView, number: Int, round: Sight, side: Side, hand: SeenHand,
 }
 
 view ClueForm(game: GameView, number: Int, round: Sight) {
-  live (head, belly) = (name_in(game, round.head.guesser_id), name_in(game, round.belly.guesser_id))
+  live (head, belly) =
+    (label_in(game, round.head.guesser_id), label_in(game, round.belly.guesser_id))
 
   <form class="card" key={number} on.submit={await Server.rounds.give_clue(game.id, number, form)}>
     <p class="brief">

@@ -8,7 +8,7 @@ import ../../src/game_view { GameView }
 import ../../src/laps { Lap }
 import ../../src/rounds
 import ./board { CallOffButton }
-import ./names { name_in }
+import ./labels { label_in }
 import ./round_view { RoundView }
 import ./rounds_screen { PastRound }
 
@@ -121,11 +121,11 @@ view TabLabel(round: Sight) {
 }
 
 view Progress(game: GameView, number: Int, round: Sight) {
-  live giver = name_in(game, round.giver_id)
+  live giver = label_in(game, round.giver_id)
   live hands = [copy round.head, copy round.belly]
-  live guessers = @hands.map(hand => name_in(game, hand.guesser_id))
+  live guessers = @hands.map(hand => label_in(game, hand.guesser_id))
   live awaited =
-    @hands.filter(hand => not hand.is_locked).map(hand => name_in(game, hand.guesser_id))
+    @hands.filter(hand => not hand.is_locked).map(hand => label_in(game, hand.guesser_id))
 
   <div class="in-play">
     <div>

@@ -2,8 +2,8 @@
 import icons { Icon }
 import ../../src/game_view { GameView }
 import ../../src/laps { Lap }
+import ./labels { label_in }
 import ./lobby { DealButtons }
-import ./names { name_in }
 import ./reveal { Reveal, Verdict }
 
 pub view LapSummary(game: GameView, lap: Lap) {
@@ -17,7 +17,7 @@ pub view LapSummary(game: GameView, lap: Lap) {
     <ul class="shares" aria-label="Points from this lap">
       for share in lap.shares.sorted_by(share => -share.points) {
         <li>
-          "{name_in(game, share.id)} "
+          "{label_in(game, share.id)} "
           if not game.seats.any(seat => seat.id == share.id) {
             <small class="muted">"Left "</small>
           }

@@ -7,7 +7,7 @@ import ../../src/players
 import ./finale { DeleteButton }
 import ./game_layout { GameLayout }
 import ./invite_card { InviteCard }
-import ./names { PlayerAvatar }
+import ./labels { PlayerAvatar }
 
 view PlayersScreen(id: Text) at "/games/{id}/players" in GameLayout {
   live game = await Server.game_view.show(id)

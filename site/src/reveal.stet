@@ -3,7 +3,7 @@ import ../../share/round_state { SeenHand, Sight }
 import ../../src/game_view { GameView }
 import ./board { ClueBanner }
 import ./hand_panel { Panel, Side, WordList }
-import ./names { name_in }
+import ./labels { label_in }
 
 // `children` go beside the score.
 pub view Verdict(number: Int, round: Sight, children: view()) {
@@ -30,7 +30,7 @@ pub view Verdict(number: Int, round: Sight, children: view()) {
 
 pub view Reveal(game: GameView, round: Sight) {
   <ClueBanner
-    giver={name_in(game, round.giver_id)}
+    giver={label_in(game, round.giver_id)}
     clue={round.clue else ""}
     explanation={round.explanation}
   />
@@ -43,7 +43,7 @@ pub view Reveal(game: GameView, round: Sight) {
 view RevealedHalf(game: GameView, side: Side, hand: SeenHand) {
   <Panel
     side={side}
-    guesser={name_in(game, hand.guesser_id)}
+    guesser={label_in(game, hand.guesser_id)}
     status="Target {ordinal(hand.rank else 0)}"
   >
     <WordList hand={hand}/>

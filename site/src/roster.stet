@@ -1,7 +1,7 @@
 // The players and their points, beside the round.
 import ../../share/round_state { Sight }
 import ../../src/game_view { GameView }
-import ./names { PlayerAvatar }
+import ./labels { PlayerAvatar }
 
 pub view Roster(game: GameView) {
   <section class="card stack">

@@ -2,7 +2,7 @@
 import ../../share/round_state { Sight }
 import ../../src/game_view { GameView }
 import ./game_layout { GameLayout }
-import ./names { name_in }
+import ./labels { label_in }
 import ./reveal { Reveal }
 
 view RoundsScreen(id: Text) at "/games/{id}/rounds" in GameLayout {
@@ -60,6 +60,6 @@ pub view PastRound(game: GameView, number: Int) {
 view Headline(game: GameView, number: Int, round: Sight) {
   <span class="headline">
     <b>"“{round.clue else ""}” for {round.head.target else ""} and {round.belly.target else ""}"</b>
-    <small class="muted">"Round {number}, by {name_in(game, round.giver_id)}"</small>
+    <small class="muted">"Round {number}, by {label_in(game, round.giver_id)}"</small>
   </span>
 }
