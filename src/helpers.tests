@@ -1,6 +1,6 @@
 // What the scenes share.
 import calls { Edit, Seen }
-import test_tabs { BrowserTab }
+import test_tabs { BrowserTab, css }
 import server/scenarios { TestClient }
 import ../share/round_state { Role, Sight }
 import ./account { joined }
@@ -174,4 +174,15 @@ pub fn Party.revealed_words(self, round: Int) -> List<Text> { words_in(@sight(@h
 pub fn Party.used_words(self) -> Seen<List<Text>> {
   listed = @host().send(Server.pool.list(@id))
   Seen.of(listed.filter(entry => entry.count > 0).map(entry => entry.word))
+}
+
+// ## On the page
+
+// Presses the arrows until the tab's list is in this order.
+pub fn arrange(tab: BrowserTab, order: [Text]) {
+  for place, word in order {
+    for _ in place..(tab.texts(css(".mine .word")).find(word) else 0) {
+      tab.click("Move {word} up")
+    }
+  }
 }

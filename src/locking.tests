@@ -1,10 +1,11 @@
-// Locking a ranking through the page. What's saved has to be what its guesser was looking at.
+// Ordering and locking a ranking through the page. What's saved has to be what its guesser was
+// looking at.
 import random { Rng }
 import test_server
 import test_tabs { BoundingBox, BrowserTab, css, in_row }
-import server/scenarios { becomes_true, wait }
+import server/scenarios { becomes_true, kill, start, wait }
 import ../share/round_state { Role }
-import ./helpers { lapping, Party, started }
+import ./helpers { arrange, lapping, Party, started }
 import ./main { play }
 import ./rounds
 
@@ -162,6 +163,126 @@ test "a lock that fails leaves an unfinished move where it was drawn, and no wor
   })
 }
 
+// ## The order that's kept until then
+
+test "a guesser drags a word to its place, and it's still there after a look at another screen" {
+  set_time_limit(2m)  // It needs a real browser.
+  play(() => {
+    party = started()
+    party.give_clue()
+    (tab, listed) = (party.tab_of(:head), party.answer(:head).words)
+    tab.drag(css(".word", text: listed[3]), css(".word", text: listed[0]))
+    wait(1s)
+    tab.click("Rounds")
+    tab.click("Play")
+    tab.click(lock)
+    expect saved(party) == [3, 0, 1, 2, 4].map(i => listed[i])
+  })
+}
+
+test "a guesser's order is still there after a reload" {
+  set_time_limit(2m)  // It needs a real browser.
+  play(() => {
+    party = started()
+    party.give_clue()
+    (tab, listed) = (party.tab_of(:head), party.answer(:head).words)
+    tab.click("Move {listed[1]} up")
+    tab.reload()
+    expect tab.texts(css(".head .word")) == [1, 0, 2, 3, 4].map(i => listed[i])
+  })
+}
+
+type Interruption = reload | closed_tab | other_page | other_game | server_restart
+
+// Returns the tab that the guesser carries on in.
+fn interrupt(party: Party, tab: BrowserTab, how: Interruption) -> BrowserTab {
+  match how {
+    :reload => tab.reload()
+    :closed_tab => {
+      tab.close()
+      return party.tab_of(:head)
+    }
+    :other_page => {
+      tab.visit("/how-to-play")
+      tab.back()
+    }
+    :other_game => {
+      other = guessing_again(party)
+      tab.visit("/games/{other.id}")
+      tab.click("Move {tab.texts(css(".mine .word"))[1]} up")
+      tab.visit("/games/{party.id}")
+    }
+    :server_restart => {
+      kill()
+      start([])
+      wait(10s)
+    }
+  }
+
+  tab
+}
+
+// Another game of the same players, in which this one's head guesser has a list to rank.
+fn guessing_again(party: Party) -> Party {
+  other = party.another_game(:kitchen)
+  other.deal()
+  if other.name_of(:giver) == party.name_of(:head) {
+    other.play_out(1, 1)
+    other.deal()
+  }
+
+  other.give_clue()
+  other
+}
+
+test "the order that's locked is the one that the guesser made, whatever came between" {
+  set_time_limit(3m)  // It needs a real browser.
+  how = each(Interruption.all)
+  play(() => {
+    party = started(["Ann", "Bo", "Cy"])
+    party.give_clue()
+    (tab, listed) = (party.tab_of(:head), party.answer(:head).words)
+    order = [2, 0, 1, 4, 3].map(i => listed[i])
+    arrange(tab, order)
+    interrupt(party, tab, how).click(lock)
+    expect saved(party) == order
+  })
+}
+
+test "a guesser can still rank if their browser has no room to keep the order" {
+  set_time_limit(2m)  // It needs a real browser.
+  play(() => {
+    party = started()
+    party.give_clue()
+    (tab, listed) = (party.tab_of(:head), party.answer(:head).words)
+    order = [2, 0, 1, 4, 3].map(i => listed[i])
+    tab.set_storage_full(true)
+    arrange(tab, order)
+    tab.click(lock)
+    expect saved(party) == order
+  })
+}
+
+test "a guesser's order doesn't follow them into the next round" {
+  set_time_limit(2m)  // It needs a real browser.
+  play(() => {
+    party = started(["Ann", "Bo", "Cy"])
+    party.give_clue()
+    tabs = [party.tab_of(:head), party.tab_of(:belly)]
+    for tab in tabs { tab.click("Move {tab.texts(css(".mine .word"))[1]} up") }
+    names = [party.name_of(:head), party.name_of(:belly)]
+    party.host().send(Server.rounds.call_off(party.id, 1))
+    party.deal()
+    party.give_clue()
+    wait(2s)
+
+    // One of the two is now the giver, and the other guesses again.
+    again = if names[0] == party.name_of(:giver) { 1 } else { 0 }
+    role = party.sight(party.client(names[again])).role
+    expect tabs[again].texts(css(".mine .word")) == party.answer(role).words
+  })
+}
+
 // ## Whatever the guesser does
 
 type Gesture =
@@ -196,9 +317,9 @@ fn perform(party: Party, tab: BrowserTab, gesture: Gesture, finger: Int) {
       for key in pressed { tab.press(key) }
     }
     :hold(from, to) => {
-      (start, end) = (spot(tab, from, :handle), spot(tab, to, :handle))
-      tab.finger_down(css(".mine"), start.0, start.1, finger)
-      tab.finger_move(css(".mine"), end.0, end.1, finger)
+      (first, last) = (spot(tab, from, :handle), spot(tab, to, :handle))
+      tab.finger_down(css(".mine"), first.0, first.1, finger)
+      tab.finger_move(css(".mine"), last.0, last.1, finger)
     }
     :move_in_other_tab(row) => {
       other = party.tab_of(:head)
