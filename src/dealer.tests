@@ -27,7 +27,7 @@ fn revealed(dealt: Round) -> Sight {
 
 test "everyone gives once before anyone gives twice" (count: PlayerCount, seed: Int) {
   history = played(players(count), pool_of(20), 2 * count, seed)
-  for lap in history.chunks(count) { expect Set.of(lap.map(past => past.giver_id)).size == count }
+  for run in history.chunks(count) { expect Set.of(run.map(past => past.giver_id)).size == count }
 }
 
 // The most rounds that anyone was ever ahead of anyone else.

@@ -51,6 +51,14 @@ pub fn lapping(names: List<Text> = ["Ann", "Bo", "Cy", "Di"]) -> Party {
   party
 }
 
+// Four players with 60 words have scored all of a lap.
+pub fn after_a_lap() -> Party {
+  party = stocked(["Ann", "Bo", "Cy", "Di"], 60)
+  party.deal_lap()
+  for number in 1..=4 { party.play_out(1, number, round: number) }
+  party
+}
+
 // Another game of the same people, which is ready to deal from this pack.
 pub fn Party.another_game(self, pack: Pack) -> Party {
   other = new_game("Saturday", @names, @clients)

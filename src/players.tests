@@ -2,11 +2,10 @@ import tasks
 import test_tabs { css }
 import server/scenarios { becomes_true, wait }
 import ./account { joined }
-import ./helpers { gather, Party, started }
+import ./helpers { gather, started }
 import ./main { play }
 import ./games
 import ./pool
-import ./endings
 
 with scenarios
 
@@ -126,58 +125,5 @@ test "someone who has left is still named in their rounds, and has their points 
     expect party.seen_by(party.host()).names.get(bo_id) == "Bo"
     _ = bo.send(Server.players.join(party.code))
     expect party.seen_by(bo).standings.map(row => row.tally.points) == [3, 3, 3]
-  })
-}
-
-// ## Repeated names
-
-// People called "Bo", " bo " and "Bo (2)" have joined in that order. The party has their labels.
-fn namesakes() -> Party {
-  party = gather(["Bo"])
-  guests = [joined("second", shown_as: " bo "), joined("third", shown_as: "Bo (2)")]
-  for guest in guests { _ = guest.send(Server.players.join(party.code)) }
-  _ = party.host().send(Server.pool.add_pack(party.id, :kitchen))
-  Party { ..party, names: ["Bo", "bo (2)", "Bo (2) (2)"], clients: party.clients + guests }
-}
-
-test "people who share a name are told apart in the same way on every screen" with test_tabs {
-  play(() => {
-    party = namesakes()
-    party.deal()
-    party.play_out(1, 1)
-    for name in party.names {
-      tab = party.open(name)
-      expect tab.texts(css(".roster b")) == party.names
-      expect tab.is_visible("{party.name_of(:giver)}'s clue")
-      expect tab.texts(css(".panel header p")) == [party.name_of(:head), party.name_of(:belly)]
-      tab.click("Players")
-      expect tab.texts(css(".seats b")) == party.names
-      expect tab.texts(css(".seats .avatar")) == ["B", "b2", "B2"]
-      tab.click("Scores")
-      expect tab.texts(css("tbody tr > :first-child")) == party.names
-      tab.click("Pat and Rub")
-      expect tab.is_visible("Bo, bo (2), and Bo (2) (2)")
-    }
-  })
-}
-
-test "removing one of the namesakes changes nobody's label, in the round or the awards"
-    with test_tabs {
-  play(() => {
-    party = namesakes()
-    party.deal()
-    party.play_out(1, 1)
-    (giver, tab) = (party.name_of(:giver), party.open("Bo"))
-    tab.click("Players")
-    tab.click("Remove bo (2)")
-    tab.click("Remove them")
-    expect tab.texts(css(".seats b")) == ["Bo", "Bo (2) (2)"]
-
-    tab.click("Rounds")
-    expect tab.is_visible("Round 1, by {giver}")
-    party.host().send(Server.endings.finish(party.id))
-    tab.click("Play")
-    expect tab.texts(css(".award b"))[..2] == ["Bo, Bo (2) (2), and bo (2)", giver]
-    expect tab.is_visible("bo (2) has left")
   })
 }

@@ -1,7 +1,8 @@
+// The pool, through the server's exports. words_screen.tests has its screen.
 import tasks
-import test_tabs { css }
 import server/scenarios
-import ./helpers { gather, stocked }
+import ./account { joined }
+import ./helpers { after_a_lap, gather, stocked }
 import ./main { play }
 import ./rounds
 
@@ -12,35 +13,6 @@ test "each pack has forty words, and no two packs share one" {
 
 test "a pool can hold a word and a longer one that begins with it" {
   expect with_words(Pool {}, read_words("cat cats")).words == ["cat", "cats"]
-}
-
-test "the host adds words, repeats are left out, and one can be removed" with scenarios, test_tabs {
-  play(() => {
-    party = gather(["Ann"])
-    tab = party.host().open_tab("/games/{party.id}")
-    tab.click("Words")
-    tab.type("Words to add", "café, owl\nOwl  yo-yo; CAFE")
-    tab.click("Add to the pool")
-    expect tab.is_visible("Added 3 words. Left out 2 repeats.")
-    expect tab.texts(css(".pool span")) == ["yo-yo", "owl", "café"]
-    tab.click("Remove owl")
-    expect tab.texts(css(".pool span")) == ["yo-yo", "café"]
-    expect tab.is_visible("Add 18 more to play")
-
-    tab.click("In the kitchen")
-    expect tab.is_visible("42 words in the pool") and tab.is_visible("Back to the game")
-  })
-}
-
-test "a mistake is named, and what was typed stays" with scenarios, test_tabs {
-  play(() => {
-    party = gather(["Ann"])
-    tab = party.host().open_tab("/games/{party.id}/words")
-    tab.type("Words to add", "owl what?")
-    tab.click("Add to the pool")
-    expect tab.is_visible("“what?” isn't a word of up to 24 letters, so nothing was added.")
-    expect tab.value("Words to add") == "owl what?" and tab.is_visible("0 words in the pool")
-  })
 }
 
 test "a pool holds 500 words and no more" with scenarios {
@@ -62,6 +34,40 @@ test "a guest is told how many words there are, but can't see or change them" wi
     expect bo.send(Server.pool.add(party.id, "owl")) fails e and e.kind is :forbidden
     expect bo.send(Server.pool.add_pack(party.id, :kitchen)) fails e and e.kind is :forbidden
     expect bo.send(Server.pool.remove(party.id, "owl")) fails e and e.kind is :forbidden
+  })
+}
+
+test "a guest and a stranger can neither see the counts nor remove the used words" with scenarios {
+  play(() => {
+    party = after_a_lap()
+    (bo, mal) = (party.client("Bo"), joined("Mal"))
+    (asking, removing) =
+      (Server.pool.list(party.id), Server.pool.remove_used(party.id, party.used_words()))
+    expect bo.send(asking) fails e and e.kind is :forbidden
+    expect bo.send(removing) fails e and e.kind is :forbidden
+    expect mal.send(asking) fails e and e.kind is :not_found
+    expect mal.send(removing) fails e and e.kind is :not_found
+    expect party.seen_by(bo).pool_size == 60
+  })
+}
+
+test "used words that are added again in capitals still rest, in a round or a lap" with scenarios {
+  kind = each(rounds.Kind.all)
+  play(() => {
+    party = gather(["Ann", "Bo", "Cy"])
+    host = party.host()
+    _ = host.send(Server.pool.add(party.id, List.filled_by(50, i => "{i}café").join(" ")))
+    party.deal()
+    party.play_out(1, 1)
+    capitals = party.revealed_words(round: 1).map(word => word.replace("café", "CAFE"))
+    host.send(Server.pool.remove_used(party.id, party.used_words()))
+    _ = host.send(Server.pool.add(party.id, capitals.join(" ")))
+
+    host.send(Server.rounds.deal(party.id, 2, kind))
+    for number in 2..=party.number() {
+      party.play_out(1, 1, round: number)
+      expect party.revealed_words(round: number).filter(word => capitals.has(word)) == []
+    }
   })
 }
 

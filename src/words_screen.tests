@@ -1,9 +1,8 @@
-// The used words through the page, as the host sees them.
+// The Words screen, as the host sees it.
 import test_tabs { BrowserTab, css }
 import server/scenarios { wait }
-import ./account { joined }
 import ./endings
-import ./helpers { gather, Party, stocked, words_in }
+import ./helpers { after_a_lap, gather, Party, stocked, words_in }
 import ./main { play }
 import ./players
 import ./pool
@@ -22,6 +21,39 @@ fn counts(tab: BrowserTab) -> List<Text> { tab.texts(css(".pool .count")) }
 fn lap_needs(tab: BrowserTab) -> List<Text> { tab.texts(css(".lap-needs")) }
 
 fn ones(size: Int) -> List<Text> { List.filled(size, "1") }
+
+// ## Adding words
+
+test "the host adds words, repeats are left out, and one can be removed" {
+  play(() => {
+    party = gather(["Ann"])
+    tab = party.host().open_tab("/games/{party.id}")
+    tab.click("Words")
+    tab.type("Words to add", "café, owl\nOwl  yo-yo; CAFE")
+    tab.click("Add to the pool")
+    expect tab.is_visible("Added 3 words. Left out 2 repeats.")
+    expect tab.texts(css(".pool span")) == ["yo-yo", "owl", "café"]
+    tab.click("Remove owl")
+    expect tab.texts(css(".pool span")) == ["yo-yo", "café"]
+    expect tab.is_visible("Add 18 more to play")
+
+    tab.click("In the kitchen")
+    expect tab.is_visible("42 words in the pool") and tab.is_visible("Back to the game")
+  })
+}
+
+test "a mistake is named, and what was typed stays" {
+  play(() => {
+    party = gather(["Ann"])
+    tab = open_words(party)
+    tab.type("Words to add", "owl what?")
+    tab.click("Add to the pool")
+    expect tab.is_visible("“what?” isn't a word of up to 24 letters, so nothing was added.")
+    expect tab.value("Words to add") == "owl what?" and tab.is_visible("0 words in the pool")
+  })
+}
+
+// ## Counting them
 
 test "the counts keep up with the game, and a rematch starts from none" {
   play(() => {
@@ -85,26 +117,6 @@ test "a word that's removed and added again keeps its count, however it's spelle
   })
 }
 
-test "used words that are added again in capitals still rest, in a round or a lap" {
-  kind = each(rounds.Kind.all)
-  play(() => {
-    party = gather(["Ann", "Bo", "Cy"])
-    host = party.host()
-    _ = host.send(Server.pool.add(party.id, List.filled_by(50, i => "{i}café").join(" ")))
-    party.deal()
-    party.play_out(1, 1)
-    capitals = party.revealed_words(round: 1).map(word => word.replace("café", "CAFE"))
-    host.send(Server.pool.remove_used(party.id, party.used_words()))
-    _ = host.send(Server.pool.add(party.id, capitals.join(" ")))
-
-    host.send(Server.rounds.deal(party.id, 2, kind))
-    for number in 2..=party.number() {
-      party.play_out(1, 1, round: number)
-      expect party.revealed_words(round: number).filter(word => capitals.has(word)) == []
-    }
-  })
-}
-
 test "a lap's rounds count as each is scored, and never if they're called off" {
   play(() => {
     party = stocked(["Ann", "Bo", "Cy", "Di"], 60)
@@ -142,15 +154,7 @@ test "the words that a lap needs go by who is ready, once there are three" {
   })
 }
 
-// ## Removing them
-
-// Four players with 60 words have scored all of a lap.
-fn after_a_lap() -> Party {
-  party = stocked(["Ann", "Bo", "Cy", "Di"], 60)
-  party.deal_lap()
-  for number in 1..=4 { party.play_out(1, number, round: number) }
-  party
-}
+// ## Removing the used ones
 
 test "the host removes a lap's words, after being asked, and the game is as it was" {
   play(() => {
@@ -216,20 +220,6 @@ test "removing the used words may leave too few to deal" {
     }
 
     expect party.deal() succeeds
-  })
-}
-
-test "a guest and a stranger can neither see the counts nor remove the used words" {
-  play(() => {
-    party = after_a_lap()
-    (bo, mal) = (party.client("Bo"), joined("Mal"))
-    (asking, removing) =
-      (Server.pool.list(party.id), Server.pool.remove_used(party.id, party.used_words()))
-    expect bo.send(asking) fails e and e.kind is :forbidden
-    expect bo.send(removing) fails e and e.kind is :forbidden
-    expect mal.send(asking) fails e and e.kind is :not_found
-    expect mal.send(removing) fails e and e.kind is :not_found
-    expect party.seen_by(bo).pool_size == 60
   })
 }
 
