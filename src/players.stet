@@ -85,8 +85,16 @@ pub Removal is backend.Change {
 
 // A round can't be finished without one of its trio, so it's called off.
 fn unseat(edit db: State, actor: Player, player_id: Str) {
+  // A proof in rules.stet rests on this.
+  claim if succeeds { not db.is_playing(actor.game_id, player_id) }
+
   if player_id == actor.game.host_id { fail calls.invalid("A host can't leave their own game.") }
   moves.call_off_each(edit db, actor, seen => seen.has_player(player_id))
+  prove every index in 0..db.rounds.count_in(:under(actor.game_id)) {
+    db.rounds.row((actor.game_id, index + 1))?.owner == actor.game_id
+      and access.saved_round(db, actor.game_id, index + 1) is some(dealt)
+      and (dealt.is_over() or not dealt.has_player(player_id))
+  }
 
   key = (actor.game_id, Text(player_id))
   if db.seats.get(key) is some(seat) and not db.leavers.has(key) {

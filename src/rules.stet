@@ -188,7 +188,7 @@ fn leaving_rules(before: State, after: State, edit tx: Tx) {
 }
 
 // Whether any of the game's rounds is still in play, with this player in its trio.
-fn State.is_playing(self, game_id: Str, user_id: Str) -> Bool {
+pub fn State.is_playing(self, game_id: Str, user_id: Str) -> Bool {
   any index in 0..@rounds.count_under(game_id) {
     opened(@rounds.get((game_id, index + 1))) is some(dealt)
       and not dealt.is_over()

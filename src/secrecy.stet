@@ -91,6 +91,15 @@ pub fn the_list_of_games_shows_no_secret(a: State, b: State, user: User) -> Proo
     fails nothing {
   claim result
 
+  // The search is slow to see that the list reads nothing else of a round.
+  prove every player: Player {
+    if look_alike(a, b, player.id)
+        and access.latest_deal(a, player) returns in_a
+        and access.latest_deal(b, player) returns in_b {
+      identical(in_a, in_b)
+    }
+  }
+
   from_a = outcome(() => games.mine(user, a))
   from_b = outcome(() => games.mine(user, b))
   proof_only(if look_alike(a, b, user.id) { identical(from_a, from_b) })
